@@ -1,0 +1,84 @@
+// What's known in memory about one volume: where its files are, and what each byte is used for.
+
+import uuid { Uuid }
+import ./layout { ContentSize, FileHeader, Group, record_header_size, volume_header_size }
+
+// A file's record in a volume. `at` is the offset of the record's header.
+pub data Slot { at: Size, size: ContentSize, expires_at: Moment? }
+
+// `live_bytes` is the content of the files that can be downloaded, and `dead_bytes` is that of the
+// ones that were deleted, have expired or have moved away. Headers and deletions are bookkeeping.
+pub data Usage { live_files: Size, live_bytes: Size, dead_bytes: Size, bookkeeping_bytes: Size }
+
+pub type Volume {
+  pub readonly group: Group,
+  pub readonly size: Size = volume_header_size,
+  // The files whose home this is, including any that have expired.
+  pub readonly files: Map<Uuid, Slot> = Map(),
+  // The files that have a newer copy elsewhere, and whose copy here no deletion has canceled.
+  pub readonly moved: Set<Uuid> = Set(),
+  hole_bytes: Size = 0,
+  bookkeeping_bytes: Size = volume_header_size,
+}
+  claim @files.values().sum(slot => slot.size) + @hole_bytes + @bookkeeping_bytes == @size
+
+pub fn Slot.is_live(self, now: Moment) -> Bool {
+  if @expires_at is some(expiry) { now < expiry } else { true }
+}
+
+pub fn Slot.record_size(self) -> Size { record_header_size + @size }
+
+pub fn Volume.new(group: Group) -> Volume { Volume { group } }
+
+// Notes that a file's record was appended.
+pub fn Volume.add_file(edit self, header: FileHeader) {
+  claim @size == old @size + record_header_size + header.size
+
+  @hole_bytes += @files.get(header.id)?.size else 0
+  @files[header.id] = Slot { at: @size, size: header.size, expires_at: header.expires_at }
+  @bookkeeping_bytes += record_header_size
+  @size += record_header_size + header.size
+}
+
+// Notes that a deletion was appended.
+pub fn Volume.add_deletion(edit self, id: Uuid) {
+  claim @size == old @size + record_header_size
+
+  if @files.swap_remove(id) is some(slot) { @hole_bytes += slot.size }
+  @moved.swap_remove(id)
+  @bookkeeping_bytes += record_header_size
+  @size += record_header_size
+}
+
+// Notes that a file now has a newer copy.
+pub fn Volume.mark_moved(edit self, id: Uuid) {
+  claim @size == old @size
+
+  slot = @files.swap_remove(id) else return
+  @hole_bytes += slot.size
+  @moved.add(id)
+}
+
+pub fn Volume.usage(self, now: Moment) -> Usage {
+  claim result.live_bytes + result.dead_bytes + result.bookkeeping_bytes == @size
+  claim result.live_files == @files.values().count(slot => slot.is_live(now))
+  claim result.live_bytes
+    == @files.values().sum(slot => if slot.is_live(now) { slot.size } else { 0 })
+
+  var live_files = 0, live_bytes = 0, expired_bytes = 0
+  for _, slot in @files {
+    if slot.is_live(now) {
+      live_files += 1
+      live_bytes += slot.size
+    } else {
+      expired_bytes += slot.size
+    }
+  }
+
+  Usage {
+    live_files,
+    live_bytes,
+    dead_bytes: @hole_bytes + expired_bytes,
+    bookkeeping_bytes: @bookkeeping_bytes,
+  }
+}

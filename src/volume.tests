@@ -1,0 +1,42 @@
+const noon = Moment.from_seconds(43_200)
+
+fn id(number: u64) -> Uuid { Uuid { high: 0, low: number } }
+
+fn file(number: u64, size: ContentSize, expires_at: Moment? = none) -> FileHeader {
+  FileHeader { id: id(number), expires_at, size, checksum: 0 }
+}
+
+test "records follow each other after the volume's header" {
+  var volume = Volume.new(none)
+  volume.add_file(file(1, 100))
+  volume.add_deletion(id(1))
+  volume.add_file(file(2, 5))
+  expect volume.files[id(2)].at == 32 + 137 + 37
+  expect volume.size == 32 + 137 + 37 + 42
+}
+
+test "deleted, moved and expired files are dead" {
+  var volume = Volume.new(noon)
+  volume.add_file(file(1, 1))
+  volume.add_file(file(2, 20))
+  volume.add_file(file(3, 300, noon))
+  volume.add_file(file(4, 4000))
+  volume.add_deletion(id(1))
+  volume.mark_moved(id(2))
+
+  bookkeeping_bytes = 32 + 5 * 37
+  expect volume.usage(noon - 1us)
+    == Usage { live_files: 2, live_bytes: 4300, dead_bytes: 21, bookkeeping_bytes }
+  expect volume.usage(noon)
+    == Usage { live_files: 1, live_bytes: 4000, dead_bytes: 321, bookkeeping_bytes }
+}
+
+test "a moved copy is remembered until it's deleted, and is only counted once" {
+  var volume = Volume.new(none)
+  volume.add_file(file(1, 10))
+  volume.mark_moved(id(1))
+  expect volume.moved.has(id(1))
+
+  volume.add_deletion(id(1))
+  expect volume.moved.is_empty() and volume.usage(noon).dead_bytes == 10
+}
