@@ -1,0 +1,57 @@
+// The index of every volume and file. It's never saved: applying each volume's records in order,
+// from the lowest volume number up, builds it again.
+
+import uuid { Uuid }
+import ./layout { FileHeader, Group, Record }
+import ./volume { Slot, Volume }
+
+pub type VolumeNumber = Int where it >= 1
+
+pub data Location { volume: VolumeNumber, slot: Slot }
+
+pub port type Catalog {
+  volumes: Map<VolumeNumber, Volume> = Map(),
+  // The volume that has each file's newest copy.
+  homes: Map<Uuid, VolumeNumber> = Map(),
+}
+  claim every id, number in @homes { @volumes.has(number) and @volumes[number].files.has(id) }
+  claim every number, volume in @volumes {
+    every id, _ in volume.files { @homes.get(id) == number }
+  }
+
+pub fn Catalog.new() -> Catalog { Catalog {} }
+
+// Returns where a file can be read, unless it's unknown, deleted or expired.
+pub fn Catalog.locate(self, id: Uuid, now: Moment) -> Location? {
+  claim if result is some(found) and found.slot.expires_at is some(expiry) { now < expiry }
+
+  number = try @homes.get(id)
+  slot = @volumes[number].files[id]
+  if slot.is_live(now) { Location { volume: number, slot } } else { none }
+}
+
+pub fn Catalog.size_of(self, number: VolumeNumber) -> Size { @volumes[number].size }
+
+pub fn Catalog.add_volume(edit self, number: VolumeNumber, group: Group) {
+  if @volumes.has(number) { panic("a volume's number is used twice") }
+  @volumes[number] = Volume.new(group)
+}
+
+// Takes in a record that's been committed at the end of a volume.
+pub fn Catalog.apply(edit self, number: VolumeNumber, record: Record) {
+  match record {
+    :file(header) => @add_file(number, header)
+    :deletion(id) => @add_deletion(number, id)
+  }
+}
+
+fn Catalog.add_file(edit self, number: VolumeNumber, header: FileHeader) {
+  if @homes.get(header.id) is some(previous) { @volumes[previous].mark_moved(header.id) }
+  @volumes[number].add_file(header)
+  @homes[header.id] = number
+}
+
+fn Catalog.add_deletion(edit self, number: VolumeNumber, id: Uuid) {
+  @volumes[number].add_deletion(id)
+  if @homes.get(id) == number { @homes.swap_remove(id) }
+}

@@ -1,0 +1,42 @@
+const noon = Moment.from_seconds(43_200)
+const id = Uuid { high: 0, low: 1 }
+
+fn file(expires_at: Moment? = none) -> Record {
+  :file(FileHeader { id, expires_at, size: 10, checksum: 0 })
+}
+
+fn two_volumes() -> Catalog {
+  var catalog = Catalog.new()
+  catalog.add_volume(1, none)
+  catalog.add_volume(2, none)
+  catalog
+}
+
+test "a file is found until it's deleted" {
+  var catalog = two_volumes()
+  expect catalog.locate(id, noon) is none
+
+  catalog.apply(1, file())
+  expect catalog.locate(id, noon)
+    == Location { volume: 1, slot: Slot { at: 32, size: 10, expires_at: none } }
+
+  catalog.apply(1, :deletion(id))
+  expect catalog.locate(id, noon) is none
+}
+
+test "a file is gone from the instant that it expires" {
+  var catalog = two_volumes()
+  catalog.apply(1, file(noon))
+  expect catalog.locate(id, noon - 1us) is not none
+  expect catalog.locate(id, noon) is none
+}
+
+test "the newest copy is the file, and deleting an older one leaves it" {
+  var catalog = two_volumes()
+  catalog.apply(1, file())
+  catalog.apply(2, file())
+  expect catalog.locate(id, noon)?.volume == 2
+
+  catalog.apply(1, :deletion(id))
+  expect catalog.locate(id, noon)?.volume == 2
+}
