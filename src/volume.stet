@@ -67,6 +67,9 @@ pub fn Volume.usage(self, now: Moment) -> Usage {
 
   var live_files = 0, live_bytes = 0, expired_bytes = 0
   for _, slot in @files {
+    invariant live_bytes + expired_bytes + _rest.entry_list().sum(left => left.value.size)
+      == @files.values().sum(file => file.size)
+
     if slot.is_live(now) {
       live_files += 1
       live_bytes += slot.size
