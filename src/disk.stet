@@ -1,0 +1,121 @@
+// The volumes' files. Each is named by its number, as in 00000007.vol.
+//
+// Records count only once the volume's commit mark covers them, and the mark is only moved after
+// they've been synced. So whatever lies past the mark is an unfinished write, and whatever is wrong
+// before it is damage. The two are never confused.
+
+import crc
+import io
+import uuid { Uuid }
+import ./catalog { VolumeNumber }
+import ./layout { Group, Label, Record, label_size, record_header_size, volume_header_size }
+import ./volume { Slot }
+
+const scan_chunk_size = 64 << 10
+
+pub data Damaged { volume: VolumeNumber, at: Size }
+
+pub Damaged is Shown {
+  fn text(self) -> LogLine { "volume {@volume} is damaged at byte {@at}" }
+}
+
+pub data VolumeFolder { path: Path }
+
+// A volume that's open for reading. It stays readable even if it's removed meanwhile.
+pub type Reader { number: VolumeNumber, file: io.File }
+
+pub data Header { group: Group, committed: Size }
+
+fn file_name(number: VolumeNumber) -> Text { "{number.zero_pad(8)}.vol" }
+
+fn VolumeFolder.path_of(self, number: VolumeNumber) -> Path { "{@path}/{file_name(number)}" }
+
+// Returns the volumes' numbers, lowest first. Other files are ignored.
+pub fn VolumeFolder.list(self) -> List<VolumeNumber> {
+  numbers = io.list_names(@path).filter_map(name => {
+    number = try VolumeNumber.of(try (try name.strip_suffix(".vol")).to_int())
+    if name == file_name(number) { number } else { none }
+  })
+
+  numbers.sorted()
+}
+
+// Makes an empty volume, which appears whole or not at all.
+pub fn VolumeFolder.create(self, number: VolumeNumber, group: Group) {
+  io.save(@path_of(number), Label { group }.encode() + layout.encode_mark(volume_header_size))
+}
+
+// Durably adds records to a volume that has `size` committed bytes. After a failure they may or may
+// not be committed, so `settle` the volume before anything else is written.
+pub fn VolumeFolder.append(self, number: VolumeNumber, size: Size, records: [u8]) {
+  claim before commit(_, _) { io.File.write_at returned _ and io.File.sync returned _ }
+  claim if succeeds { commit(committed: size + records.size) returned _ }
+
+  file = io.open_to_write(@path_of(number), create: false)
+  file.write_at(size, records)
+  file.sync()
+  commit(file, size + records.size)
+}
+
+// Makes it certain that a volume is just its first `size` bytes, whatever a failed write or an
+// earlier run has left. The mark is written even if it reads back right, because so does one whose
+// sync failed.
+pub fn VolumeFolder.settle(self, number: VolumeNumber, size: Size) {
+  file = io.open_to_write(@path_of(number), create: false)
+  commit(file, size)  // This comes first, so that the mark never points past the end.
+  file.resize(size)
+  file.sync()
+}
+
+fn commit(file: io.File, committed: Size) {
+  claim after io.File.write_at returned _ {
+    if succeeds { io.File.sync returned _ }
+  }
+
+  file.write_at(label_size, layout.encode_mark(committed))
+  file.sync()
+}
+
+pub fn VolumeFolder.open(self, number: VolumeNumber) -> Reader {
+  Reader { number, file: io.open(@path_of(number)) }
+}
+
+pub fn Reader.header(self) -> Header {
+  bytes = @file.read_exact(0, volume_header_size) else fail Damaged { volume: @number, at: 0 }
+  label = layout.decode_label(bytes) else fail Damaged { volume: @number, at: 0 }
+
+  // A mark can only be torn while it's being moved, and all of the file is synced by then.
+  size = @file.size()
+  committed = layout.decode_mark(bytes[label_size..]) else size
+  if not (volume_header_size <= committed <= size) { fail Damaged { volume: @number, at: size } }
+  Header { group: label.group, committed }
+}
+
+// Calls `visit` with each record in the first `committed` bytes, in order. It skips their content.
+pub fn Reader.scan(self, committed: Size, visit: fn(Record)) {
+  var at = volume_header_size, chunk = List<u8>(), chunk_at = 0
+  while at < committed {
+    if at + record_header_size > chunk_at + chunk.size {
+      chunk_at = at
+      chunk = @file.read_exact(at, min(scan_chunk_size, committed - at))
+        else fail Damaged { volume: @number, at }
+    }
+
+    record = layout.decode_record(chunk[at - chunk_at..]) else fail Damaged { volume: @number, at }
+    if record.size() > committed - at { fail Damaged { volume: @number, at } }
+    visit(record)
+    at += record.size()
+  }
+}
+
+// Returns a file's header and content, once they've been checked.
+pub fn Reader.read_file(self, id: Uuid, slot: Slot) -> (layout.FileHeader, List<u8>) {
+  claim if succeeds {
+    result.0.id == id and result.0.checksum == crc.crc32c(0, result.1)
+  }
+
+  var record = List.filled(slot.record_size(), u8(0))
+  size = @file.read_at(slot.at, edit record)
+  header = layout.verify_file(record[..size], id) else fail Damaged { volume: @number, at: slot.at }
+  (header, copy record[record_header_size..size])
+}
