@@ -43,6 +43,13 @@ pub fn FileHeader.of(id: Uuid, expires_at: Moment?, content: [u8]) -> FileHeader
   FileHeader { id, expires_at, size: content.size, checksum: crc.crc32c(0, content) }
 }
 
+pub fn Record.id(self) -> Uuid {
+  match self {
+    :file(header) => header.id
+    :deletion(id) => id
+  }
+}
+
 // The bytes that a record takes in its volume, with its content.
 pub fn Record.size(self) -> Size {
   match self {

@@ -1,15 +1,65 @@
 // An HTTP service that keeps small files in a few large volumes.
 
+import io
 import settings
 import system
+import tasks
 import server/auth
+import server/config
 import server/http
+import server/mailbox
+import ./catalog { Catalog }
+import ./disk { Damaged, VolumeFolder }
+import ./routes
+import ./store { Index, Store }
+import ./writer { Requests }
+
+const default_volume_size = 256 << 20
+
+fn open_store(folder: VolumeFolder, volume_size: Size) -> (Store, Catalog) {
+  store.open(folder, volume_size) catch e {
+    match e {
+      Damaged(damage) => fail config.exit_error(4, "{damage}")
+      io.Error { reason: :busy, .. } =>
+        fail config.exit_error(3, "another server has the data open")
+      io.Error(problem) => fail problem.error()
+    }
+  }
+}
 
 fn main() {
   system.private_file_modes()  // so that this machine's other users can't read what it saves
   host = settings.host("HOST") else "127.0.0.1"
   port = settings.port("PORT") else 8080
-  http.serve(host, port, http.Config {}, auth.no_sign_in, http.coded_errors, router => {
-    router.health("/healthz", () => true)
-  })
+  folder = VolumeFolder { path: settings.path("DATA") else "data" }
+  volume_size = settings.int("VOLUME_BYTES", min: 100, max: 4 << 30) else default_volume_size
+  clients = config.tokens_from_env("CLIENT_TOKENS")
+  http_config = http.Config { max_body: 65_536 }
+  http_config.validate(host)
+
+  var (volumes, index) = open_store(folder, volume_size)
+  with Index = take index, Requests = mailbox.new(), settings.Given = settings.give(folder) {
+    // Downloads still work on a disk that can't be written.
+    volumes.settle() catch e { _ = store.report(e) }
+
+    (_, failure) = tasks.race(
+      () => writer.run(edit volumes),
+      () => {
+        http.serve(
+          host,
+          port,
+          http_config,
+          request => auth.by_token(request.bearer(), clients),
+          http.coded_errors,
+          routes.add_routes,
+        ) catch e {
+          return some(e)
+        }
+
+        none
+      },
+    )
+
+    if failure is some(problem) { fail problem }
+  }
 }

@@ -1,8 +1,56 @@
 // These tests run the real server on a simulated network, disk and clock.
-import server/scenarios { anonymous }
+import server/scenarios { anonymous, power_loss, set_disk_fault, start }
+import ./helpers { client, download, try_upload, upload }
 
 with scenarios
 
-test "anyone may ask whether the service is up" {
-  scenarios.run(main, () => { expect anonymous().get("/healthz").status() == 200 })
+fn with_server(scene: fn()) { scenarios.run(main, settings: helpers.usual_settings, scene) }
+
+test "only the health check works without a token" {
+  with_server(() => {
+    id = upload("tea")
+    expect anonymous().get("/healthz").status() == 200
+    expect anonymous().get("/files/{id}").status() == 401
+    expect anonymous().call_with_bytes("POST", "/files", "tea").status() == 401
+  })
+}
+
+test "any bytes come back as they were, even after a power cut" {
+  with_server(() => {
+    contents = [List<u8>(), List.filled_by(1000, i => u8.wrap(i)), copy "tea".bytes]
+    ids = contents.map(content => upload(content))
+    power_loss()
+    start([])
+    for at, id in ids { expect client().get("/files/{id}").bytes() == contents[at] }
+  })
+}
+
+test "an unknown or malformed id isn't found" {
+  with_server(() => {
+    expect download("00000000-0000-4000-8000-000000000000") is none
+    expect download("tea") is none
+  })
+}
+
+test "uploads at the same time each get their own file" {
+  with_server(() => {
+    ids = simulate(only: [], () => tasks.map_index(12, i => upload("file {i}")))
+    for i, id in ids { expect download(id) == "file {i}" }
+  })
+}
+
+test "a failing disk refuses uploads, and they work again when it does" {
+  with_server(() => {
+    first = upload("first")
+    is_full = each(true, false)
+    set_disk_fault(if is_full { :full } else { :error })
+    expect try_upload("lost").status() == if is_full { 507 } else { 500 }
+    expect download(first) == "first"
+
+    set_disk_fault(:ok)
+    second = upload("second")
+    power_loss()
+    start([])
+    expect download(first) == "first" and download(second) == "second"
+  })
 }

@@ -1,0 +1,28 @@
+// What the scenes share.
+import server/scenarios { Reply, TestClient, as_user }
+
+const client_token = "client-token-0123456789"
+
+// A volume fills up after about eight small files.
+pub const usual_settings: [Str] = ["CLIENT_TOKENS=app:{client_token}", "VOLUME_BYTES=400"]
+
+pub fn client() -> TestClient {
+  as_user("app").with_header("authorization", "Bearer {client_token}")
+}
+
+pub fn try_upload(content: [u8]) -> Reply { client().call_with_bytes("POST", "/files", content) }
+
+// Returns the new file's id.
+pub fn upload(content: [u8]) -> Text {
+  reply = try_upload(content)
+  expect reply.status() == 201
+  reply.text_at("id")
+}
+
+// Returns none for a 404.
+pub fn download(id: Str) -> Text? {
+  reply = client().get("/files/{id}")
+  if reply.status() == 404 { return none }
+  expect reply.status() == 200
+  reply.body
+}

@@ -1,0 +1,54 @@
+// The HTTP API. README.md describes it.
+
+import error
+import json { Json }
+import settings
+import uuid { Uuid }
+import server/http { Created, SignedIn }
+import server/mailbox
+import server/verbs { Verbs }
+import ./disk { Damaged, VolumeFolder }
+import ./layout { FileHeader }
+import ./store { Failure, File }
+import ./writer { Requests }
+
+data Uploaded is Json { id: Uuid, size: Size }
+
+pub fn add_routes(edit router: http.Router<Text>) {
+  router.health("/healthz", () => true)
+  router.with(http.Options { max_body: layout.max_content_size }, group => {
+    group.write("POST /files", upload)
+  })
+
+  router.read("GET /files/:id", download)
+}
+
+fn upload(_: SignedIn<Text>, body: http.Body) -> Created<Uploaded> {
+  header = FileHeader.of(uuid.v4(Random.bytes(16)), none, body.bytes)
+  change(:upload(File { header, content: body.bytes }))
+  Created(Uploaded { id: header.id, size: header.size })
+}
+
+fn download(_: SignedIn<Text>, id: Uuid) -> http.Response {
+  content = store.read(settings.Given<VolumeFolder>.get(), id, Clock.now()) catch Damaged(damage) {
+    Log.line("can't read the file {id}: {damage}")
+    fail error.new_with_cause(500, "the file is damaged", :damaged, code: "damaged")
+  }
+
+  http.bytes(200, "application/octet-stream", error.found(content))
+}
+
+// Returns once the change is durable.
+fn change(take request: writer.Request) {
+  match mailbox.call(Requests, request) {
+    :done => {}
+    :failed(failure) => fail error_for(failure)
+  }
+}
+
+fn error_for(failure: Failure) -> error.Error {
+  match failure {
+    :disk_full => error.new(507, "the disk is full", code: "disk_full")
+    :disk_failed => error.new(500, "the disk failed", code: "disk_failed")
+  }
+}

@@ -1,0 +1,147 @@
+// Keeps the volumes and the index in step. One task owns the Store and makes every change, and a
+// record only reaches the index once it's committed. Any task may read.
+
+import file_changes
+import io
+import tasks
+import uuid { Uuid }
+import ./catalog { Catalog, VolumeNumber }
+import ./disk { VolumeFolder }
+import ./layout { FileHeader, Group, Record }
+
+pub shared port Index = Catalog
+
+pub data File { header: FileHeader, content: List<u8> }
+
+// Why a change wasn't acknowledged. The log has the details.
+pub type Failure = disk_full | disk_failed
+
+// The files for which a change failed. It was made for all the others.
+pub type Failures = Map<Uuid, Failure>
+
+pub type Store {
+  pub readonly folder: VolumeFolder,
+  // A volume takes no more files once it has this many bytes.
+  pub readonly volume_size: Size,
+  lock: io.Lock,
+  // The volume that takes each group's files. It's always the group's newest.
+  open_volumes: Map<Group, VolumeNumber> = Map(),
+  next_number: VolumeNumber = 1,
+  // Volumes whose files may differ from what the index says. Nothing is written until they don't.
+  unsettled: Set<VolumeNumber> = Set(),
+  is_folder_synced: Bool = false,
+}
+
+// Records on their way to the end of one volume.
+data Append { records: List<Record> = [], bytes: List<u8> = [] }
+
+fn Append.add(edit self, record: Record, content: [u8]) {
+  @records.push(record)
+  @bytes.extend(record.encode())
+  @bytes.extend(content)
+}
+
+// Locks the folder, and builds the index from the volumes in it.
+pub fn open(folder: VolumeFolder, volume_size: Size) -> (Store, Catalog) {
+  io.make_folders(folder.path)
+  var store = Store { folder, volume_size, lock: io.lock("{folder.path}/", 0s) }
+  var index = Catalog.new()
+  _ = file_changes.remove_temps(folder.path)
+
+  for number in folder.list() {
+    reader = folder.open(number)
+    header = reader.header()
+    index.add_volume(number, header.group)
+    reader.scan(header.committed, record => index.apply(number, record))
+
+    store.open_volumes[header.group] = number
+    store.next_number = number + 1
+
+    // The last run may have been killed with writes that read back, but aren't on the disk.
+    store.unsettled.add(number)
+  }
+
+  (store, index)
+}
+
+// Returns a file's content, or none if it's unknown, deleted or expired.
+pub fn read(folder: VolumeFolder, id: Uuid, now: Moment) -> List<u8>? {
+  found = try Index.locate(id, now)
+  (_, content) = folder.open(found.volume).read_file(id, found.slot)
+  content
+}
+
+// Makes the disk durably agree with the index.
+pub fn Store.settle(edit self) {
+  for number in @unsettled.keys() {
+    @folder.settle(number, Index.size_of(number))
+    @unsettled.swap_remove(number)
+  }
+
+  if not @is_folder_synced {
+    io.sync(@folder.path)
+    @is_folder_synced = true
+  }
+}
+
+// Appends each file to the open volume of its group.
+pub fn Store.add_files(edit self, files: [File], group_of: fn(File) -> Group) -> Failures {
+  var appends = Map<VolumeNumber, Append>()
+  {
+    @settle()
+    for file in files {
+      number = @volume_for(group_of(file), appends)
+      appends.get_or_insert(number, Append {}).add(:file(file.header), file.content)
+    }
+  } catch e {
+    failure = report(e)
+    return Map.of(files, file => (file.header.id, failure))
+  }
+
+  @commit(appends)
+}
+
+// Returns the group's open volume, or starts another if that's full, counting `pending`.
+fn Store.volume_for(edit self, group: Group, pending: Map<VolumeNumber, Append>) -> VolumeNumber {
+  if @open_volumes.get(group) is some(open) {
+    if Index.size_of(open) + (pending.get(open)?.bytes.size else 0) < @volume_size { return open }
+  }
+
+  number = @next_number
+  @folder.create(number, group)
+  Index.add_volume(number, group)
+  @open_volumes[group] = number
+  @next_number += 1
+  number
+}
+
+// Writes to the volumes side by side, so that they wait for the disk together.
+fn Store.commit(edit self, take appends: Map<VolumeNumber, Append>) -> Failures {
+  entries = appends.entry_list()
+  outcomes = tasks.map(entries, max_tasks: 16, entry => append(@folder, entry.key, entry.value))
+
+  var failures = Failures()
+  for at, entry in entries {
+    failure = outcomes[at] else continue
+    @unsettled.add(entry.key)
+    for record in entry.value.records { failures[record.id()] = failure }
+  }
+
+  @settle() catch e { _ = report(e) }  // If this fails too, the next change tries again.
+  failures
+}
+
+fn append(folder: VolumeFolder, number: VolumeNumber, new: Append) -> Failure? {
+  claim before Index.apply(volume, _) { VolumeFolder.append(number: volume) returned _ }
+  claim if result is none { VolumeFolder.append(number: number) returned _ }
+
+  folder.append(number, Index.size_of(number), new.bytes) catch e { return report(e) }
+  for record in new.records { Index.apply(number, record) }
+  none
+}
+
+// Logs a disk's error, and returns what to tell the caller.
+pub fn report(problem: io.Error) -> Failure {
+  Log.line("the disk failed: {problem}")
+  if problem.reason is :full { :disk_full } else { :disk_failed }
+}
