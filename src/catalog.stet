@@ -30,6 +30,21 @@ pub fn Catalog.locate(self, id: Uuid, now: Moment) -> Location? {
   if slot.is_live(now) { Location { volume: number, slot } } else { none }
 }
 
+// Returns the volumes in which a rebuild would find the file, oldest first. There are several only
+// while a compaction is moving it, or after one was interrupted.
+pub fn Catalog.holders(self, id: Uuid) -> List<VolumeNumber> {
+  claim every number, volume in @volumes {
+    result.has(number) == (volume.files.has(id) or volume.moved.has(id))
+  }
+
+  home = @homes.get(id)
+  numbers = @volumes.filter_map((number, volume) => {
+    if number == home or volume.moved.has(id) { number } else { none }
+  })
+
+  numbers.sorted()
+}
+
 pub fn Catalog.size_of(self, number: VolumeNumber) -> Size { @volumes[number].size }
 
 pub fn Catalog.add_volume(edit self, number: VolumeNumber, group: Group) {

@@ -40,3 +40,16 @@ test "the newest copy is the file, and deleting an older one leaves it" {
   catalog.apply(1, :deletion(id))
   expect catalog.locate(id, noon)?.volume == 2
 }
+
+test "every copy that a rebuild would find has to be deleted" {
+  var catalog = two_volumes()
+  catalog.apply(1, file())
+  catalog.apply(2, file())
+  expect catalog.holders(id) == [1, 2]
+
+  catalog.apply(1, :deletion(id))
+  expect catalog.holders(id) == [2]
+
+  catalog.apply(2, :deletion(id))
+  expect catalog.holders(id).is_empty()
+}

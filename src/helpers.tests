@@ -26,3 +26,5 @@ pub fn download(id: Str) -> Text? {
   expect reply.status() == 200
   reply.body
 }
+
+pub fn delete(id: Str) { expect client().delete("/files/{id}").status() == 204 }

@@ -1,6 +1,6 @@
 // These tests run the real server on a simulated network, disk and clock.
 import server/scenarios { anonymous, power_loss, set_disk_fault, start }
-import ./helpers { client, download, try_upload, upload }
+import ./helpers { client, delete, download, try_upload, upload }
 
 with scenarios
 
@@ -12,6 +12,7 @@ test "only the health check works without a token" {
     expect anonymous().get("/healthz").status() == 200
     expect anonymous().get("/files/{id}").status() == 401
     expect anonymous().call_with_bytes("POST", "/files", "tea").status() == 401
+    expect anonymous().delete("/files/{id}").status() == 401
   })
 }
 
@@ -52,5 +53,26 @@ test "a failing disk refuses uploads, and they work again when it does" {
     power_loss()
     start([])
     expect download(first) == "first" and download(second) == "second"
+  })
+}
+
+test "a deleted file stays deleted when the index is rebuilt" {
+  with_server(() => {
+    (gone, kept) = (upload("gone"), upload("kept"))
+    delete(gone)
+    expect download(gone) is none
+
+    power_loss()
+    start([])
+    expect download(gone) is none and download(kept) == "kept"
+  })
+}
+
+test "a deletion can be repeated, even at the same time" {
+  with_server(() => {
+    id = upload("tea")
+    simulate(only: [], () => tasks.each_index(3, _ => delete(id)))
+    delete(id)
+    expect download(id) is none
   })
 }

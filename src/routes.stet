@@ -21,6 +21,7 @@ pub fn add_routes(edit router: http.Router<Text>) {
   })
 
   router.read("GET /files/:id", download)
+  router.write("DELETE /files/:id", delete)
 }
 
 fn upload(_: SignedIn<Text>, body: http.Body) -> Created<Uploaded> {
@@ -37,6 +38,9 @@ fn download(_: SignedIn<Text>, id: Uuid) -> http.Response {
 
   http.bytes(200, "application/octet-stream", error.found(content))
 }
+
+// This succeeds for a file that's already gone, so a client can safely retry.
+fn delete(_: SignedIn<Text>, id: Uuid) { change(:delete(id)) }
 
 // Returns once the change is durable.
 fn change(take request: writer.Request) {

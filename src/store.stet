@@ -101,6 +101,29 @@ pub fn Store.add_files(edit self, files: [File], group_of: fn(File) -> Group) ->
   @commit(appends)
 }
 
+// Appends a deletion to every volume that has a copy of each file. So no volume relies on another
+// to keep a file deleted, and removing one can't revive anything.
+pub fn Store.delete_files(edit self, ids: Set<Uuid>) -> Failures {
+  // Each round deletes each file's oldest copy, so a file is either readable or wholly gone.
+  var failures = Failures()
+  loop {
+    @settle() catch e {
+      failure = report(e)
+      return Map.of(ids.keys(), id => (id, failure))
+    }
+
+    var appends = Map<VolumeNumber, Append>()
+    for id in ids {
+      if failures.has(id) { continue }
+      oldest = Index.holders(id).first() else continue
+      appends.get_or_insert(oldest, Append {}).add(:deletion(id), [])
+    }
+
+    if appends.is_empty() { return failures }
+    for id, failure in @commit(appends) { failures[id] = failure }
+  }
+}
+
 // Returns the group's open volume, or starts another if that's full, counting `pending`.
 fn Store.volume_for(edit self, group: Group, pending: Map<VolumeNumber, Append>) -> VolumeNumber {
   if @open_volumes.get(group) is some(open) {

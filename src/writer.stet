@@ -7,20 +7,21 @@ import ./store { Failure, Failures, File, Store }
 
 const max_batch_bytes = 8 << 20
 
-pub type Request = upload(File)
+pub type Request = upload(File) | delete(Uuid)
 pub type Reply = done | failed(Failure)
 
 pub shared port Requests = mailbox.Mailbox<Request, Reply>
 
-data Batch { files: List<File> = [], callers: List<(Ticket, Uuid)> = [], content_bytes: Size = 0 }
+data Batch {
+  files: List<File> = [],
+  content_bytes: Size = 0,
+  uploads: List<(Ticket, Uuid)> = [],
+  deletions: List<(Ticket, Uuid)> = [],
+}
 
 // Serves requests until it's canceled.
 pub fn run(edit store: Store) {
-  while mailbox.receive(Requests) is some(first) {
-    batch = gather(first)
-    failures = store.add_files(batch.files, _ => none)
-    reply_to(batch.callers, failures)
-  }
+  while mailbox.receive(Requests) is some(first) { write(edit store, gather(first)) }
 
   Requests.close()
 }
@@ -36,10 +37,21 @@ fn Batch.add(edit self, take call: (Ticket, Request)) {
   (ticket, request) = take call
   match take request {
     :upload(file) => {
-      @callers.push((ticket, file.header.id))
+      @uploads.push((ticket, file.header.id))
       @content_bytes += file.content.size
       @files.push(file)
     }
+    :delete(id) => @deletions.push((ticket, id))
+  }
+}
+
+fn write(edit store: Store, batch: Batch) {
+  if not batch.uploads.is_empty() {
+    reply_to(batch.uploads, store.add_files(batch.files, _ => none))
+  }
+
+  if not batch.deletions.is_empty() {
+    reply_to(batch.deletions, store.delete_files(Set.of(batch.deletions.map(((_, id)) => id))))
   }
 }
 
