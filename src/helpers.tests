@@ -1,5 +1,5 @@
 // What the scenes share.
-import server/scenarios { Reply, TestClient, as_user }
+import server/scenarios { Reply, TestClient, as_user, checkpoint }
 
 const client_token = "client-token-0123456789"
 
@@ -10,11 +10,16 @@ pub fn client() -> TestClient {
   as_user("app").with_header("authorization", "Bearer {client_token}")
 }
 
-pub fn try_upload(content: [u8]) -> Reply { client().call_with_bytes("POST", "/files", content) }
+pub fn server_time() -> Moment { Moment.from_ms(checkpoint().at) }
+
+pub fn try_upload(content: [u8], lifetime: Duration? = none) -> Reply {
+  query = if lifetime is some(span) { "?expires_at={server_time() + span}" } else { "" }
+  client().call_with_bytes("POST", "/files{query}", content)
+}
 
 // Returns the new file's id.
-pub fn upload(content: [u8]) -> Text {
-  reply = try_upload(content)
+pub fn upload(content: [u8], lifetime: Duration? = none) -> Text {
+  reply = try_upload(content, lifetime)
   expect reply.status() == 201
   reply.text_at("id")
 }

@@ -1,5 +1,5 @@
 // These tests run the real server on a simulated network, disk and clock.
-import server/scenarios { anonymous, power_loss, set_disk_fault, start }
+import server/scenarios { anonymous, move_clock, power_loss, set_disk_fault, start }
 import ./helpers { client, delete, download, try_upload, upload }
 
 with scenarios
@@ -73,6 +73,41 @@ test "a deletion can be repeated, even at the same time" {
     id = upload("tea")
     simulate(only: [], () => tasks.each_index(3, _ => delete(id)))
     delete(id)
+    expect download(id) is none
+  })
+}
+
+test "a file can be read until it expires, across restarts" {
+  with_server(() => {
+    (brief, lasting) = (upload("brief", 1h), upload("lasting"))
+    move_clock(59m)
+    power_loss()
+    start([])
+    expect download(brief) == "brief"
+
+    move_clock(1m)
+    expect download(brief) is none and download(lasting) == "lasting"
+  })
+}
+
+test "an expiry has to be a time in the future" {
+  with_server(() => {
+    for bad in ["2020-01-01T00:00:00Z", "tomorrow", "2030-02-30T00:00:00Z", ""] {
+      expect client().call_with_bytes("POST", "/files?expires_at={bad}", "tea").status() == 400
+    }
+
+    far = client().call_with_bytes("POST", "/files?expires_at=9999-12-31T23:59:59Z", "tea")
+    expect far.text_at("expires_at") == "9999-12-31T23:59:59.000Z"
+    expect download(far.text_at("id")) == "tea"
+  })
+}
+
+test "a file that's deleted after its expiry stays gone if the clock goes back" {
+  with_server(() => {
+    id = upload("tea", 1h)
+    move_clock(2h)
+    delete(id)
+    move_clock(-2h)
     expect download(id) is none
   })
 }

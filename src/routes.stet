@@ -12,7 +12,12 @@ import ./layout { FileHeader }
 import ./store { Failure, File }
 import ./writer { Requests }
 
-data Uploaded is Json { id: Uuid, size: Size }
+// An empty expiry is refused, since it would otherwise keep the file for good.
+data UploadOptions { expires_at: Moment? }
+UploadOptions is http.Query { null_is_none = false }
+
+data Uploaded { id: Uuid, size: Size, expires_at: Moment? }
+Uploaded is Json { writes_null = true }
 
 pub fn add_routes(edit router: http.Router<Text>) {
   router.health("/healthz", () => true)
@@ -24,10 +29,14 @@ pub fn add_routes(edit router: http.Router<Text>) {
   router.write("DELETE /files/:id", delete)
 }
 
-fn upload(_: SignedIn<Text>, body: http.Body) -> Created<Uploaded> {
-  header = FileHeader.of(uuid.v4(Random.bytes(16)), none, body.bytes)
+fn upload(_: SignedIn<Text>, options: UploadOptions, body: http.Body) -> Created<Uploaded> {
+  if options.expires_at is some(expiry) and expiry <= Clock.now() {
+    fail error.with_field(error.bad_request("must be in the future", code: "expired"), "expires_at")
+  }
+
+  header = FileHeader.of(uuid.v4(Random.bytes(16)), options.expires_at, body.bytes)
   change(:upload(File { header, content: body.bytes }))
-  Created(Uploaded { id: header.id, size: header.size })
+  Created(Uploaded { id: header.id, size: header.size, expires_at: header.expires_at })
 }
 
 fn download(_: SignedIn<Text>, id: Uuid) -> http.Response {

@@ -3,6 +3,7 @@
 
 import uuid { Uuid }
 import server/mailbox { Ticket }
+import ./grouping
 import ./store { Failure, Failures, File, Store }
 
 const max_batch_bytes = 8 << 20
@@ -47,7 +48,9 @@ fn Batch.add(edit self, take call: (Ticket, Request)) {
 
 fn write(edit store: Store, batch: Batch) {
   if not batch.uploads.is_empty() {
-    reply_to(batch.uploads, store.add_files(batch.files, _ => none))
+    now = Clock.now()
+    failures = store.add_files(batch.files, file => grouping.group_for(file.header.expires_at, now))
+    reply_to(batch.uploads, failures)
   }
 
   if not batch.deletions.is_empty() {
