@@ -3,11 +3,13 @@
 
 import uuid { Uuid }
 import ./layout { FileHeader, Group, Record }
-import ./volume { Slot, Volume }
+import ./volume { Slot, Usage, Volume }
 
 pub type VolumeNumber = Int where it >= 1
 
 pub data Location { volume: VolumeNumber, slot: Slot }
+
+pub data Summary { number: VolumeNumber, group: Group, size: Size, usage: Usage }
 
 pub port type Catalog {
   volumes: Map<VolumeNumber, Volume> = Map(),
@@ -46,6 +48,22 @@ pub fn Catalog.holders(self, id: Uuid) -> List<VolumeNumber> {
 }
 
 pub fn Catalog.size_of(self, number: VolumeNumber) -> Size { @volumes[number].size }
+
+// Describes every volume at one instant, lowest number first. It visits every file.
+pub fn Catalog.summaries(self, now: Moment) -> List<Summary> {
+  claim result.size == @volumes.size
+  claim every summary in result {
+    summary.size == @volumes[summary.number].size
+      and summary.usage.live_bytes + summary.usage.dead_bytes + summary.usage.bookkeeping_bytes
+        == summary.size
+  }
+
+  summaries = @volumes.map((number, volume) => {
+    Summary { number, group: volume.group, size: volume.size, usage: volume.usage(now) }
+  })
+
+  summaries.sorted_by(summary => summary.number)
+}
 
 pub fn Catalog.add_volume(edit self, number: VolumeNumber, group: Group) {
   if @volumes.has(number) { panic("a volume's number is used twice") }

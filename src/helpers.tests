@@ -1,13 +1,25 @@
 // What the scenes share.
-import server/scenarios { Reply, TestClient, as_user, checkpoint }
+import json { Json }
+import server/scenarios { Reply, TestClient, as_user, checkpoint, read_file_bytes }
 
+const data_folder = "data"
 const client_token = "client-token-0123456789"
+const operator_token = "operator-token-0123456789"
 
 // A volume fills up after about eight small files.
-pub const usual_settings: [Str] = ["CLIENT_TOKENS=app:{client_token}", "VOLUME_BYTES=400"]
+pub const usual_settings: [Str] = [
+  "CLIENT_TOKENS=app:{client_token}",
+  "OPERATOR_TOKENS=olga:{operator_token}",
+  "DATA={data_folder}",
+  "VOLUME_BYTES=400",
+]
 
 pub fn client() -> TestClient {
   as_user("app").with_header("authorization", "Bearer {client_token}")
+}
+
+pub fn operator() -> TestClient {
+  as_user("olga").with_header("authorization", "Bearer {operator_token}")
 }
 
 pub fn server_time() -> Moment { Moment.from_ms(checkpoint().at) }
@@ -33,3 +45,29 @@ pub fn download(id: Str) -> Text? {
 }
 
 pub fn delete(id: Str) { expect client().delete("/files/{id}").status() == 204 }
+
+pub data Listed is Json {
+  number: Int,
+  expires_by: Moment?,
+  size: Int,
+  live_files: Int,
+  live_bytes: Int,
+  dead_bytes: Int,
+  bookkeeping_bytes: Int,
+}
+
+pub fn volume_path(number: Int) -> Text { "{data_folder}/{number.zero_pad(8)}.vol" }
+
+// Lists the volumes, and checks that each one's bytes add up to the size of its file.
+pub fn volumes() -> List<Listed> {
+  listed = json.decode<List<Listed>>(operator().get("/volumes").json_at("volumes")) catch e {
+    panic("the list of volumes has the wrong shape")
+  }
+
+  for volume in listed {
+    expect volume.live_bytes + volume.dead_bytes + volume.bookkeeping_bytes == volume.size
+    expect read_file_bytes(volume_path(volume.number))?.size == volume.size
+  }
+
+  listed
+}

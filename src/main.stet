@@ -15,6 +15,17 @@ import ./store { Index, Store }
 import ./writer { Requests }
 
 const default_volume_size = 256 << 20
+const operator_role = 1
+
+data Tokens { clients: config.Tokens, operators: config.Tokens }
+
+fn sign_in(tokens: Tokens, request: http.SignInRequest) -> auth.SignIn<Text> {
+  if auth.verify_token(request.bearer(), tokens.operators) is some(proof) {
+    return auth.by_proof(proof, operator_role)
+  }
+
+  auth.by_token(request.bearer(), tokens.clients)
+}
 
 fn open_store(folder: VolumeFolder, volume_size: Size) -> (Store, Catalog) {
   store.open(folder, volume_size) catch e {
@@ -33,8 +44,12 @@ fn main() {
   port = settings.port("PORT") else 8080
   folder = VolumeFolder { path: settings.path("DATA") else "data" }
   volume_size = settings.int("VOLUME_BYTES", min: 100, max: 4 << 30) else default_volume_size
-  clients = config.tokens_from_env("CLIENT_TOKENS")
-  http_config = http.Config { max_body: 65_536 }
+  tokens = Tokens {
+    clients: config.tokens_from_env("CLIENT_TOKENS"),
+    operators: config.tokens_from_env("OPERATOR_TOKENS"),
+  }
+
+  http_config = http.Config { max_body: 65_536, staff_role: operator_role }
   http_config.validate(host)
 
   var (volumes, index) = open_store(folder, volume_size)
@@ -49,7 +64,7 @@ fn main() {
           host,
           port,
           http_config,
-          request => auth.by_token(request.bearer(), clients),
+          request => sign_in(tokens, request),
           http.coded_errors,
           routes.add_routes,
         ) catch e {

@@ -1,6 +1,9 @@
 // These tests run the real server on a simulated network, disk and clock.
-import server/scenarios { anonymous, move_clock, power_loss, set_disk_fault, start }
-import ./helpers { client, delete, download, try_upload, upload }
+import server/scenarios {
+  anonymous, kill, move_clock, power_loss, read_file_bytes, run_command, set_disk_fault, start,
+  write_file,
+}
+import ./helpers { client, delete, download, operator, try_upload, upload, volume_path, volumes }
 
 with scenarios
 
@@ -109,5 +112,71 @@ test "a file that's deleted after its expiry stays gone if the clock goes back" 
     delete(id)
     move_clock(-2h)
     expect download(id) is none
+  })
+}
+
+test "only an operator sees the volumes" {
+  with_server(() => {
+    expect anonymous().get("/volumes").status() == 401
+    expect client().get("/volumes").status() == 403
+    expect operator().get("/volumes").body == `{"volumes":[]}`
+  })
+}
+
+test "deleted and expired files count as dead, and a rebuild counts the same" {
+  with_server(() => {
+    _ = upload("kept")
+    delete(upload("deleted"))
+    _ = upload("brief", 30m)
+    expect volumes().map(volume => (volume.live_bytes, volume.dead_bytes)) == [(4, 7), (5, 0)]
+
+    move_clock(30m)
+    before = volumes()
+    expect before.map(volume => (volume.live_bytes, volume.dead_bytes)) == [(4, 7), (0, 5)]
+
+    power_loss()
+    start([])
+    expect volumes() == before
+  })
+}
+
+test "files that expire together share a volume, until it's full" {
+  with_server(() => {
+    for minutes in 1..=3 {
+      _ = upload("a".repeat(150), 10m * minutes)
+      _ = upload("b", 720h + 1m * minutes)
+      _ = upload("cc")
+    }
+
+    expect volumes().map(volume => volume.live_bytes) == [300, 3, 6, 150]
+    expect volumes()[0].expires_by == volumes()[3].expires_by and volumes()[2].expires_by is none
+  })
+}
+
+fn flip_byte(volume: Int, at: Int) {
+  var bytes = read_file_bytes(volume_path(volume)) else panic("there's no such volume")
+  bytes[at] ^= 1
+  write_file(volume_path(volume), bytes)
+}
+
+test "damaged content is never served, and doesn't affect other files" {
+  with_server(() => {
+    (damaged, intact) = (upload("damaged"), upload("intact"))
+    kill()
+    flip_byte(1, 32 + 37)
+    start([])
+    reply = client().get("/files/{damaged}")
+    expect reply.status() == 500 and reply.text_at("error") == "damaged"
+    expect download(intact) == "intact"
+  })
+}
+
+test "a damaged deletion stops the start, and doesn't revive its file" {
+  with_server(() => {
+    delete(upload("tea"))
+    kill()
+    flip_byte(1, 32 + 40 + 5)
+    result = run_command("")
+    expect result.exit_code == 4 and result.stderr.contains("volume 1 is damaged at byte 72")
   })
 }

@@ -4,12 +4,13 @@ import error
 import json { Json }
 import settings
 import uuid { Uuid }
-import server/http { Created, SignedIn }
+import server/http { Created, SignedIn, Staff }
 import server/mailbox
 import server/verbs { Verbs }
+import ./catalog { Summary }
 import ./disk { Damaged, VolumeFolder }
 import ./layout { FileHeader }
-import ./store { Failure, File }
+import ./store { Failure, File, Index }
 import ./writer { Requests }
 
 // An empty expiry is refused, since it would otherwise keep the file for good.
@@ -19,6 +20,20 @@ UploadOptions is http.Query { null_is_none = false }
 data Uploaded { id: Uuid, size: Size, expires_at: Moment? }
 Uploaded is Json { writes_null = true }
 
+data VolumeView {
+  number: Int,
+  expires_by: Moment?,
+  size: Size,
+  live_files: Size,
+  live_bytes: Size,
+  dead_bytes: Size,
+  bookkeeping_bytes: Size,
+}
+
+VolumeView is Json { writes_null = true }
+
+data VolumeList is Json { volumes: List<VolumeView> }
+
 pub fn add_routes(edit router: http.Router<Text>) {
   router.health("/healthz", () => true)
   router.with(http.Options { max_body: layout.max_content_size }, group => {
@@ -27,6 +42,7 @@ pub fn add_routes(edit router: http.Router<Text>) {
 
   router.read("GET /files/:id", download)
   router.write("DELETE /files/:id", delete)
+  router.with(http.Options { cpu: 10s }, group => group.read("GET /volumes", list_volumes))
 }
 
 fn upload(_: SignedIn<Text>, options: UploadOptions, body: http.Body) -> Created<Uploaded> {
@@ -50,6 +66,22 @@ fn download(_: SignedIn<Text>, id: Uuid) -> http.Response {
 
 // This succeeds for a file that's already gone, so a client can safely retry.
 fn delete(_: SignedIn<Text>, id: Uuid) { change(:delete(id)) }
+
+fn list_volumes(_: Staff<Text>) -> VolumeList {
+  VolumeList { volumes: Index.summaries(Clock.now()).map(view_of) }
+}
+
+fn view_of(summary: Summary) -> VolumeView {
+  VolumeView {
+    number: summary.number,
+    expires_by: summary.group,
+    size: summary.size,
+    live_files: summary.usage.live_files,
+    live_bytes: summary.usage.live_bytes,
+    dead_bytes: summary.usage.dead_bytes,
+    bookkeeping_bytes: summary.usage.bookkeeping_bytes,
+  }
+}
 
 // Returns once the change is durable.
 fn change(take request: writer.Request) {
