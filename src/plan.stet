@@ -1,0 +1,82 @@
+// Chooses the volumes that are worth compacting.
+
+import ./catalog { Summary, VolumeNumber }
+import ./layout { record_header_size, volume_header_size }
+
+type Gain = Size where it >= 1
+
+// Compacting the volume would copy `cost` bytes, and give back `gain`.
+pub data Candidate { number: VolumeNumber, cost: Size, gain: Gain }
+
+// Returns the volumes to compact, in the order to compact them.
+pub fn choose(volumes: [Summary], budget: Size) -> List<Candidate> {
+  claim result.sum(pick => pick.cost) <= budget
+
+  fill_budget(volumes.filter_map(candidate_for), budget)
+}
+
+// Returns none for a volume that has nothing to give back.
+fn candidate_for(volume: Summary) -> Candidate? {
+  usage = volume.usage
+  cost = usage.live_bytes + usage.live_files * record_header_size
+
+  // The survivors may need a new volume, whose header would cancel out this one's.
+  new_header = if usage.live_files > 0 { volume_header_size } else { 0 }
+  Candidate { number: volume.number, cost, gain: try Gain.of(volume.size - cost - new_header) }
+}
+
+// Whether `a` recovers more per byte moved than `b`. It multiplies, so that nothing is rounded and
+// a volume that costs nothing beats any that doesn't.
+fn is_better(a: Candidate, b: Candidate) -> Bool {
+  claim result == beats(a, b)
+
+  i128(a.gain) * i128(b.cost) > i128(b.gain) * i128(a.cost)
+}
+
+// Takes the candidates from best to worst, and passes over those that no longer fit.
+fn fill_budget(candidates: [Candidate], budget: Size) -> List<Candidate> {
+  claim result.sum(pick => pick.cost) <= budget
+  claim every pick in result { candidates.has(pick) }
+  claim every i in 0..result.size {
+    every j in 0..i { not beats(result[i], result[j]) }
+  }
+
+  // A volume is only left out if the picks that are at least as good left no room for it.
+  claim every left in candidates {
+    result.has(left) or left.cost + spent_ahead_of(left, result) > budget
+  }
+
+  // Space that can be had without copying is never left behind.
+  claim every free in candidates {
+    if free.cost == 0 { result.has(free) }
+  }
+
+  var ranked = copy candidates
+  ranked.sort_with(is_better)
+
+  var picks = List<Candidate>(), spent = 0
+  for at, candidate in ranked {
+    invariant spent == picks.sum(pick => pick.cost) and spent <= budget
+    invariant every pick in picks {
+      every i in at..ranked.size { not beats(ranked[i], pick) }
+    }
+
+    invariant every i in 0..at {
+      picks.has(ranked[i]) or ranked[i].cost + spent_ahead_of(ranked[i], picks) > budget
+    }
+
+    prove spent_ahead_of(candidate, picks) == spent
+    if candidate.cost <= budget - spent {
+      picks.push(candidate)
+      spent += candidate.cost
+    }
+  }
+
+  picks
+}
+
+spec fn beats(a: Candidate, b: Candidate) -> Bool { a.gain * b.cost > b.gain * a.cost }
+
+spec fn spent_ahead_of(candidate: Candidate, picks: [Candidate]) -> Int {
+  picks.sum(pick => if beats(candidate, pick) { 0 } else { pick.cost })
+}
