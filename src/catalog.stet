@@ -49,6 +49,8 @@ pub fn Catalog.holders(self, id: Uuid) -> List<VolumeNumber> {
 
 pub fn Catalog.size_of(self, number: VolumeNumber) -> Size { @volumes[number].size }
 
+pub fn Catalog.group_of(self, number: VolumeNumber) -> Group { @volumes[number].group }
+
 // Describes every volume at one instant, lowest number first. It visits every file.
 pub fn Catalog.summaries(self, now: Moment) -> List<Summary> {
   claim result.size == @volumes.size
@@ -65,9 +67,31 @@ pub fn Catalog.summaries(self, now: Moment) -> List<Summary> {
   summaries.sorted_by(summary => summary.number)
 }
 
+// Returns the files that have to leave a volume before it can go, in the order that it has them.
+pub fn Catalog.survivors(self, number: VolumeNumber, now: Moment) -> List<Uuid> {
+  files = @volumes[number].files
+  var found = files.filter_map((id, slot) => if slot.is_live(now) { (slot.at, id) } else { none })
+  found.sort_by_int(((at, _)) => at)
+  found.map(((_, id)) => id)
+}
+
 pub fn Catalog.add_volume(edit self, number: VolumeNumber, group: Group) {
   if @volumes.has(number) { panic("a volume's number is used twice") }
   @volumes[number] = Volume.new(group)
+}
+
+// Forgets a volume, unless it's still the home of a live file. Returns whether it did.
+pub fn Catalog.remove_volume(edit self, number: VolumeNumber, now: Moment) -> Bool {
+  claim result == (old @volumes)[number].files.values().all(slot => not slot.is_live(now))
+  claim result == not @volumes.has(number)
+
+  // No file is lost, and none appears.
+  claim every id: Uuid { @locate(id, now) == (old self).locate(id, now) }
+
+  if @volumes[number].files.any((_, slot) => slot.is_live(now)) { return false }
+  for id, _ in @volumes[number].files { @homes.swap_remove(id) }
+  @volumes.swap_remove(number)
+  true
 }
 
 // Takes in a record that's been committed at the end of a volume.

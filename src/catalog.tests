@@ -53,3 +53,16 @@ test "every copy that a rebuild would find has to be deleted" {
   catalog.apply(2, :deletion(id))
   expect catalog.holders(id).is_empty()
 }
+
+test "a volume is only removed once its files have moved or expired" {
+  var catalog = two_volumes()
+  catalog.apply(1, file(noon))
+  expect catalog.survivors(1, noon - 1s) == [id] and not catalog.remove_volume(1, noon - 1s)
+
+  catalog.apply(2, file(noon))
+  expect catalog.survivors(1, noon - 1s).is_empty() and catalog.remove_volume(1, noon - 1s)
+  expect catalog.locate(id, noon - 1s)?.volume == 2
+
+  expect catalog.remove_volume(2, noon)
+  expect catalog.locate(id, noon - 1s) is none and catalog.holders(id).is_empty()
+}

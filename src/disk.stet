@@ -76,6 +76,8 @@ fn commit(file: io.File, committed: Size) {
   file.sync()
 }
 
+pub fn VolumeFolder.remove(self, number: VolumeNumber) { io.remove(@path_of(number)) }
+
 pub fn VolumeFolder.open(self, number: VolumeNumber) -> Reader {
   Reader { number, file: io.open(@path_of(number)) }
 }

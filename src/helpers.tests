@@ -1,6 +1,6 @@
 // What the scenes share.
 import json { Json }
-import server/scenarios { Reply, TestClient, as_user, checkpoint, read_file_bytes }
+import server/scenarios { Reply, TestClient, as_user, checkpoint, read_file_bytes, write_file }
 
 const data_folder = "data"
 const client_token = "client-token-0123456789"
@@ -70,4 +70,33 @@ pub fn volumes() -> List<Listed> {
   }
 
   listed
+}
+
+pub fn total_size() -> Int { volumes().sum(volume => volume.size) }
+
+pub fn try_compact(budget: Int) -> Reply {
+  operator().post("/compactions", json.object().put("budget_bytes", budget).finish())
+}
+
+// Returns the report, once it's been checked against the budget and the disk.
+pub fn compact(budget: Int) -> Reply {
+  (before, size_before) = (volumes(), total_size())
+  report = try_compact(budget)
+  expect report.status() == 200
+  expect report.int_at("bytes_moved") <= budget
+  expect report.int_at("bytes_recovered") == size_before - total_size()
+
+  after = volumes()
+  for volume in before {
+    is_listed = after.any(kept => kept.number == volume.number)
+    expect is_listed == (read_file_bytes(volume_path(volume.number)) is not none)
+  }
+
+  report
+}
+
+pub fn flip_byte(volume: Int, at: Int) {
+  var bytes = read_file_bytes(volume_path(volume)) else panic("there's no such volume")
+  bytes[at] ^= 1
+  write_file(volume_path(volume), bytes)
 }

@@ -3,7 +3,7 @@ import server/scenarios {
   anonymous, kill, move_clock, power_loss, read_file_bytes, run_command, set_disk_fault, start,
   write_file,
 }
-import ./helpers { client, delete, download, operator, try_upload, upload, volume_path, volumes }
+import ./helpers { client, delete, download, operator, try_upload, upload, flip_byte, volumes }
 
 with scenarios
 
@@ -151,12 +151,6 @@ test "files that expire together share a volume, until it's full" {
     expect volumes().map(volume => volume.live_bytes) == [300, 3, 6, 150]
     expect volumes()[0].expires_by == volumes()[3].expires_by and volumes()[2].expires_by is none
   })
-}
-
-fn flip_byte(volume: Int, at: Int) {
-  var bytes = read_file_bytes(volume_path(volume)) else panic("there's no such volume")
-  bytes[at] ^= 1
-  write_file(volume_path(volume), bytes)
 }
 
 test "damaged content is never served, and doesn't affect other files" {

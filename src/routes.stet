@@ -8,6 +8,7 @@ import server/http { Created, SignedIn, Staff }
 import server/mailbox
 import server/verbs { Verbs }
 import ./catalog { Summary }
+import ./compaction { Report }
 import ./disk { Damaged, VolumeFolder }
 import ./layout { FileHeader }
 import ./store { Failure, File, Index }
@@ -34,6 +35,8 @@ VolumeView is Json { writes_null = true }
 
 data VolumeList is Json { volumes: List<VolumeView> }
 
+data Grant is Json { budget_bytes: Size }
+
 pub fn add_routes(edit router: http.Router<Text>) {
   router.health("/healthz", () => true)
   router.with(http.Options { max_body: layout.max_content_size }, group => {
@@ -43,6 +46,9 @@ pub fn add_routes(edit router: http.Router<Text>) {
   router.read("GET /files/:id", download)
   router.write("DELETE /files/:id", delete)
   router.with(http.Options { cpu: 10s }, group => group.read("GET /volumes", list_volumes))
+  router.with(http.Options { time_limit: forever }, group => {
+    group.write("POST /compactions", compact)
+  })
 }
 
 fn upload(_: SignedIn<Text>, options: UploadOptions, body: http.Body) -> Created<Uploaded> {
@@ -83,11 +89,21 @@ fn view_of(summary: Summary) -> VolumeView {
   }
 }
 
+fn compact(_: Staff<Text>, grant: Grant) -> Report {
+  match mailbox.call(Requests, :compact(grant.budget_bytes)) {
+    :compacted(report) => report
+    :already_compacting => fail error.conflict("a compaction is running", code: "compacting")
+    :failed(failure) => fail error_for(failure)
+    :done => panic("a compaction has a report")
+  }
+}
+
 // Returns once the change is durable.
 fn change(take request: writer.Request) {
   match mailbox.call(Requests, request) {
     :done => {}
     :failed(failure) => fail error_for(failure)
+    :compacted(_) | :already_compacting => panic("only a compaction gets this reply")
   }
 }
 

@@ -26,9 +26,12 @@ pub type Store {
   lock: io.Lock,
   // The volume that takes each group's files. It's always the group's newest.
   open_volumes: Map<Group, VolumeNumber> = Map(),
-  next_number: VolumeNumber = 1,
+  pub readonly next_number: VolumeNumber = 1,
   // Volumes whose files may differ from what the index says. Nothing is written until they don't.
   unsettled: Set<VolumeNumber> = Set(),
+  // Volumes that have left the index, and may still be on the disk with old copies that a deletion
+  // would miss. Nothing is written until they've gone, either.
+  to_remove: Set<VolumeNumber> = Set(),
   is_folder_synced: Bool = false,
 }
 
@@ -78,6 +81,11 @@ pub fn Store.settle(edit self) {
     @unsettled.swap_remove(number)
   }
 
+  for number in @to_remove.keys() {
+    @folder.remove(number)
+    @to_remove.swap_remove(number)
+  }
+
   if not @is_folder_synced {
     io.sync(@folder.path)
     @is_folder_synced = true
@@ -122,6 +130,21 @@ pub fn Store.delete_files(edit self, ids: Set<Uuid>) -> Failures {
     if appends.is_empty() { return failures }
     for id, failure in @commit(appends) { failures[id] = failure }
   }
+}
+
+// Stops these volumes from taking any more files.
+pub fn Store.close_volumes(edit self, numbers: Set<VolumeNumber>) {
+  @open_volumes.retain((_, number) => not numbers.has(number))
+}
+
+// Removes a closed volume, unless it's still the home of a live file. Returns whether it did.
+pub fn Store.remove_volume(edit self, number: VolumeNumber, now: Moment) -> Bool {
+  // The newer copies of its files have to be durable, and after a restart they may not be yet.
+  @settle()
+  if not Index.remove_volume(number, now) { return false }
+  @to_remove.add(number)
+  @settle()
+  true
 }
 
 // Returns the group's open volume, or starts another if that's full, counting `pending`.

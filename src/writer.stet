@@ -1,15 +1,17 @@
 // The task that owns the store. It takes all the requests that are waiting as one batch, so that
-// they share their syncs.
+// they share their syncs. A compaction gets one step between each batch and the next.
 
+import tasks
 import uuid { Uuid }
 import server/mailbox { Ticket }
+import ./compaction { Compaction, Report }
 import ./grouping
 import ./store { Failure, Failures, File, Store }
 
 const max_batch_bytes = 8 << 20
 
-pub type Request = upload(File) | delete(Uuid)
-pub type Reply = done | failed(Failure)
+pub type Request = upload(File) | delete(Uuid) | compact(budget: Size)
+pub type Reply = done | compacted(Report) | already_compacting | failed(Failure)
 
 pub shared port Requests = mailbox.Mailbox<Request, Reply>
 
@@ -18,20 +20,41 @@ data Batch {
   content_bytes: Size = 0,
   uploads: List<(Ticket, Uuid)> = [],
   deletions: List<(Ticket, Uuid)> = [],
+  budgets: List<(Ticket, Size)> = [],
 }
+
+data Running { caller: Ticket, compaction: Compaction }
 
 // Serves requests until it's canceled.
 pub fn run(edit store: Store) {
-  while mailbox.receive(Requests) is some(first) { write(edit store, gather(first)) }
+  var running: Running? = none
+  while tasks.yield_now() {
+    var batch = Batch {}
+    if running is none { batch.add(mailbox.receive(Requests) else break) }
+    while batch.content_bytes < max_batch_bytes { batch.add(Requests.try_receive() else break) }
+    write(edit store, batch)
+
+    for (caller, budget) in batch.budgets {
+      if running is none {
+        running = Running { caller, compaction: Compaction.start(edit store, budget, Clock.now()) }
+      } else {
+        Requests.reply(caller, :already_compacting)
+      }
+    }
+
+    if edit running is some(job) and advance(edit job.compaction, edit store) is some(reply) {
+      Requests.reply(job.caller, reply)
+      running = none
+    }
+  }
 
   Requests.close()
 }
 
-fn gather(take first: (Ticket, Request)) -> Batch {
-  var batch = Batch {}
-  batch.add(first)
-  while batch.content_bytes < max_batch_bytes { batch.add(Requests.try_receive() else break) }
-  batch
+// Returns the operator's reply, if this step was the compaction's last.
+fn advance(edit compaction: Compaction, edit store: Store) -> Reply? {
+  compaction.step(edit store) catch failure { return :failed(failure) }
+  if compaction.is_finished() { :compacted(compaction.report) } else { none }
 }
 
 fn Batch.add(edit self, take call: (Ticket, Request)) {
@@ -43,6 +66,7 @@ fn Batch.add(edit self, take call: (Ticket, Request)) {
       @files.push(file)
     }
     :delete(id) => @deletions.push((ticket, id))
+    :compact(budget) => @budgets.push((ticket, budget))
   }
 }
 

@@ -1,0 +1,104 @@
+import tasks
+import server/scenarios { kill, move_clock, power_loss, set_disk_fault, start }
+import ./helpers {
+  client, compact, delete, download, flip_byte, operator, try_compact, upload, volumes,
+}
+import ./main
+
+with scenarios
+
+fn with_server(scene: fn()) {
+  scenarios.run(main.main, settings: helpers.usual_settings, scene)
+}
+
+// Each record has 100 bytes, so four fill a volume.
+fn content(number: Int) -> Text { number.zero_pad(63) }
+
+fn upload_many(count: Int) -> List<Text> {
+  List.filled_by(count, number => upload(content(number)))
+}
+
+test "the budget goes to the volumes that recover the most per byte" {
+  with_server(() => {
+    ids = upload_many(12)
+    deleted = [0, 4, 5, 6, 8, 9]  // The volumes keep three, one and two files.
+    for number in deleted { delete(ids[number]) }
+
+    expect compact(99).json_at("volumes_removed") == "[]"
+    expect compact(599).body
+      == `{"volumes_removed":[2,3],"files_moved":3,"bytes_moved":300,"bytes_recovered":717,"damaged_files":[]}`
+    expect compact(300).json_at("volumes_removed") == "[1]"
+    expect compact(1_000_000).int_at("bytes_moved") == 0
+
+    power_loss()
+    start([])
+    for number, id in ids {
+      expect download(id) == if deleted.has(number) { none } else { content(number) }
+    }
+  })
+}
+
+test "a volume whose files have all expired goes for nothing" {
+  with_server(() => {
+    _ = upload("brief", 30m)
+    kept = upload("kept")
+    expect compact(0).json_at("volumes_removed") == "[]"
+
+    move_clock(30m)
+    expect compact(0).json_at("volumes_removed") == "[1]"
+    expect download(kept) == "kept"
+  })
+}
+
+test "a survivor keeps its expiry and its group" {
+  with_server(() => {
+    survivor = upload("survivor", 30m)
+    delete(upload("deleted", 30m))
+    group = volumes()[0].expires_by
+    expect compact(1000).int_at("files_moved") == 1
+    expect volumes().map(volume => volume.expires_by) == [group]
+    expect download(survivor) == "survivor"
+
+    move_clock(30m)
+    expect download(survivor) is none
+  })
+}
+
+test "a damaged file keeps its volume until it's deleted" {
+  with_server(() => {
+    ids = upload_many(4)
+    delete(ids[3])
+    flip_byte(1, 32 + 37)
+    report = compact(1000)
+    expect report.text_at("damaged_files.0") == ids[0] and report.json_at("volumes_removed") == "[]"
+    expect download(ids[1]) == content(1)
+
+    // The others now have two copies each, and removing the newer volume mustn't revive one.
+    delete(ids[1])
+    delete(ids[2])
+    expect compact(0).json_at("volumes_removed") == "[2]"
+    kill()
+    start([])
+    expect download(ids[1]) is none and download(ids[2]) is none
+
+    delete(ids[0])
+    expect compact(0).json_at("volumes_removed") == "[1]" and volumes().is_empty()
+  })
+}
+
+test "only an operator compacts, with a budget that makes sense" {
+  with_server(() => {
+    expect client().post("/compactions", `{"budget_bytes":1}`).status() == 403
+    for bad in [`{}`, `{"budget_bytes":-1}`, `{"budget_bytes":1.5}`] {
+      expect operator().post("/compactions", bad).status() == 400
+    }
+  })
+}
+
+test "one compaction runs at a time" {
+  with_server(() => {
+    delete(upload_many(4)[0])
+    set_disk_fault(:slow(1s))
+    expect tasks.map_index(2, _ => try_compact(1000).status()).sorted() == [200, 409]
+  })
+}
