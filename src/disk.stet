@@ -76,6 +76,9 @@ fn commit(file: io.File, committed: Size) {
   file.sync()
 }
 
+// The size of a volume's file, including anything that lies past its mark.
+pub fn VolumeFolder.size_of(self, number: VolumeNumber) -> Size { io.open(@path_of(number)).size() }
+
 pub fn VolumeFolder.remove(self, number: VolumeNumber) { io.remove(@path_of(number)) }
 
 pub fn VolumeFolder.open(self, number: VolumeNumber) -> Reader {

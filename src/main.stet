@@ -54,9 +54,7 @@ fn main() {
 
   var (volumes, index) = open_store(folder, volume_size)
   with Index = take index, Requests = mailbox.new(), settings.Given = settings.give(folder) {
-    // Downloads still work on a disk that can't be written.
-    volumes.settle() catch e { _ = store.report(e) }
-
+    volumes.try_to_settle()
     (_, failure) = tasks.race(
       () => writer.run(edit volumes),
       () => {

@@ -50,6 +50,7 @@ test "a failing disk refuses uploads, and they work again when it does" {
     set_disk_fault(if is_full { :full } else { :error })
     expect try_upload("lost").status() == if is_full { 507 } else { 500 }
     expect download(first) == "first"
+    expect volumes().map(volume => volume.live_files) == [1]
 
     set_disk_fault(:ok)
     second = upload("second")

@@ -11,7 +11,7 @@ import ./catalog { Summary }
 import ./compaction { Report }
 import ./disk { Damaged, VolumeFolder }
 import ./layout { FileHeader }
-import ./store { Failure, File, Index }
+import ./store { File }
 import ./writer { Requests }
 
 // An empty expiry is refused, since it would otherwise keep the file for good.
@@ -45,7 +45,7 @@ pub fn add_routes(edit router: http.Router<Text>) {
 
   router.read("GET /files/:id", download)
   router.write("DELETE /files/:id", delete)
-  router.with(http.Options { cpu: 10s }, group => group.read("GET /volumes", list_volumes))
+  router.read("GET /volumes", list_volumes)
   router.with(http.Options { time_limit: forever }, group => {
     group.write("POST /compactions", compact)
   })
@@ -57,7 +57,7 @@ fn upload(_: SignedIn<Text>, options: UploadOptions, body: http.Body) -> Created
   }
 
   header = FileHeader.of(uuid.v4(Random.bytes(16)), options.expires_at, body.bytes)
-  change(:upload(File { header, content: body.bytes }))
+  _ = ask(:upload(File { header, content: body.bytes }))
   Created(Uploaded { id: header.id, size: header.size, expires_at: header.expires_at })
 }
 
@@ -71,10 +71,11 @@ fn download(_: SignedIn<Text>, id: Uuid) -> http.Response {
 }
 
 // This succeeds for a file that's already gone, so a client can safely retry.
-fn delete(_: SignedIn<Text>, id: Uuid) { change(:delete(id)) }
+fn delete(_: SignedIn<Text>, id: Uuid) { _ = ask(:delete(id)) }
 
 fn list_volumes(_: Staff<Text>) -> VolumeList {
-  VolumeList { volumes: Index.summaries(Clock.now()).map(view_of) }
+  :listed(summaries) = ask(:list_volumes) else panic("a listing has the volumes")
+  VolumeList { volumes: summaries.map(view_of) }
 }
 
 fn view_of(summary: Summary) -> VolumeView {
@@ -90,26 +91,18 @@ fn view_of(summary: Summary) -> VolumeView {
 }
 
 fn compact(_: Staff<Text>, grant: Grant) -> Report {
-  match mailbox.call(Requests, :compact(grant.budget_bytes)) {
-    :compacted(report) => report
+  :compacted(report) = ask(:compact(grant.budget_bytes)) else panic("a compaction has a report")
+  report
+}
+
+// Has the writer carry out a request, and fails if it couldn't. A change is durable by then.
+fn ask(take request: writer.Request) -> writer.Reply {
+  is_read_only = request is :list_volumes
+  reply = mailbox.call(Requests, request, is_read_only)
+  match reply {
+    :done | :listed(_) | :compacted(_) => reply
     :already_compacting => fail error.conflict("a compaction is running", code: "compacting")
-    :failed(failure) => fail error_for(failure)
-    :done => panic("a compaction has a report")
-  }
-}
-
-// Returns once the change is durable.
-fn change(take request: writer.Request) {
-  match mailbox.call(Requests, request) {
-    :done => {}
-    :failed(failure) => fail error_for(failure)
-    :compacted(_) | :already_compacting => panic("only a compaction gets this reply")
-  }
-}
-
-fn error_for(failure: Failure) -> error.Error {
-  match failure {
-    :disk_full => error.new(507, "the disk is full", code: "disk_full")
-    :disk_failed => error.new(500, "the disk failed", code: "disk_failed")
+    :failed(:disk_full) => fail error.new(507, "the disk is full", code: "disk_full")
+    :failed(:disk_failed) => fail error.new(500, "the disk failed", code: "disk_failed")
   }
 }

@@ -5,7 +5,7 @@ import file_changes
 import io
 import tasks
 import uuid { Uuid }
-import ./catalog { Catalog, VolumeNumber }
+import ./catalog { Catalog, Summary, VolumeNumber }
 import ./disk { VolumeFolder }
 import ./layout { FileHeader, Group, Record }
 
@@ -75,7 +75,7 @@ pub fn read(folder: VolumeFolder, id: Uuid, now: Moment) -> List<u8>? {
 }
 
 // Makes the disk durably agree with the index.
-pub fn Store.settle(edit self) {
+fn Store.settle(edit self) {
   for number in @unsettled.keys() {
     @folder.settle(number, Index.size_of(number))
     @unsettled.swap_remove(number)
@@ -90,6 +90,27 @@ pub fn Store.settle(edit self) {
     io.sync(@folder.path)
     @is_folder_synced = true
   }
+}
+
+// If this fails, reads still work, and the next change tries again.
+pub fn Store.try_to_settle(edit self) {
+  @settle() catch e { _ = report(e) }
+}
+
+// Describes every volume as it is on the disk. What a failed write has left in one, and can't be
+// cut off yet, counts as bookkeeping.
+pub fn Store.summaries(edit self, now: Moment) -> List<Summary> {
+  @try_to_settle()
+  var summaries = Index.summaries(now)
+  for edit summary in summaries {
+    if not @unsettled.has(summary.number) { continue }
+    stray_bytes = Size.of(@folder.size_of(summary.number) - summary.size)
+      else fail io.error(@folder.path, :changed)
+    summary.size += stray_bytes
+    summary.usage.bookkeeping_bytes += stray_bytes
+  }
+
+  summaries
 }
 
 // Appends each file to the open volume of its group.
@@ -173,7 +194,7 @@ fn Store.commit(edit self, take appends: Map<VolumeNumber, Append>) -> Failures 
     for record in entry.value.records { failures[record.id()] = failure }
   }
 
-  @settle() catch e { _ = report(e) }  // If this fails too, the next change tries again.
+  @try_to_settle()
   failures
 }
 

@@ -4,14 +4,21 @@
 import tasks
 import uuid { Uuid }
 import server/mailbox { Ticket }
+import ./catalog { Summary }
 import ./compaction { Compaction, Report }
 import ./grouping
-import ./store { Failure, Failures, File, Store }
+import ./store { Failure, Failures, File, Store, report }
 
 const max_batch_bytes = 8 << 20
 
-pub type Request = upload(File) | delete(Uuid) | compact(budget: Size)
-pub type Reply = done | compacted(Report) | already_compacting | failed(Failure)
+pub type Request = upload(File) | delete(Uuid) | list_volumes | compact(budget: Size)
+
+pub type Reply =
+  | done
+  | listed(List<Summary>)
+  | compacted(Report)
+  | already_compacting
+  | failed(Failure)
 
 pub shared port Requests = mailbox.Mailbox<Request, Reply>
 
@@ -20,6 +27,7 @@ data Batch {
   content_bytes: Size = 0,
   uploads: List<(Ticket, Uuid)> = [],
   deletions: List<(Ticket, Uuid)> = [],
+  listings: List<Ticket> = [],
   budgets: List<(Ticket, Size)> = [],
 }
 
@@ -33,6 +41,7 @@ pub fn run(edit store: Store) {
     if running is none { batch.add(mailbox.receive(Requests) else break) }
     while batch.content_bytes < max_batch_bytes { batch.add(Requests.try_receive() else break) }
     write(edit store, batch)
+    for caller in batch.listings { Requests.reply(caller, list_volumes(edit store)) }
 
     for (caller, budget) in batch.budgets {
       if running is none {
@@ -66,6 +75,7 @@ fn Batch.add(edit self, take call: (Ticket, Request)) {
       @files.push(file)
     }
     :delete(id) => @deletions.push((ticket, id))
+    :list_volumes => @listings.push(ticket)
     :compact(budget) => @budgets.push((ticket, budget))
   }
 }
@@ -80,6 +90,10 @@ fn write(edit store: Store, batch: Batch) {
   if not batch.deletions.is_empty() {
     reply_to(batch.deletions, store.delete_files(Set.of(batch.deletions.map(((_, id)) => id))))
   }
+}
+
+fn list_volumes(edit store: Store) -> Reply {
+  :listed(store.summaries(Clock.now()) catch e { return :failed(report(e)) })
 }
 
 fn reply_to(callers: [(Ticket, Uuid)], failures: Failures) {
