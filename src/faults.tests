@@ -1,0 +1,151 @@
+// Crashes, power cuts, disk faults and races, at every write that the server makes.
+import tasks
+import server/scenarios { kill, power_loss, set_disk_fault, start, wait, wait_for }
+import ./helpers {
+  client, compact, delete, download, operator, try_compact, try_upload, upload, volumes,
+}
+import ./main
+
+with scenarios
+
+fn with_server(scene: fn()) {
+  scenarios.run(main.main, settings: helpers.usual_settings, scene)
+}
+
+// Each record has 100 bytes, so four fill a volume, and a compaction moves one at each step.
+fn content(number: Int) -> Text { number.zero_pad(63) }
+
+// Fills two volumes, and deletes the first file in each.
+fn upload_with_holes() -> List<Text> {
+  ids = List.filled_by(8, number => upload(content(number)))
+  delete(ids[0])
+  delete(ids[4])
+  ids
+}
+
+fn expect_files(ids: [Text], deleted: [Int]) {
+  for number, id in ids {
+    expect download(id) == if deleted.has(number) { none } else { content(number) }
+  }
+}
+
+fn restart_after_power_loss() {
+  power_loss()
+  start([])
+}
+
+test "whatever fails, an acknowledged upload or deletion lasts" {
+  set_time_limit(120s)
+  with_server(() => {
+    ids = List.filled_by(3, number => upload(content(number)))
+
+    // The first reaches new blocks of the disk, and the second starts a new volume.
+    large = "x".repeat(9000)
+    replies = simulate(() => {
+      [try_upload(large), try_upload("small"), client().delete("/files/{ids[0]}")]
+    })
+
+    later = upload("later")
+    is_deleted = download(ids[0]) is none
+    expect is_deleted or replies[2].end is not :status(204)
+
+    restart_after_power_loss()
+    expect_files(ids, if is_deleted { [0] } else { [] })
+    expect download(later) == "later"
+    if replies[0].end is :status(201) { expect download(replies[0].text_at("id")) == large }
+    if replies[1].end is :status(201) { expect download(replies[1].text_at("id")) == "small" }
+    _ = volumes()
+  })
+}
+
+test "wherever a compaction is interrupted, no file changes, and the next one finishes the job" {
+  set_time_limit(120s)
+  with_server(() => {
+    ids = upload_with_holes()
+    _ = simulate(() => try_compact(600))
+    expect_files(ids, [0, 4])
+
+    _ = compact(600)
+    restart_after_power_loss()
+    expect_files(ids, [0, 4])
+    expect volumes().sum(volume => volume.live_files) == 6
+    expect volumes().all(volume => volume.dead_bytes == 0)
+  })
+}
+
+test "files that are deleted after an interrupted compaction stay deleted" {
+  set_time_limit(120s)
+  with_server(() => {
+    ids = upload_with_holes()
+    _ = simulate(() => try_compact(300))
+
+    // This leaves one survivor, which pins the old volume, and frees the new one.
+    delete(ids[1])
+    delete(ids[2])
+    _ = compact(0)
+    restart_after_power_loss()
+    expect_files(ids, [0, 1, 2, 4])
+  })
+}
+
+test "whatever fails, deleting a file with two copies leaves it readable or gone for good" {
+  set_time_limit(120s)
+  with_server(() => {
+    ids = upload_with_holes()
+    set_disk_fault(:slow(1s))
+    tasks.all(
+      () => _ = try_compact(300),
+      () => {
+        wait_for(20s, () => operator().get("/volumes").contains(`"live_files":2`))
+        kill()
+      },
+    )
+
+    set_disk_fault(:ok)
+    start([])
+    expect volumes().map(volume => volume.live_files) == [2, 3, 1]
+
+    reply = simulate(() => client().delete("/files/{ids[1]}"))
+    _ = compact(0)
+    is_deleted = download(ids[1]) is none
+    expect is_deleted or reply.end is not :status(204)
+
+    restart_after_power_loss()
+    expect_files(ids, if is_deleted { [0, 1, 4] } else { [0, 4] })
+  })
+}
+
+test "uploads, downloads and deletions go on during a compaction" {
+  set_time_limit(120s)
+  with_server(() => {
+    ids = upload_with_holes()
+    set_disk_fault(:slow(10ms))
+    delay = 25ms * each(0..8)
+    (report, added, _, _) = simulate(
+      only: [],
+      () => tasks.all(
+        () => try_compact(600),
+        () => {
+          wait(delay)
+          upload("added")
+        },
+        () => for number in [3, 5] {
+          wait(delay)
+          delete(ids[number])
+        },
+        () => for number in [1, 2, 6, 7] {
+          wait(delay / 2)
+          expect download(ids[number]) == content(number)
+        },
+      ),
+    )
+
+    expect report.status() == 200 and report.int_at("bytes_moved") <= 600
+    expect report.int_at("volumes_removed.size") == 2
+    before = volumes()
+    restart_after_power_loss()
+    expect volumes() == before
+    expect_files(ids, [0, 3, 4, 5])
+    expect download(added) == "added"
+  })
+}
