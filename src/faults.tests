@@ -29,6 +29,11 @@ fn expect_files(ids: [Text], deleted: [Int]) {
   }
 }
 
+fn compact_with_faults(budget: Int) {
+  _ = simulate(() => try_compact(budget))
+  wait(10s)  // If only the operator's connection was lost, the compaction is still running.
+}
+
 fn restart_after_power_loss() {
   power_loss()
   start([])
@@ -62,7 +67,7 @@ test "wherever a compaction is interrupted, no file changes, and the next one fi
   set_time_limit(120s)
   with_server(() => {
     ids = upload_with_holes()
-    _ = simulate(() => try_compact(600))
+    compact_with_faults(600)
     expect_files(ids, [0, 4])
 
     _ = compact(600)
@@ -77,7 +82,7 @@ test "files that are deleted after an interrupted compaction stay deleted" {
   set_time_limit(120s)
   with_server(() => {
     ids = upload_with_holes()
-    _ = simulate(() => try_compact(300))
+    compact_with_faults(300)
 
     // This leaves one survivor, which pins the old volume, and frees the new one.
     delete(ids[1])
