@@ -47,6 +47,9 @@ pub fn Catalog.holders(self, id: Uuid) -> List<VolumeNumber> {
   numbers.sorted()
 }
 
+// This includes the files that have expired, until their volumes are removed.
+pub fn Catalog.file_count(self) -> Size { @homes.size }
+
 pub fn Catalog.size_of(self, number: VolumeNumber) -> Size { @volumes[number].size }
 
 pub fn Catalog.group_of(self, number: VolumeNumber) -> Group { @volumes[number].group }

@@ -1,9 +1,11 @@
 // These tests run the real server on a simulated network, disk and clock.
 import server/scenarios {
-  anonymous, kill, move_clock, power_loss, read_file_bytes, run_command, set_disk_fault, start,
-  write_file,
+  anonymous, kill, main_host, move_clock, power_loss, read_file_bytes, run_command, set_disk_fault,
+  start, write_file,
 }
-import ./helpers { client, delete, download, operator, try_upload, upload, flip_byte, volumes }
+import ./helpers {
+  client, compact, delete, download, operator, try_upload, upload, flip_byte, volumes,
+}
 
 with scenarios
 
@@ -173,5 +175,18 @@ test "a damaged deletion stops the start, and doesn't revive its file" {
     flip_byte(1, 32 + 40 + 5)
     result = run_command("")
     expect result.exit_code == 4 and result.stderr.contains("volume 1 is damaged at byte 72")
+  })
+}
+
+test "uploads stop while there's still room to delete and compact" {
+  with_server(() => {
+    (kept, large) = (upload("kept"), upload("x".repeat(10_000)))
+    main_host().edit_disk(disk => disk.free_bytes = 2 * (400 + (4 << 20)))
+    refusal = try_upload("tea")
+    expect refusal.status() == 507 and refusal.text_at("error") == "disk_full"
+
+    delete(large)
+    expect compact(100).int_at("files_moved") == 1
+    expect download(upload("tea")) == "tea" and download(kept) == "kept"
   })
 }

@@ -103,6 +103,7 @@ fn ask(take request: writer.Request) -> writer.Reply {
     :done | :listed(_) | :compacted(_) => reply
     :already_compacting => fail error.conflict("a compaction is running", code: "compacting")
     :failed(:disk_full) => fail error.new(507, "the disk is full", code: "disk_full")
+    :failed(:index_full) => fail error.new(507, "the index has filled memory", code: "index_full")
     :failed(:disk_failed) => fail error.new(500, "the disk failed", code: "disk_failed")
   }
 }

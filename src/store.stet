@@ -3,18 +3,23 @@
 
 import file_changes
 import io
+import runtime
 import tasks
 import uuid { Uuid }
 import ./catalog { Catalog, Summary, VolumeNumber }
 import ./disk { VolumeFolder }
+import ./grouping
 import ./layout { FileHeader, Group, Record }
+
+// The memory for each file that the index may need at once, when its largest table grows.
+const index_growth_per_file = 64
 
 pub shared port Index = Catalog
 
 pub data File { header: FileHeader, content: List<u8> }
 
 // Why a change wasn't acknowledged. The log has the details.
-pub type Failure = disk_full | disk_failed
+pub type Failure = disk_full | disk_failed | index_full
 
 // The files for which a change failed. It was made for all the others.
 pub type Failures = Map<Uuid, Failure>
@@ -113,6 +118,27 @@ pub fn Store.summaries(edit self, now: Moment) -> List<Summary> {
   summaries
 }
 
+// Stores new files, unless that would use up the room that deletions and compactions need.
+pub fn Store.upload(edit self, files: [File], now: Moment) -> Failures {
+  needed = files.sum(file => Record.file(file.header).size()) + @reserved_space()
+
+  // A disk that can't say how much is free is written until it's full.
+  if Disk.free_space(@lock.file) is :ok(free) and free < needed {
+    return fail_all(files, :disk_full)
+  }
+
+  _memory = runtime.reserve((Index.file_count() + files.size) * index_growth_per_file)
+    else return fail_all(files, :index_full)
+  @add_files(files, file => grouping.group_for(file.header.expires_at, now))
+}
+
+// One volume's worth is for its survivors, and the other is for deletions.
+fn Store.reserved_space(self) -> Size { 2 * (@volume_size + layout.max_content_size) }
+
+fn fail_all(files: [File], failure: Failure) -> Failures {
+  Map.of(files, file => (file.header.id, failure))
+}
+
 // Appends each file to the open volume of its group.
 pub fn Store.add_files(edit self, files: [File], group_of: fn(File) -> Group) -> Failures {
   var appends = Map<VolumeNumber, Append>()
@@ -123,8 +149,7 @@ pub fn Store.add_files(edit self, files: [File], group_of: fn(File) -> Group) ->
       appends.get_or_insert(number, Append {}).add(:file(file.header), file.content)
     }
   } catch e {
-    failure = report(e)
-    return Map.of(files, file => (file.header.id, failure))
+    return fail_all(files, report(e))
   }
 
   @commit(appends)

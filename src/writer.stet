@@ -6,7 +6,6 @@ import uuid { Uuid }
 import server/mailbox { Ticket }
 import ./catalog { Summary }
 import ./compaction { Compaction, Report }
-import ./grouping
 import ./store { Failure, Failures, File, Store, report }
 
 const max_batch_bytes = 8 << 20
@@ -82,9 +81,7 @@ fn Batch.add(edit self, take call: (Ticket, Request)) {
 
 fn write(edit store: Store, batch: Batch) {
   if not batch.uploads.is_empty() {
-    now = Clock.now()
-    failures = store.add_files(batch.files, file => grouping.group_for(file.header.expires_at, now))
-    reply_to(batch.uploads, failures)
+    reply_to(batch.uploads, store.upload(batch.files, Clock.now()))
   }
 
   if not batch.deletions.is_empty() {
