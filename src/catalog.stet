@@ -35,8 +35,9 @@ pub fn Catalog.locate(self, id: Uuid, now: Moment) -> Location? {
 // Returns the volumes in which a rebuild would find the file, oldest first. There are several only
 // while a compaction is moving it, or after one was interrupted.
 pub fn Catalog.holders(self, id: Uuid) -> List<VolumeNumber> {
-  claim every number, volume in @volumes {
-    result.has(number) == (volume.files.has(id) or volume.moved.has(id))
+  claim every number, volume in @volumes { result.has(number) == volume.holds(id) }
+  claim every now: Moment {
+    if result.is_empty() { @locate(id, now) is none }
   }
 
   home = @homes.get(id)
@@ -99,6 +100,38 @@ pub fn Catalog.remove_volume(edit self, number: VolumeNumber, now: Moment) -> Bo
 
 // Takes in a record that's been committed at the end of a volume.
 pub fn Catalog.apply(edit self, number: VolumeNumber, record: Record) {
+  claim @volumes[number].size == (old @volumes)[number].size + record.size()
+
+  // A record never affects another file.
+  claim every id: Uuid {
+    every now: Moment {
+      id == record.id() or @locate(id, now) == (old self).locate(id, now)
+    }
+  }
+
+  // A file is found where its record was written, for as long as it's live.
+  claim if record is :file(header) {
+    every now: Moment {
+      if header.expires_at is some(expiry) and expiry <= now {
+        @locate(header.id, now) is none
+      } else {
+        @locate(header.id, now) is some(found)
+          and found.volume == number
+          and found.slot.at == (old @volumes)[number].size
+          and found.slot.size == header.size
+      }
+    }
+  }
+
+  // Moving a file doesn't lose track of the copy that it leaves behind.
+  claim if record is :file(header) {
+    every other, volume in old @volumes {
+      if volume.holds(header.id) { @volumes[other].holds(header.id) }
+    }
+  }
+
+  claim if record is :deletion(id) { not @volumes[number].holds(id) }
+
   match record {
     :file(header) => @add_file(number, header)
     :deletion(id) => @add_deletion(number, id)

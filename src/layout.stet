@@ -139,3 +139,9 @@ fn with_checksum(take bytes: List<u8>) -> List<u8> {
 fn has_checksum(bytes: [u8], size: Size) -> Bool {
   4 <= size <= bytes.size and bytes.be32(size - 4) == crc.crc32c(0, bytes[..size - 4])
 }
+
+pub proof fn records_read_back(record: Record) { claim decode_record(record.encode()) == record }
+
+pub proof fn marks_read_back(committed: Size) {
+  claim decode_mark(encode_mark(committed)) == committed
+}

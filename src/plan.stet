@@ -17,6 +17,15 @@ pub fn choose(volumes: [Summary], budget: Size) -> List<Candidate> {
 
 // Returns none for a volume that has nothing to give back.
 fn candidate_for(volume: Summary) -> Candidate? {
+  claim if result is some(candidate) {
+    candidate.number == volume.number
+      and candidate.cost == volume.usage.live_bytes + record_header_size * volume.usage.live_files
+      and candidate.cost + candidate.gain <= volume.size
+  }
+
+  // Any dead byte makes a volume worth considering.
+  claim if volume.usage.dead_bytes > 0 and adds_up(volume) { result is not none }
+
   usage = volume.usage
   cost = usage.live_bytes + usage.live_files * record_header_size
 
@@ -73,6 +82,12 @@ fn fill_budget(candidates: [Candidate], budget: Size) -> List<Candidate> {
   }
 
   picks
+}
+
+spec fn adds_up(volume: Summary) -> Bool {
+  usage = volume.usage
+  usage.live_bytes + usage.dead_bytes + usage.bookkeeping_bytes == volume.size
+    and usage.bookkeeping_bytes >= volume_header_size + usage.live_files * record_header_size
 }
 
 spec fn beats(a: Candidate, b: Candidate) -> Bool { a.gain * b.cost > b.gain * a.cost }

@@ -30,6 +30,9 @@ pub fn Slot.record_size(self) -> Size { record_header_size + @size }
 
 pub fn Volume.new(group: Group) -> Volume { Volume { group } }
 
+// Whether a rebuild would find a copy of the file here.
+pub spec fn Volume.holds(self, id: Uuid) -> Bool { @files.has(id) or @moved.has(id) }
+
 // Notes that a file's record was appended.
 pub fn Volume.add_file(edit self, header: FileHeader) {
   claim @size == old @size + record_header_size + header.size
