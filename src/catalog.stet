@@ -51,6 +51,8 @@ pub fn Catalog.holders(self, id: Uuid) -> List<VolumeNumber> {
 // This includes the files that have expired, until their volumes are removed.
 pub fn Catalog.file_count(self) -> Size { @homes.size }
 
+pub fn Catalog.files_in(self, number: VolumeNumber) -> Size { @volumes[number].files.size }
+
 pub fn Catalog.size_of(self, number: VolumeNumber) -> Size { @volumes[number].size }
 
 pub fn Catalog.group_of(self, number: VolumeNumber) -> Group { @volumes[number].group }

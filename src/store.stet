@@ -11,8 +11,13 @@ import ./disk { VolumeFolder }
 import ./grouping
 import ./layout { FileHeader, Group, Record }
 
-// The memory for each file that the index may need at once, when its largest table grows.
+// A volume's survivors are in the index twice while it's compacted, so this bounds that memory.
+const max_files_per_volume = 250_000
+
+// The bytes of memory that may be needed for each file, when the index's largest table grows and
+// when the file's volume is compacted.
 const index_growth_per_file = 64
+const compaction_memory_per_file = 256
 
 pub shared port Index = Catalog
 
@@ -127,13 +132,18 @@ pub fn Store.upload(edit self, files: [File], now: Moment) -> Failures {
     return fail_all(files, :disk_full)
   }
 
-  _memory = runtime.reserve((Index.file_count() + files.size) * index_growth_per_file)
+  _memory = runtime.reserve(reserved_memory(Index.file_count() + files.size))
     else return fail_all(files, :index_full)
   @add_files(files, file => grouping.group_for(file.header.expires_at, now))
 }
 
 // One volume's worth is for its survivors, and the other is for deletions.
 fn Store.reserved_space(self) -> Size { 2 * (@volume_size + layout.max_content_size) }
+
+fn reserved_memory(file_count: Size) -> Size {
+  file_count * index_growth_per_file
+    + min(file_count, max_files_per_volume) * compaction_memory_per_file
+}
 
 fn fail_all(files: [File], failure: Failure) -> Failures {
   Map.of(files, file => (file.header.id, failure))
@@ -196,7 +206,9 @@ pub fn Store.remove_volume(edit self, number: VolumeNumber, now: Moment) -> Bool
 // Returns the group's open volume, or starts another if that's full, counting `pending`.
 fn Store.volume_for(edit self, group: Group, pending: Map<VolumeNumber, Append>) -> VolumeNumber {
   if @open_volumes.get(group) is some(open) {
-    if Index.size_of(open) + (pending.get(open)?.bytes.size else 0) < @volume_size { return open }
+    size = Index.size_of(open) + (pending.get(open)?.bytes.size else 0)
+    file_count = Index.files_in(open) + (pending.get(open)?.records.size else 0)
+    if size < @volume_size and file_count < max_files_per_volume { return open }
   }
 
   number = @next_number

@@ -1,0 +1,17 @@
+import system { FakeDisk }
+
+with Fs, Disk, FileInfo, FileControl = FakeDisk.new()
+
+fn empty_file(number: Size) -> File {
+  File { header: FileHeader.of(Uuid { high: 0, low: u64(number) }, none, []), content: [] }
+}
+
+test "a volume of very small files is closed by their number" {
+  set_time_limit(120s)
+  var (store, index) = open(VolumeFolder { path: "data" }, 256 << 20)
+  with Index = take index {
+    now = Moment.epoch()
+    expect store.upload(List.filled_by(250_001, empty_file), now).is_empty()
+    expect store.summaries(now).map(summary => summary.usage.live_files) == [250_000, 1]
+  }
+}
