@@ -13,3 +13,11 @@
 4. A volume's live, dead and bookkeeping bytes add up exactly to the size of its file.
 5. A compaction never copies more than the budget that I granted, and spends it first on the volumes that recover the most per byte moved.
 6. The gain that a compaction reports is the space that it really gave back.
+
+## Other rules
+- A file's expiry is judged by the server's clock. If that goes back, an expired file returns, unless it was deleted or compacted away.
+- A compaction judges expiry at the time that it starts. Its chosen volumes take no more uploads, and survivors stay in their group.
+- Of two volumes with the same ratio, the older is compacted first. A volume with no holes is left alone, however small it is.
+- While a failed write can't be undone, all changes are refused, and downloads go on. What it left in a volume counts as bookkeeping.
+- A volume's number may be used again after a restart, if it was the highest and has been removed.
+- Files in the data folder that aren't named like volumes are ignored.

@@ -79,6 +79,7 @@ pub fn open(folder: VolumeFolder, volume_size: Size) -> (Store, Catalog) {
 
 // Returns a file's content, or none if it's unknown, deleted or expired.
 pub fn read(folder: VolumeFolder, id: Uuid, now: Moment) -> List<u8>? {
+  // A wait between finding the volume and opening it would let a compaction remove it.
   found = try Index.locate(id, now)
   (_, content) = folder.open(found.volume).read_file(id, found.slot)
   content
