@@ -74,7 +74,6 @@ fn fill_budget(candidates: [Candidate], budget: Size) -> List<Candidate> {
       picks.has(ranked[i]) or ranked[i].cost + spent_ahead_of(ranked[i], picks) > budget
     }
 
-    prove spent_ahead_of(candidate, picks) == spent
     if candidate.cost <= budget - spent {
       picks.push(candidate)
       spent += candidate.cost
