@@ -48,7 +48,8 @@ pub fn VolumeFolder.create(self, number: VolumeNumber, group: Group) {
 // Durably adds records to a volume that has `size` committed bytes. After a failure they may or may
 // not be committed, so `settle` the volume before anything else is written.
 pub fn VolumeFolder.append(self, number: VolumeNumber, size: Size, records: [u8]) {
-  claim before commit(_, _) { io.File.write_at returned _ and io.File.sync returned _ }
+  claim before io.File.sync(_) { io.File.write_at(at: size) returned _ }
+  claim before commit(_, _) { io.File.sync returned _ }
   claim if succeeds { commit(committed: size + records.size) returned _ }
 
   file = io.open_to_write(@path_of(number), create: false)
