@@ -45,7 +45,7 @@ Uploads get 507 when the index is near the memory limit, or when they'd leave th
 
 ## On the disk
 
-The volumes are all that's saved, and each start rebuilds the index by scanning them. src/layout.stet has their format. An unfinished write is cut off then. A damaged label or record header stops the start with exit code 4, and the message names the volume. Restore that volume, or move it out of the folder to go on without its files. That revives nothing, since a deletion is written in every volume that has the file. A second server on the same folder exits with 3.
+The volumes are all that's saved, and each start rebuilds the index by scanning them. src/layout.stet has their format. An unfinished write is cut off then. A commit mark that has one wrong byte, or that a power cut left half old and half new, is mended and logged. Worse damage to a mark, a damaged label or record header, or a volume that's shorter than its mark says, stops the start with exit code 4, and the message names the volume. Restore that volume, or move it out of the folder to go on without its files. That revives nothing, since a deletion is written in every volume that has the file. A second server on the same folder exits with 3.
 
 ## What's proved, and what's tested
 
@@ -64,4 +64,4 @@ Only tested:
 - The reported gain is what the volumes shrank by.
 - Who may call what, and the room that's kept on the disk. The room that's kept in memory was only measured by hand.
 
-All of it assumes that the disk keeps what it has synced, and that an interrupted write harms no bytes outside its own range.
+All of it assumes that the disk keeps what it has synced, and that an interrupted write harms no bytes outside its own range. If one leaves garbage in a commit mark, no file is lost or revived, but the start stops until you deal with that volume. A volume that's put back from an older backup can't be told from a current one, so it revives what was deleted since.

@@ -89,12 +89,27 @@ pub fn VolumeFolder.open(self, number: VolumeNumber) -> Reader {
 pub fn Reader.header(self) -> Header {
   bytes = @file.read_exact(0, volume_header_size) else fail Damaged { volume: @number, at: 0 }
   label = layout.decode_label(bytes) else fail Damaged { volume: @number, at: 0 }
-
-  // A mark can only be torn while it's being moved, and all of the file is synced by then.
-  size = @file.size()
-  committed = layout.decode_mark(bytes[label_size..]) else size
+  (mark, size) = (bytes[label_size..], @file.size())
+  committed = layout.decode_mark(mark) else @recover_mark(mark, size)
   if not (volume_header_size <= committed <= size) { fail Damaged { volume: @number, at: size } }
   Header { group: label.group, committed }
+}
+
+// Works out what a mark with a wrong checksum said. The file's size alone isn't evidence: it may
+// have lost a deletion from its end, or have an unfinished copy there that would hide a good one.
+fn Reader.recover_mark(self, mark: [u8], size: Size) -> Size {
+  Log.line("volume {@number} has a damaged commit mark")
+  if layout.mend_mark(mark) is some(committed) { return committed }
+
+  // A mark is torn between the start of a record and the file's end, and all is synced by then.
+  var at = volume_header_size, is_torn = false
+  @scan(size, record => {
+    is_torn = is_torn or layout.is_torn_mark(mark, at, size)
+    at += record.size()
+  })
+
+  if not is_torn { fail Damaged { volume: @number, at: label_size } }
+  size
 }
 
 // Calls `visit` with each record in the first `committed` bytes, in order. It skips their content.

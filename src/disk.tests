@@ -55,6 +55,56 @@ test "a damaged mark loses nothing" {
   expect records_in(folder) == [tea(), :deletion(id)]
 }
 
+test "a damaged mark doesn't hide that the volume has lost its end" {
+  folder = sample_folder()
+  (at, bit, size) = (each(20..32), each(0..8), each(32, 72))
+  Fs.files[path][at] ^= u8(1) << bit
+  Fs.files[path].truncate(size)
+  expect records_in(folder) fails Damaged { volume: 1, .. }
+}
+
+test "a damaged mark doesn't commit an unfinished write" {
+  folder = sample_folder()
+  io.open_to_write(path).add(concat([tea().encode(), "\0\0\0"]))
+  at = each(20..32)
+  Fs.files[path][at] ^= 1
+  expect records_in(folder) == [tea(), :deletion(id)]
+}
+
+test "however a power cut tears the mark, nothing that was acknowledged is lost" {
+  folder = sample_folder()
+  content = List.filled(70_000, u8(7))
+  large = Record.file(FileHeader.of(id, none, content))
+  folder.append(1, 109, concat([large.encode(), content]))
+
+  // The two marks differ in their last seven bytes, and any of those may have been written.
+  old_mark = layout.encode_mark(109)
+  is_written = List.filled_by(7, _ => each(true, false))
+  for at in 0..7 {
+    if not is_written[at] { Fs.files[path][25 + at] = old_mark[5 + at] }
+  }
+
+  // A mark that's within a byte of the old one is taken for that, and the append is dropped.
+  var expected: List<Record> = [tea(), :deletion(id)]
+  if is_written.count(written => written) > 1 { expected.push(large) }
+  expect records_in(folder) == expected
+}
+
+test "a mark that's past recognition stops the scan, whether or not the volume has lost its end" {
+  folder = sample_folder()
+  (filler, size) = (each(u8(0), 0x5a, 0xff), each(32, 72, 109))
+  for at in 20..32 { Fs.files[path][at] = filler }
+  Fs.files[path].truncate(size)
+  expect records_in(folder) fails Damaged { volume: 1, at: 20 }
+}
+
+test "a damaged or missing label stops the scan" {
+  folder = sample_folder()
+  at = each(0..20)
+  if each(true, false) { Fs.files[path][at] ^= 1 } else { Fs.files[path].truncate(at) }
+  expect records_in(folder) fails Damaged { volume: 1, at: 0 }
+}
+
 test "a damaged or missing deletion isn't taken for an unfinished write" {
   folder = sample_folder()
   at = each(72..109)

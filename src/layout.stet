@@ -119,6 +119,27 @@ pub fn decode_mark(bytes: [u8]) -> Size? {
   Size.of(try Int.of(try bytes.be64(0)))
 }
 
+// Reads a mark that has one wrong byte. Any two marks differ in more than two, so there's no doubt.
+pub fn mend_mark(bytes: [u8]) -> Size? {
+  var guess = copy bytes
+  for at, byte in bytes {
+    for value in 0..256 {
+      guess[at] = u8(value)
+      if decode_mark(guess) is some(committed) { return committed }
+    }
+
+    guess[at] = byte
+  }
+
+  none
+}
+
+// Whether an interrupted write could have left `bytes`, as it moved the mark between two places.
+pub fn is_torn_mark(bytes: [u8], from: Size, to: Size) -> Bool {
+  (old_mark, new_mark) = (encode_mark(from), encode_mark(to))
+  every at, byte in bytes { byte == old_mark[at] or byte == new_mark[at] }
+}
+
 fn encode_time(time: Moment?) -> u64 {
   if time is some(moment) { u64(moment.micros() + time_origin) } else { no_time }
 }

@@ -17,6 +17,18 @@ test "a label and a mark read back" (label: Label, committed: Size) {
   expect decode_mark(encode_mark(committed)) == committed
 }
 
+// A CRC is linear, so what holds for one mark's errors holds for every mark's.
+test "a mark with any one wrong byte is mended to what it said" {
+  set_time_limit(120s)
+  var mark = encode_mark(70_146)
+  at = each(0..mark_size)
+  intact = mark[at]
+  for error in 1..256 {
+    mark[at] = intact ^ u8(error)
+    expect decode_mark(mark) is none and mend_mark(mark) == 70_146
+  }
+}
+
 test "a file's record is only accepted whole, and under its own id" {
   record = sample_record()
   expect verify_file(record, id)?.size == 3
@@ -35,6 +47,7 @@ test "any flipped bit in a file's record is noticed" {
 test "zeros, which a power cut can leave, aren't valid anywhere" {
   zeros = List.filled(64, u8(0))
   expect decode_record(zeros) is none and decode_label(zeros) is none and decode_mark(zeros) is none
+  expect mend_mark(zeros[..mark_size]) is none
 }
 
 // Volumes outlive a build, so a change here needs a new magic.

@@ -1,10 +1,10 @@
 // These tests run the real server on a simulated network, disk and clock.
 import server/scenarios {
-  anonymous, kill, main_host, move_clock, power_loss, read_file_bytes, run_command, set_disk_fault,
-  start, write_file,
+  anonymous, checkpoint, kill, main_host, move_clock, power_loss, read_file_bytes, run_command,
+  set_disk_fault, start, write_file,
 }
 import ./helpers {
-  client, compact, delete, download, operator, try_upload, upload, flip_byte, volumes,
+  client, compact, delete, download, operator, try_upload, upload, flip_byte, volume_path, volumes,
 }
 
 with scenarios
@@ -175,6 +175,34 @@ test "a damaged deletion stops the start, and doesn't revive its file" {
     flip_byte(1, 32 + 40 + 5)
     result = run_command("")
     expect result.exit_code == 4 and result.stderr.contains("volume 1 is damaged at byte 72")
+  })
+}
+
+test "a damaged mark is mended, and the log says so" {
+  with_server(() => {
+    (gone, kept) = (upload("gone"), upload("kept"))
+    delete(gone)
+    kill()
+    intact = read_file_bytes(volume_path(1))
+    flip_byte(1, 25)
+    since = checkpoint()
+    start([])
+    expect download(gone) is none and download(kept) == "kept"
+    expect since.was_logged("volume 1 has a damaged commit mark")
+    expect read_file_bytes(volume_path(1)) == intact
+  })
+}
+
+test "a volume with a damaged mark that has also lost a deletion stops the start" {
+  with_server(() => {
+    ids = ["one", "two", "six"].map(content => upload(content))
+    delete(ids[1])
+    kill()
+    flip_byte(1, 25)
+    bytes = read_file_bytes(volume_path(1)) else panic("the volume is there")
+    write_file(volume_path(1), bytes[..bytes.size - 37])
+    result = run_command("")
+    expect result.exit_code == 4 and result.stderr.contains("volume 1 is damaged at byte 152")
   })
 }
 
