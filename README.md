@@ -62,6 +62,6 @@ Checked on every download and every move: the file's id and checksums.
 Only tested:
 - Files keep their ids and bytes, and deleted ones stay deleted, through compactions and rebuilds. The tests simulate kills, power cuts, disk faults and races, compare the server with a plain list, and kill the built program during compactions.
 - The reported gain is what the volumes shrank by.
-- Who may call what, and the room that's kept on the disk. The room that's kept in memory was only measured by hand.
+- Who may call what, and the room that's kept on the disk and in memory. The built program is filled to limits of 64 to 128 MB, and then has to delete, compact and restart.
 
 All of it assumes that the disk keeps what it has synced, and that an interrupted write harms no bytes outside its own range. If one leaves garbage in a commit mark, no file is lost or revived, but the start stops until you deal with that volume. A volume that's put back from an older backup can't be told from a current one, so it revives what was deleted since.
