@@ -1,7 +1,11 @@
-// Compares the server with a plain list of files, which knows nothing about volumes.
+// Compares the server with a plain list of files, which knows nothing about volumes, and with a
+// model of the volumes, which says what each listing and each compaction's report has to be.
+import json
+import random
 import server/scenarios { kill, move_clock, power_loss, start }
 import ./helpers { compact, delete, download, server_time, upload, volumes }
 import ./main
+import ./model_volumes { ModelDisk, ModelReport }
 
 with scenarios
 
@@ -14,6 +18,7 @@ table Lifetime | span: Duration? {
 table Budget | bytes: Int {
   nothing    | 0
   small      | 150
+  middling   | 400
   ample      | 100_000
 }
 
@@ -33,46 +38,52 @@ fn ModelFile.is_there(self, now: Moment) -> Bool {
   not @is_deleted and not (@expires_at is some(expiry) and expiry <= now)
 }
 
-fn add_file(edit model: List<ModelFile>, size: u8, lifetime: Lifetime) {
+fn add_file(edit model: List<ModelFile>, edit disk: ModelDisk, size: u8, lifetime: Lifetime) {
   content = "{model.size}".pad_end(size)
   expires_at = lifetime.span.map(span => server_time() + span)
-  model.push(ModelFile { id: upload(content, lifetime.span), content, expires_at })
+  id = upload(content, lifetime.span)
+  disk.add(id, content.size, expires_at)
+  model.push(ModelFile { id, content, expires_at })
 }
 
-test "the server agrees with a plain list of files" (actions: Actions) {
-  set_time_limit(120s)
+fn compare_with_models(actions: [Action]) {
   scenarios.run(main.main, settings: helpers.usual_settings, () => {
-    var model = List<ModelFile>()
+    var model = List<ModelFile>(), disk = ModelDisk.new()
     for lifetime in Lifetime.all {
-      for _ in 0..2 { add_file(edit model, 60, lifetime) }
+      for _ in 0..2 { add_file(edit model, edit disk, 60, lifetime) }
     }
 
     for action in actions {
       match action {
-        :add(size, lifetime) => add_file(edit model, size, lifetime)
+        :add(size, lifetime) => add_file(edit model, edit disk, size, lifetime)
         :remove(which) => {
           at = Int(which) % model.size
           delete(model[at].id)
+          disk.delete(model[at].id)
           model[at].is_deleted = true
         }
         :pass_an_hour => move_clock(1h)
         :tidy(budget) => {
-          _ = compact(budget.bytes)
+          expected = disk.compact(budget.bytes, server_time())
+          expect json.decode_strict<ModelReport>(compact(budget.bytes).body) == expected
           if budget is :ample { expect volumes().all(volume => volume.dead_bytes == 0) }
         }
         :crash => {
           kill()
           start([])
+          disk.restart()
         }
         :cut_power => {
           power_loss()
           start([])
+          disk.restart()
         }
       }
 
       now = server_time()
       there = model.filter(file => file.is_there(now))
       listed = volumes()
+      expect listed == disk.listing(now)
       expect listed.sum(volume => volume.live_files) == there.size
       expect listed.sum(volume => volume.live_bytes) == there.sum(file => file.content.size)
     }
@@ -81,4 +92,26 @@ test "the server agrees with a plain list of files" (actions: Actions) {
       expect download(file.id) == if file.is_there(server_time()) { file.content } else { none }
     }
   })
+}
+
+test "the server agrees with a plain list of files, and a model of the volumes" (actions: Actions) {
+  set_time_limit(120s)
+  compare_with_models(actions)
+}
+
+// Generated runs are short, so their compactions seldom have more than one volume to choose from.
+test "it agrees with them over a long run, where volumes compete for the budget" (seed: u8) {
+  set_time_limit(120s)
+  var rng = random.new(seed), actions = List<Action>()
+  for _ in 0..4 {
+    for _ in 0..10 {
+      actions.push(:add(u8(rng.below(150)), Lifetime.all[rng.below(3)]))
+    }
+
+    for _ in 0..7 { actions.push(:remove(u8(rng.below(256)))) }
+    actions.push([Action.pass_an_hour, :crash, :cut_power][rng.below(3)])
+    actions.push(:tidy([Budget.small, :middling][rng.below(2)]))
+  }
+
+  compare_with_models(actions)
 }
