@@ -66,6 +66,19 @@ pub fn Catalog.summaries(self, now: Moment) -> List<Summary> {
         == summary.size
   }
 
+  claim every number, _ in @volumes {
+    any summary in result { summary.number == number }
+  }
+
+  claim every i in 1..result.size { result[i - 1].number < result[i].number }
+  claim every summary in result {
+    volume = @volumes[summary.number]
+    summary.group == volume.group
+      and summary.usage.live_files == volume.files.values().count(slot => slot.is_live(now))
+      and summary.usage.live_bytes
+        == volume.files.values().sum(slot => if slot.is_live(now) { slot.size } else { 0 })
+  }
+
   summaries = @volumes.map((number, volume) => {
     Summary { number, group: volume.group, size: volume.size, usage: volume.usage(now) }
   })
@@ -75,9 +88,20 @@ pub fn Catalog.summaries(self, now: Moment) -> List<Summary> {
 
 // Returns the files that have to leave a volume before it can go, in the order that it has them.
 pub fn Catalog.survivors(self, number: VolumeNumber, now: Moment) -> List<Uuid> {
+  claim every id: Uuid {
+    result.has(id) == (@locate(id, now) is some(found) and found.volume == number)
+  }
+
+  claim result.size == @volumes[number].files.values().count(slot => slot.is_live(now))
+
   files = @volumes[number].files
   var found = files.filter_map((id, slot) => if slot.is_live(now) { (slot.at, id) } else { none })
+  spec unsorted = found
+  prove every pair in found { files.has(pair.1) and files[pair.1].is_live(now) }
   found.sort_by_int(((at, _)) => at)
+  prove every pair in found { files.has(pair.1) and files[pair.1].is_live(now) }
+  prove every pair in found { @homes.get(pair.1) == number }
+  prove found.size == files.values().count(slot => slot.is_live(now))
   found.map(((_, id)) => id)
 }
 

@@ -12,16 +12,37 @@ pub data Candidate { number: VolumeNumber, cost: Size, gain: Gain }
 pub fn choose(volumes: [Summary], budget: Size) -> List<Candidate> {
   claim result.sum(pick => pick.cost) <= budget
 
+  // Each pick is one of the volumes, at its true cost and gain.
+  claim every pick in result {
+    any volume in volumes { describes(pick, volume) }
+  }
+
+  claim every i in 0..result.size {
+    every j in 0..i { not beats(result[i], result[j]) }
+  }
+
+  // A volume with anything to give back is only left out if those that are at least as good left no
+  // room for it.
+  claim every volume in volumes {
+    gain_of(volume) <= 0
+      or (any pick in result { describes(pick, volume) })
+      or cost_of(volume) + spent_ahead_of(cost_of(volume), gain_of(volume), result) > budget
+  }
+
+  // A volume with nothing alive always goes, whatever the budget.
+  claim every volume in volumes {
+    if adds_up(volume) and volume.usage.live_files == 0 and volume.usage.live_bytes == 0 {
+      any pick in result { pick.number == volume.number }
+    }
+  }
+
   fill_budget(volumes.filter_map(candidate_for), budget)
 }
 
 // Returns none for a volume that has nothing to give back.
 fn candidate_for(volume: Summary) -> Candidate? {
-  claim if result is some(candidate) {
-    candidate.number == volume.number
-      and candidate.cost == volume.usage.live_bytes + record_header_size * volume.usage.live_files
-      and candidate.cost + candidate.gain <= volume.size
-  }
+  claim if result is some(candidate) { describes(candidate, volume) } else { gain_of(volume) <= 0 }
+  claim if result is some(candidate) { candidate.cost + candidate.gain <= volume.size }
 
   // Any dead byte makes a volume worth considering.
   claim if volume.usage.dead_bytes > 0 and adds_up(volume) { result is not none }
@@ -52,7 +73,7 @@ fn fill_budget(candidates: [Candidate], budget: Size) -> List<Candidate> {
 
   // A volume is only left out if the picks that are at least as good left no room for it.
   claim every left in candidates {
-    result.has(left) or left.cost + spent_ahead_of(left, result) > budget
+    result.has(left) or left.cost + spent_ahead_of(left.cost, left.gain, result) > budget
   }
 
   // Space that can be had without copying is never left behind.
@@ -71,7 +92,8 @@ fn fill_budget(candidates: [Candidate], budget: Size) -> List<Candidate> {
     }
 
     invariant every i in 0..at {
-      picks.has(ranked[i]) or ranked[i].cost + spent_ahead_of(ranked[i], picks) > budget
+      picks.has(ranked[i])
+        or ranked[i].cost + spent_ahead_of(ranked[i].cost, ranked[i].gain, picks) > budget
     }
 
     if candidate.cost <= budget - spent {
@@ -83,6 +105,21 @@ fn fill_budget(candidates: [Candidate], budget: Size) -> List<Candidate> {
   picks
 }
 
+spec fn describes(candidate: Candidate, volume: Summary) -> Bool {
+  candidate.number == volume.number
+    and candidate.cost == cost_of(volume)
+    and candidate.gain == gain_of(volume)
+}
+
+// Each live file is copied, with its 37 bytes of header.
+spec fn cost_of(volume: Summary) -> Int { volume.usage.live_bytes + 37 * volume.usage.live_files }
+
+// How much smaller a volume with only the live files would be. If there are none, it needs no
+// volume.
+spec fn gain_of(volume: Summary) -> Int {
+  volume.size - if volume.usage.live_files == 0 { cost_of(volume) } else { 32 + cost_of(volume) }
+}
+
 spec fn adds_up(volume: Summary) -> Bool {
   usage = volume.usage
   usage.live_bytes + usage.dead_bytes + usage.bookkeeping_bytes == volume.size
@@ -91,6 +128,7 @@ spec fn adds_up(volume: Summary) -> Bool {
 
 spec fn beats(a: Candidate, b: Candidate) -> Bool { a.gain * b.cost > b.gain * a.cost }
 
-spec fn spent_ahead_of(candidate: Candidate, picks: [Candidate]) -> Int {
-  picks.sum(pick => if beats(candidate, pick) { 0 } else { pick.cost })
+// What was spent on the picks whose ratio is at least as good as `gain` for `cost`.
+spec fn spent_ahead_of(cost: Int, gain: Int, picks: [Candidate]) -> Int {
+  picks.sum(pick => if gain * pick.cost > pick.gain * cost { 0 } else { pick.cost })
 }
