@@ -60,6 +60,8 @@ pub fn Record.size(self) -> Size {
 
 // Returns the record's header, which a file's content has to follow.
 pub fn Record.encode(self) -> List<u8> {
+  claim result.size == record_header_size
+
   (kind, header) = match self {
     :file(file) => (file_kind, file)
     :deletion(id) => (deletion_kind, FileHeader { id, expires_at: none, size: 0, checksum: 0 })

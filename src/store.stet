@@ -21,7 +21,7 @@ const compaction_memory_per_file = 256
 
 pub shared port Index = Catalog
 
-pub data File { header: FileHeader, content: List<u8> }
+pub data File { header: FileHeader, content: List<u8> } where content.size == header.size
 
 // Why a change wasn't acknowledged. The log has the details.
 pub type Failure = disk_full | disk_failed | index_full
@@ -46,9 +46,15 @@ pub type Store {
 }
 
 // Records on their way to the end of one volume.
-data Append { records: List<Record> = [], bytes: List<u8> = [] }
+type Append { records: List<Record> = [], bytes: List<u8> = [] }
+  // The volume's file grows by just as much as the index will say.
+  claim @bytes.size == @records.sum(record => record.size())
 
 fn Append.add(edit self, record: Record, content: [u8]) {
+  require record.size() == layout.record_header_size + content.size
+  claim @records == old @records + [record]
+  claim @bytes == old @bytes + record.encode() + content
+
   @records.push(record)
   @bytes.extend(record.encode())
   @bytes.extend(content)
@@ -87,6 +93,18 @@ pub fn read(folder: VolumeFolder, id: Uuid, now: Moment) -> List<u8>? {
 
 // Makes the disk durably agree with the index.
 fn Store.settle(edit self) {
+  claim if succeeds { @is_settled() }
+  claim before VolumeFolder.settle(_, number, size) { last Index.size_of(number) returned size }
+  claim every number in old @unsettled {
+    @unsettled.has(number) or VolumeFolder.settle(number: number) returned _
+  }
+
+  claim every number in old @to_remove {
+    @to_remove.has(number) or VolumeFolder.remove(number: number) returned _
+  }
+
+  claim old @is_folder_synced or not @is_folder_synced or io.sync(@folder.path) returned _
+
   for number in @unsettled.keys() {
     @folder.settle(number, Index.size_of(number))
     @unsettled.swap_remove(number)
@@ -105,6 +123,10 @@ fn Store.settle(edit self) {
 
 // If this fails, reads still work, and the next change tries again.
 pub fn Store.try_to_settle(edit self) {
+  claim every number in old @unsettled {
+    @unsettled.has(number) or VolumeFolder.settle(number: number) returned _
+  }
+
   @settle() catch e { _ = report(e) }
 }
 
@@ -126,6 +148,8 @@ pub fn Store.summaries(edit self, now: Moment) -> List<Summary> {
 
 // Stores new files, unless that would use up the room that deletions and compactions need.
 pub fn Store.upload(edit self, files: [File], now: Moment) -> Failures {
+  claim every file in files { result.has(file.header.id) or is_stored(file) }
+
   needed = files.sum(file => Record.file(file.header).size()) + @reserved_space()
 
   // A disk that can't say how much is free is written until it's full.
@@ -152,10 +176,28 @@ fn fail_all(files: [File], failure: Failure) -> Failures {
 
 // Appends each file to the open volume of its group.
 pub fn Store.add_files(edit self, files: [File], group_of: fn(File) -> Group) -> Failures {
+  claim every file in files { result.has(file.header.id) or is_stored(file) }
+
+  // Nothing else is written, and each new volume is counted.
+  claim before Store.commit(_, appends) {
+    appends.values().sum(new => new.bytes.size)
+      == files.sum(file => layout.record_header_size + file.content.size)
+  }
+
+  claim Store.commit.calls.size <= 1
+  claim @next_number == old @next_number + Index.add_volume.calls.size
+
   var appends = Map<VolumeNumber, Append>()
   {
     @settle()
-    for file in files {
+    for at, file in files {
+      invariant @is_settled() and @next_number == old @next_number + Index.add_volume.calls.size
+      invariant appends.values().sum(new => new.bytes.size)
+        == files[..at].sum(done => layout.record_header_size + done.content.size)
+      invariant every i in 0..at {
+        any _, new in appends { new.records.has(:file(files[i].header)) }
+      }
+
       number = @volume_for(group_of(file), appends)
       appends.get_or_insert(number, Append {}).add(:file(file.header), file.content)
     }
@@ -222,14 +264,44 @@ fn Store.volume_for(edit self, group: Group, pending: Map<VolumeNumber, Append>)
 
 // Writes to the volumes side by side, so that they wait for the disk together.
 fn Store.commit(edit self, take appends: Map<VolumeNumber, Append>) -> Failures {
+  proved require @is_settled()
+  claim before append(_, number, new) { (old appends).get(number) == new }
+  claim every _, new in old appends {
+    every record in new.records { result.has(record.id()) or is_committed(record) }
+  }
+
+  // After a failure, nothing more is written until that volume has been put right.
+  claim after append(_, number, _) returned some(_) {
+    @unsettled.has(number) or VolumeFolder.settle(number: number) returned _
+  }
+
   entries = appends.entry_list()
   outcomes = tasks.map(entries, max_tasks: 16, entry => append(@folder, entry.key, entry.value))
 
+  prove every i in 0..entries.size {
+    outcomes[i] is not none or every record in entries[i].value.records { is_committed(record) }
+  }
+
+  prove every append(_, number, _) returned outcome {
+    any i in 0..entries.size { entries[i].key == number and outcomes[i] == outcome }
+  }
+
   var failures = Failures()
   for at, entry in entries {
+    invariant every i in 0..at { outcomes[i] is none or @unsettled.has(entries[i].key) }
+    invariant every i in 0..at {
+      outcomes[i] is none or every record in entries[i].value.records { failures.has(record.id()) }
+    }
+
     failure = outcomes[at] else continue
     @unsettled.add(entry.key)
-    for record in entry.value.records { failures[record.id()] = failure }
+    spec earlier = failures
+    for done, record in entry.value.records {
+      invariant every id, _ in earlier { failures.has(id) }
+      invariant every i in 0..done { failures.has(entry.value.records[i].id()) }
+
+      failures[record.id()] = failure
+    }
   }
 
   @try_to_settle()
@@ -240,9 +312,28 @@ fn append(folder: VolumeFolder, number: VolumeNumber, new: Append) -> Failure? {
   claim before Index.apply(volume, _) { VolumeFolder.append(number: volume) returned _ }
   claim if result is none { VolumeFolder.append(number: number) returned _ }
 
+  // The bytes go where the index says that the volume ends.
+  claim before VolumeFolder.append(_, volume, size, bytes) {
+    volume == number and bytes == new.bytes and last Index.size_of(number) returned size
+  }
+
+  // The index takes in all of the records, in order, or none of them.
+  claim Index.apply.calls.map(call => (call.args.number, call.args.record))
+    == if result is none { new.records.map(record => (number, record)) } else { [] }
+
   folder.append(number, Index.size_of(number), new.bytes) catch e { return report(e) }
   for record in new.records { Index.apply(number, record) }
   none
+}
+
+spec fn is_committed(record: Record) -> Bool {
+  any append(_, _, new) returned none { new.records.has(record) }
+}
+
+spec fn is_stored(file: File) -> Bool { is_committed(:file(file.header)) }
+
+spec fn Store.is_settled(self) -> Bool {
+  @unsettled.is_empty() and @to_remove.is_empty() and @is_folder_synced
 }
 
 // Logs a disk's error, and returns what to tell the caller.
