@@ -36,6 +36,7 @@ pub fn Catalog.locate(self, id: Uuid, now: Moment) -> Location? {
 // while a compaction is moving it, or after one was interrupted.
 pub fn Catalog.holders(self, id: Uuid) -> List<VolumeNumber> {
   claim every number, volume in @volumes { result.has(number) == volume.holds(id) }
+  claim every number in result { @volumes.has(number) and result[0] <= number }
   claim every now: Moment {
     if result.is_empty() { @locate(id, now) is none }
   }

@@ -211,6 +211,12 @@ pub fn Store.add_files(edit self, files: [File], group_of: fn(File) -> Group) ->
 // Appends a deletion to every volume that has a copy of each file. So no volume relies on another
 // to keep a file deleted, and removing one can't revive anything.
 pub fn Store.delete_files(edit self, ids: Set<Uuid>) -> Failures {
+  // A deletion only succeeds once no volume has a copy, and the disk durably agrees.
+  claim every id in ids { result.has(id) or (has_no_copy(id) and @is_settled()) }
+
+  // Only these files are deleted, and each loses its oldest copy first.
+  claim before Store.commit(_, appends) { deletes_oldest_copies(appends, ids) }
+
   // Each round deletes each file's oldest copy, so a file is either readable or wholly gone.
   var failures = Failures()
   loop {
@@ -221,6 +227,11 @@ pub fn Store.delete_files(edit self, ids: Set<Uuid>) -> Failures {
 
     var appends = Map<VolumeNumber, Append>()
     for id in ids {
+      invariant deletes_oldest_copies(appends, ids)
+      invariant every done in ids {
+        _rest.has(done) or failures.has(done) or has_no_copy(done) or not appends.is_empty()
+      }
+
       if failures.has(id) { continue }
       oldest = Index.holders(id).first() else continue
       appends.get_or_insert(oldest, Append {}).add(:deletion(id), [])
@@ -331,6 +342,22 @@ spec fn is_committed(record: Record) -> Bool {
 }
 
 spec fn is_stored(file: File) -> Bool { is_committed(:file(file.header)) }
+
+spec fn has_no_copy(id: Uuid) -> Bool {
+  any Index.holders(asked) returned holders { asked == id and holders.is_empty() }
+}
+
+spec fn has_oldest_copy(number: VolumeNumber, id: Uuid) -> Bool {
+  any Index.holders(asked) returned holders { asked == id and holders.first() == number }
+}
+
+spec fn deletes_oldest_copies(appends: Map<VolumeNumber, Append>, ids: Set<Uuid>) -> Bool {
+  every number, new in appends {
+    every record in new.records {
+      record is :deletion(id) and ids.has(id) and has_oldest_copy(number, id)
+    }
+  }
+}
 
 spec fn Store.is_settled(self) -> Bool {
   @unsettled.is_empty() and @to_remove.is_empty() and @is_folder_synced
