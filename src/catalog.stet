@@ -23,6 +23,8 @@ pub port type Catalog {
 
 pub fn Catalog.new() -> Catalog { Catalog {} }
 
+pub spec fn Catalog.has_volume(self, number: VolumeNumber) -> Bool { @volumes.has(number) }
+
 // Returns where a file can be read, unless it's unknown, deleted or expired.
 pub fn Catalog.locate(self, id: Uuid, now: Moment) -> Location? {
   claim if result is some(found) and found.slot.expires_at is some(expiry) { now < expiry }

@@ -32,6 +32,8 @@ fn VolumeFolder.path_of(self, number: VolumeNumber) -> Path { "{@path}/{file_nam
 
 // Returns the volumes' numbers, lowest first. Other files are ignored.
 pub fn VolumeFolder.list(self) -> List<VolumeNumber> {
+  claim if succeeds { result.is_sorted() }
+
   numbers = io.list_names(@path).filter_map(name => {
     number = try VolumeNumber.of(try (try name.strip_suffix(".vol")).to_int())
     if name == file_name(number) { number } else { none }
@@ -42,13 +44,15 @@ pub fn VolumeFolder.list(self) -> List<VolumeNumber> {
 
 // Makes an empty volume, which appears whole or not at all.
 pub fn VolumeFolder.create(self, number: VolumeNumber, group: Group) {
+  claim if succeeds { io.save(@path_of(number), durable: true) returned _ }
+
   io.save(@path_of(number), Label { group }.encode() + layout.encode_mark(volume_header_size))
 }
 
 // Durably adds records to a volume that has `size` committed bytes. After a failure they may or may
 // not be committed, so `settle` the volume before anything else is written.
 pub fn VolumeFolder.append(self, number: VolumeNumber, size: Size, records: [u8]) {
-  claim before io.File.sync(_) { io.File.write_at(at: size) returned _ }
+  claim before io.File.sync(_) { io.File.write_at(_, size, records) returned _ }
   claim before commit(_, _) { io.File.sync returned _ }
   claim if succeeds { commit(committed: size + records.size) returned _ }
 
@@ -62,13 +66,28 @@ pub fn VolumeFolder.append(self, number: VolumeNumber, size: Size, records: [u8]
 // earlier run has left. The mark is written even if it reads back right, because so does one whose
 // sync failed.
 pub fn VolumeFolder.settle(self, number: VolumeNumber, size: Size) {
+  // The mark never points past the end.
+  claim before io.File.resize(_, new_size) {
+    new_size == size and commit(committed: size) returned _
+  }
+
+  claim if succeeds { io.File.resize returned _ }
+  claim after io.File.resize returned _ {
+    if succeeds { io.File.sync returned _ }
+  }
+
   file = io.open_to_write(@path_of(number), create: false)
-  commit(file, size)  // This comes first, so that the mark never points past the end.
+  commit(file, size)
   file.resize(size)
   file.sync()
 }
 
 fn commit(file: io.File, committed: Size) {
+  claim before io.File.write_at(_, at, bytes) {
+    at == label_size and layout.decode_mark(bytes) == committed
+  }
+
+  claim if succeeds { io.File.write_at returned _ }
   claim after io.File.write_at returned _ {
     if succeeds { io.File.sync returned _ }
   }
@@ -80,7 +99,11 @@ fn commit(file: io.File, committed: Size) {
 // The size of a volume's file, including anything that lies past its mark.
 pub fn VolumeFolder.size_of(self, number: VolumeNumber) -> Size { io.open(@path_of(number)).size() }
 
-pub fn VolumeFolder.remove(self, number: VolumeNumber) { io.remove(@path_of(number)) }
+pub fn VolumeFolder.remove(self, number: VolumeNumber) {
+  claim if succeeds { io.remove(@path_of(number), durable: true) returned _ }
+
+  io.remove(@path_of(number))
+}
 
 pub fn VolumeFolder.open(self, number: VolumeNumber) -> Reader {
   Reader { number, file: io.open(@path_of(number)) }

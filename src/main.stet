@@ -17,6 +17,26 @@ import ./writer { Requests }
 const default_volume_size = 256 << 20
 const operator_role = 1
 
+// The store's claims are about these functions, so nothing may change the index or a volume without
+// going through them.
+claim never uses Index.apply except [store.open, store.append]
+claim never uses VolumeFolder.append except [store.append]
+claim never uses Index.remove_volume except [Store.remove_volume]
+claim never uses Index.add_volume except [store.open, Store.volume_for]
+claim never uses VolumeFolder.create except [Store.volume_for]
+claim never uses VolumeFolder.remove except [Store.settle]
+claim never uses VolumeFolder.settle except [Store.settle]
+
+claim never uses files except [
+  files.read,
+  store.open,
+  io.sync,
+  VolumeFolder.create,
+  VolumeFolder.append,
+  VolumeFolder.settle,
+  VolumeFolder.remove,
+]
+
 data Tokens { clients: config.Tokens, operators: config.Tokens }
 
 fn sign_in(tokens: Tokens, request: http.SignInRequest) -> auth.SignIn<Text> {

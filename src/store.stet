@@ -44,6 +44,25 @@ pub type Store {
   to_remove: Set<VolumeNumber> = Set(),
   is_folder_synced: Bool = false,
 }
+  // A volume's file only goes once the index has found no live file in it.
+  claim every method {
+    before VolumeFolder.remove(_, number) { (old @to_remove).has(number) or is_emptied(number) }
+  }
+
+  claim every method {
+    every number in @to_remove { (old @to_remove).has(number) or is_emptied(number) }
+  }
+
+  // What's owed to the disk is never forgotten.
+  claim every method {
+    every number in old @unsettled {
+      @unsettled.has(number) or VolumeFolder.settle(number: number) returned _
+    }
+  }
+
+  claim every method {
+    every number in old @to_remove { @to_remove.has(number) or is_removed(number) }
+  }
 
 // Records on their way to the end of one volume.
 type Append { records: List<Record> = [], bytes: List<u8> = [] }
@@ -62,6 +81,14 @@ fn Append.add(edit self, record: Record, content: [u8]) {
 
 // Locks the folder, and builds the index from the volumes in it.
 pub fn open(folder: VolumeFolder, volume_size: Size) -> (Store, Catalog) {
+  // Nothing that an earlier run left is taken to be durable.
+  claim if succeeds {
+    (store, index) = result
+    not store.is_folder_synced and store.to_remove.is_empty() and every number: VolumeNumber {
+      if index.has_volume(number) { store.unsettled.has(number) and number < store.next_number }
+    }
+  }
+
   io.make_folders(folder.path)
   var store = Store { folder, volume_size, lock: io.lock("{folder.path}/", 0s) }
   var index = Catalog.new()
@@ -95,14 +122,6 @@ pub fn read(folder: VolumeFolder, id: Uuid, now: Moment) -> List<u8>? {
 fn Store.settle(edit self) {
   claim if succeeds { @is_settled() }
   claim before VolumeFolder.settle(_, number, size) { last Index.size_of(number) returned size }
-  claim every number in old @unsettled {
-    @unsettled.has(number) or VolumeFolder.settle(number: number) returned _
-  }
-
-  claim every number in old @to_remove {
-    @to_remove.has(number) or VolumeFolder.remove(number: number) returned _
-  }
-
   claim old @is_folder_synced or not @is_folder_synced or io.sync(@folder.path) returned _
 
   for number in @unsettled.keys() {
@@ -123,10 +142,6 @@ fn Store.settle(edit self) {
 
 // If this fails, reads still work, and the next change tries again.
 pub fn Store.try_to_settle(edit self) {
-  claim every number in old @unsettled {
-    @unsettled.has(number) or VolumeFolder.settle(number: number) returned _
-  }
-
   @settle() catch e { _ = report(e) }
 }
 
@@ -249,6 +264,14 @@ pub fn Store.close_volumes(edit self, numbers: Set<VolumeNumber>) {
 
 // Removes a closed volume, unless it's still the home of a live file. Returns whether it did.
 pub fn Store.remove_volume(edit self, number: VolumeNumber, now: Moment) -> Bool {
+  claim before Index.remove_volume(volume, time) {
+    volume == number and time == now and Store.settle returned _
+  }
+
+  claim if succeeds { result == is_emptied(number) }
+  claim not is_emptied(number) or @to_remove.has(number) or is_removed(number)
+  claim if succeeds and result { is_removed(number) }
+
   // The newer copies of its files have to be durable, and after a restart they may not be yet.
   @settle()
   if not Index.remove_volume(number, now) { return false }
@@ -358,6 +381,10 @@ spec fn deletes_oldest_copies(appends: Map<VolumeNumber, Append>, ids: Set<Uuid>
     }
   }
 }
+
+spec fn is_emptied(number: VolumeNumber) -> Bool { Index.remove_volume(number) returned true }
+
+spec fn is_removed(number: VolumeNumber) -> Bool { VolumeFolder.remove(number: number) returned _ }
 
 spec fn Store.is_settled(self) -> Bool {
   @unsettled.is_empty() and @to_remove.is_empty() and @is_folder_synced
