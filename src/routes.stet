@@ -52,6 +52,16 @@ pub fn add_routes(edit router: http.Router<Text>) {
 }
 
 fn upload(_: SignedIn<Text>, options: UploadOptions, body: http.Body) -> Created<Uploaded> {
+  // The id in the reply is the one under which the writer has stored this body and expiry.
+  claim if succeeds {
+    any ask(request) returned _ {
+      request is :upload(file)
+        and file.header.id == result.value.id
+        and file.header.expires_at == options.expires_at
+        and file.content == body.bytes
+    }
+  }
+
   if options.expires_at is some(expiry) and expiry <= Clock.now() {
     fail error.with_field(error.bad_request("must be in the future", code: "expired"), "expires_at")
   }
@@ -62,6 +72,11 @@ fn upload(_: SignedIn<Text>, options: UploadOptions, body: http.Body) -> Created
 }
 
 fn download(_: SignedIn<Text>, id: Uuid) -> http.Response {
+  claim before store.read(_, asked, now) { asked == id and last Clock.now returned now }
+  claim before http.bytes(_, _, content) {
+    any store.read returned found { found is some(stored) and stored == content }
+  }
+
   content = store.read(settings.Given<VolumeFolder>.get(), id, Clock.now()) catch Damaged(damage) {
     Log.line("can't read the file {id}: {damage}")
     fail error.new_with_cause(500, "the file is damaged", :damaged, code: "damaged")
@@ -71,7 +86,11 @@ fn download(_: SignedIn<Text>, id: Uuid) -> http.Response {
 }
 
 // This succeeds for a file that's already gone, so a client can safely retry.
-fn delete(_: SignedIn<Text>, id: Uuid) { _ = ask(:delete(id)) }
+fn delete(_: SignedIn<Text>, id: Uuid) {
+  claim if succeeds { ask(writer.Request.delete(id)) returned _ }
+
+  _ = ask(:delete(id))
+}
 
 fn list_volumes(_: Staff<Text>) -> VolumeList {
   :listed(summaries) = ask(:list_volumes) else panic("a listing has the volumes")
@@ -97,6 +116,16 @@ fn compact(_: Staff<Text>, grant: Grant) -> Report {
 
 // Has the writer carry out a request, and fails if it couldn't. A change is durable by then.
 fn ask(take request: writer.Request) -> writer.Reply {
+  claim if succeeds {
+    result is not :failed(_) and result is not :already_compacting
+  }
+
+  claim if succeeds {
+    any mailbox.call<writer.Request, writer.Reply>(_, sent, _) returned reply {
+      sent == old request and reply == result
+    }
+  }
+
   is_read_only = request is :list_volumes
   reply = mailbox.call(Requests, request, is_read_only)
   match reply {

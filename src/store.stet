@@ -112,6 +112,11 @@ pub fn open(folder: VolumeFolder, volume_size: Size) -> (Store, Catalog) {
 
 // Returns a file's content, or none if it's unknown, deleted or expired.
 pub fn read(folder: VolumeFolder, id: Uuid, now: Moment) -> List<u8>? {
+  claim if succeeds { (result is none) == Index.locate(id, now) returned none }
+  claim if succeeds and result is some(content) {
+    any disk.Reader.read_file(_, asked, _) returned checked { asked == id and checked.1 == content }
+  }
+
   // A wait between finding the volume and opening it would let a compaction remove it.
   found = try Index.locate(id, now)
   (_, content) = folder.open(found.volume).read_file(id, found.slot)

@@ -21,7 +21,7 @@ pub type Reply =
 
 pub shared port Requests = mailbox.Mailbox<Request, Reply>
 
-data Batch {
+type Batch {
   files: List<File> = [],
   content_bytes: Size = 0,
   uploads: List<(Ticket, Uuid)> = [],
@@ -29,6 +29,8 @@ data Batch {
   listings: List<Ticket> = [],
   budgets: List<(Ticket, Size)> = [],
 }
+  claim @uploads.size == @files.size
+  claim every at, (_, id) in @uploads { at < @files.size and id == @files[at].header.id }
 
 data Running { caller: Ticket, compaction: Compaction }
 
@@ -66,6 +68,13 @@ fn advance(edit compaction: Compaction, edit store: Store) -> Reply? {
 }
 
 fn Batch.add(edit self, take call: (Ticket, Request)) {
+  claim @uploads
+    == old @uploads
+      + if (old call).1 is :upload(file) { [((old call).0, file.header.id)] } else { [] }
+  claim @files == old @files + if (old call).1 is :upload(file) { [file] } else { [] }
+  claim @deletions
+    == old @deletions + if (old call).1 is :delete(id) { [((old call).0, id)] } else { [] }
+
   (ticket, request) = take call
   match take request {
     :upload(file) => {
@@ -80,6 +89,13 @@ fn Batch.add(edit self, take call: (Ticket, Request)) {
 }
 
 fn write(edit store: Store, batch: Batch) {
+  // Nobody is told that a change is done until the store has made that very change.
+  claim before Requests.reply(ticket, reply) {
+    reply is not :done
+      or (any (caller, id) in batch.uploads { caller == ticket and was_uploaded(id) })
+      or (any (caller, id) in batch.deletions { caller == ticket and was_deleted(id) })
+  }
+
   if not batch.uploads.is_empty() {
     reply_to(batch.uploads, store.upload(batch.files, Clock.now()))
   }
@@ -97,4 +113,14 @@ fn reply_to(callers: [(Ticket, Uuid)], failures: Failures) {
   for (ticket, id) in callers {
     Requests.reply(ticket, if failures.get(id) is some(why) { :failed(why) } else { :done })
   }
+}
+
+spec fn was_uploaded(id: Uuid) -> Bool {
+  any Store.upload(_, files, _) returned failures {
+    not failures.has(id) and any file in files { file.header.id == id }
+  }
+}
+
+spec fn was_deleted(id: Uuid) -> Bool {
+  any Store.delete_files(_, ids) returned failures { ids.has(id) and not failures.has(id) }
 }
