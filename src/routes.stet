@@ -38,6 +38,15 @@ data VolumeList is Json { volumes: List<VolumeView> }
 data Grant is Json { budget_bytes: Size }
 
 pub fn add_routes(edit router: http.Router<Text>) {
+  // Only the health check is open to strangers, and only files are open to clients.
+  claim before http.Router.adds(_, route, _) {
+    match route.text {
+      "GET /healthz" => not route.writes
+      "POST /files" | "GET /files/:id" | "DELETE /files/:id" => route.entry is :credential
+      else => route.entry is :staff
+    }
+  }
+
   router.health("/healthz", () => true)
   router.with(http.Options { max_body: layout.max_content_size }, group => {
     group.write("POST /files", upload)
