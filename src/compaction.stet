@@ -10,7 +10,7 @@ import uuid { Uuid }
 import ./catalog { VolumeNumber }
 import ./disk { Damaged }
 import ./layout { Group, Record, volume_header_size }
-import ./plan
+import ./plan { Candidate }
 import ./store { File, Index, Store }
 
 const max_step_bytes = 1 << 20
@@ -32,33 +32,68 @@ pub type Compaction {
   // Expiry is judged at this one time throughout, so that a clock which goes back can't make a
   // volume cost more than was planned.
   now: Moment,
-  waiting: Deque<VolumeNumber>,
+  pub readonly budget: Size,
+  waiting: Deque<Candidate>,
   source: Source? = none,
+  // What's left of the cost that was planned for the source.
+  allowance: Size = 0,
   pub readonly report: Report = Report {},
 }
+  claim @report.bytes_moved + @allowance + @waiting.items().sum(pick => pick.cost) <= @budget
+  claim every method { @budget == old @budget and @now == old @now }
 
 pub fn Compaction.start(edit store: Store, budget: Size, now: Moment) -> Compaction {
-  numbers = plan.choose(Index.summaries(now), budget).map(pick => pick.number)
+  claim result.budget == budget and result.report == Report {}
+  claim before plan.choose(volumes, granted) {
+    granted == budget and last Index.summaries(now) returned listed and listed == volumes
+  }
+
+  claim last plan.choose returned picks and result.waiting.items() == picks
+
+  claim every pick in result.waiting.items() { not store.is_open(pick.number) }
+
+  picks = plan.choose(Index.summaries(now), budget)
 
   // A file that entered a chosen volume from now on would have to be moved outside the budget.
-  store.close_volumes(Set.of(numbers))
-  var waiting = Deque<VolumeNumber>()
-  for number in numbers { waiting.push_back(number) }
-  Compaction { now, waiting }
+  store.close_volumes(Set.of(picks.map(pick => pick.number)))
+  var waiting = Deque<Candidate>()
+  for at, pick in picks {
+    invariant waiting.items() == picks[..at]
+
+    waiting.push_back(pick)
+  }
+
+  Compaction { now, budget, waiting }
 }
 
 pub fn Compaction.is_finished(self) -> Bool { @source is none and @waiting.is_empty() }
 
 // Moves some survivors, or removes a volume that has none left. It can't go on after a failure.
 pub fn Compaction.step(edit self, edit volumes: Store) fails store.Failure {
+  // A step that would go over the budget isn't even begun.
+  claim before Store.add_files(_, files, _, _) {
+    old @report.bytes_moved + bytes_in(files) <= old @budget
+  }
+
+  claim Store.add_files.calls.size <= 1
+
+  // The volumes are taken in the plan's order.
+  claim @waiting.items()
+    == if old @source is none and not (old @waiting).is_empty() {
+      (old @waiting).items()[1..]
+    } else {
+      (old @waiting).items()
+    }
+
   var source = @source.take() else {
-    number = @waiting.pop_front() else return
-    Source { number, survivors: Index.survivors(number, @now) }
+    pick = @waiting.pop_front() else return
+    @allowance = pick.cost
+    Source { number: pick.number, survivors: Index.survivors(pick.number, @now) }
   }
 
   {
     if source.done < source.survivors.size {
-      @move_files(edit volumes, @read_next(volumes, edit source), Index.group_of(source.number))
+      @move_files(edit volumes, @read_next(volumes, edit source), source.number)
       @source = source
     } else {
       @remove_volume(edit volumes, source.number)
@@ -69,14 +104,25 @@ pub fn Compaction.step(edit self, edit volumes: Store) fails store.Failure {
 }
 
 fn Compaction.read_next(edit self, volumes: Store, edit source: Source) -> List<File> {
+  // Only a file that's still live in this volume is copied, and only as it was checked.
+  claim if succeeds {
+    every file in result { is_survivor(file, source.number) }
+  }
+
+  claim source.number == old source.number and @allowance == old @allowance
+  claim @report == Report { ..old @report, damaged_files: @report.damaged_files }
+
   reader = volumes.folder.open(source.number)
   var files = List<File>(), bytes = 0
   while bytes < min(max_step_bytes, volumes.volume_size / 4) {
+    invariant every file in files { is_survivor(file, source.number) }
+
     id = source.survivors.get(source.done) else break
     source.done += 1
 
     // It may have been deleted since the list was made, and a new copy would revive it.
     found = Index.locate(id, @now) else continue
+    if found.volume != source.number { panic("only a compaction moves a file") }
     bytes += found.slot.record_size()
     (header, content) = reader.read_file(id, found.slot) catch Damaged(damage) {
       Log.line("can't move the file {id}: {damage}")
@@ -90,21 +136,63 @@ fn Compaction.read_next(edit self, volumes: Store, edit source: Source) -> List<
   files
 }
 
-fn Compaction.move_files(edit self, edit volumes: Store, files: [File], group: Group) {
-  first_new_volume = volumes.next_number
-  if volumes.add_files(files, _ => group).values().first() is some(failure) { fail failure }
+fn Compaction.move_files(edit self, edit volumes: Store, files: [File], source: VolumeNumber) {
+  claim before Store.add_files(_, copies, newer_than, _) {
+    copies == files and newer_than == source and bytes_in(files) <= old @allowance
+  }
+
+  // The report is charged for every copy, and for the header of each volume that they needed.
+  claim if succeeds {
+    new_volumes = volumes.next_number - old volumes.next_number
+    @report.files_moved == old @report.files_moved + files.size
+      and @report.bytes_moved == old @report.bytes_moved + bytes_in(files)
+      and @report.bytes_recovered
+        == old @report.bytes_recovered - bytes_in(files) - 32 * new_volumes
+      and any Store.add_files returned failures { failures.is_empty() }
+  }
 
   bytes = files.sum(file => Record.file(file.header).size())
+  if bytes > @allowance {
+    panic("a closed volume never has more to move than was planned")
+  }
+
+  (group, first_new_volume) = (Index.group_of(source), volumes.next_number)
+  failures = volumes.add_files(files, newer_than: source, _ => group)
+  if failures.values().first() is some(failure) { fail failure }
+
   new_headers = (volumes.next_number - first_new_volume) * volume_header_size
+  @allowance -= bytes
   @report.files_moved += files.size
   @report.bytes_moved += bytes
   @report.bytes_recovered -= bytes + new_headers
 }
 
 fn Compaction.remove_volume(edit self, edit volumes: Store, number: VolumeNumber) {
+  claim before Store.remove_volume(_, volume, now) { volume == number and now == old @now }
+
+  // The report is credited with the volume's size, and only once its file has gone.
+  claim if Store.remove_volume returned true {
+    @report.volumes_removed == old @report.volumes_removed + [number]
+      and @report.bytes_moved == old @report.bytes_moved
+  } else {
+    @report == old @report
+  }
+
+  claim not Store.remove_volume returned true
+    or any Index.size_of(volume) returned size {
+      volume == number and @report.bytes_recovered == old @report.bytes_recovered + size
+    }
+
   size = Index.size_of(number)
   if volumes.remove_volume(number, @now) {
     @report.volumes_removed.push(number)
     @report.bytes_recovered += size
   }
+}
+
+spec fn bytes_in(files: [File]) -> Int { files.sum(file => 37 + file.content.size) }
+
+spec fn is_survivor(file: File, source: VolumeNumber) -> Bool {
+  (any Index.locate(id, _) returned some(found) { id == file.header.id and found.volume == source })
+    and any disk.Reader.read_file returned checked { checked == (file.header, file.content) }
 }

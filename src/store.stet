@@ -53,6 +53,12 @@ pub type Store {
     every number in @to_remove { (old @to_remove).has(number) or is_emptied(number) }
   }
 
+  // A volume that's been closed stays closed.
+  claim every method {
+    @next_number >= old @next_number
+      and every _, number in @open_volumes { (old self).may_take_files(number) }
+  }
+
   // What's owed to the disk is never forgotten.
   claim every method {
     every number in old @unsettled {
@@ -179,7 +185,7 @@ pub fn Store.upload(edit self, files: [File], now: Moment) -> Failures {
 
   _memory = runtime.reserve(reserved_memory(Index.file_count() + files.size))
     else return fail_all(files, :index_full)
-  @add_files(files, file => grouping.group_for(file.header.expires_at, now))
+  @add_files(files, newer_than: 0, file => grouping.group_for(file.header.expires_at, now))
 }
 
 // One volume's worth is for its survivors, and the other is for deletions.
@@ -194,14 +200,25 @@ fn fail_all(files: [File], failure: Failure) -> Failures {
   Map.of(files, file => (file.header.id, failure))
 }
 
-// Appends each file to the open volume of its group.
-pub fn Store.add_files(edit self, files: [File], group_of: fn(File) -> Group) -> Failures {
+// Appends each file to the open volume of its group. A rebuild prefers the copy in the highest
+// volume, so a file that's being moved has to go to one that's `newer_than` its own.
+pub fn Store.add_files(
+  edit self,
+  files: [File],
+  newer_than: Size,
+  group_of: fn(File) -> Group,
+) -> Failures {
+  require newer_than < @next_number
   claim every file in files { result.has(file.header.id) or is_stored(file) }
 
   // Nothing else is written, and each new volume is counted.
   claim before Store.commit(_, appends) {
     appends.values().sum(new => new.bytes.size)
       == files.sum(file => layout.record_header_size + file.content.size)
+  }
+
+  claim before Store.commit(_, appends) {
+    every number, _ in appends { number > newer_than and (old self).may_take_files(number) }
   }
 
   claim Store.commit.calls.size <= 1
@@ -212,13 +229,18 @@ pub fn Store.add_files(edit self, files: [File], group_of: fn(File) -> Group) ->
     @settle()
     for at, file in files {
       invariant @is_settled() and @next_number == old @next_number + Index.add_volume.calls.size
+      invariant every number, _ in appends {
+        number > newer_than and (old self).may_take_files(number)
+      }
+
+      invariant every _, number in @open_volumes { (old self).may_take_files(number) }
       invariant appends.values().sum(new => new.bytes.size)
         == files[..at].sum(done => layout.record_header_size + done.content.size)
       invariant every i in 0..at {
         any _, new in appends { new.records.has(:file(files[i].header)) }
       }
 
-      number = @volume_for(group_of(file), appends)
+      number = @volume_for(group_of(file), newer_than, appends)
       appends.get_or_insert(number, Append {}).add(:file(file.header), file.content)
     }
   } catch e {
@@ -264,6 +286,8 @@ pub fn Store.delete_files(edit self, ids: Set<Uuid>) -> Failures {
 
 // Stops these volumes from taking any more files.
 pub fn Store.close_volumes(edit self, numbers: Set<VolumeNumber>) {
+  claim every number in numbers { not @is_open(number) }
+
   @open_volumes.retain((_, number) => not numbers.has(number))
 }
 
@@ -286,8 +310,13 @@ pub fn Store.remove_volume(edit self, number: VolumeNumber, now: Moment) -> Bool
 }
 
 // Returns the group's open volume, or starts another if that's full, counting `pending`.
-fn Store.volume_for(edit self, group: Group, pending: Map<VolumeNumber, Append>) -> VolumeNumber {
-  if @open_volumes.get(group) is some(open) {
+fn Store.volume_for(
+  edit self,
+  group: Group,
+  newer_than: Size,
+  pending: Map<VolumeNumber, Append>,
+) -> VolumeNumber {
+  if @open_volumes.get(group) is some(open) and open > newer_than {
     size = Index.size_of(open) + (pending.get(open)?.bytes.size else 0)
     file_count = Index.files_in(open) + (pending.get(open)?.records.size else 0)
     if size < @volume_size and file_count < max_files_per_volume { return open }
@@ -390,6 +419,14 @@ spec fn deletes_oldest_copies(appends: Map<VolumeNumber, Append>, ids: Set<Uuid>
 spec fn is_emptied(number: VolumeNumber) -> Bool { Index.remove_volume(number) returned true }
 
 spec fn is_removed(number: VolumeNumber) -> Bool { VolumeFolder.remove(number: number) returned _ }
+
+pub spec fn Store.is_open(self, number: VolumeNumber) -> Bool {
+  any _, open in @open_volumes { open == number }
+}
+
+spec fn Store.may_take_files(self, number: VolumeNumber) -> Bool {
+  @is_open(number) or number >= @next_number
+}
 
 spec fn Store.is_settled(self) -> Bool {
   @unsettled.is_empty() and @to_remove.is_empty() and @is_folder_synced

@@ -15,3 +15,13 @@ test "a volume of very small files is closed by their number" {
     expect store.summaries(now).map(summary => summary.usage.live_files) == [250_000, 1]
   }
 }
+
+test "a moved file goes to a newer volume, even if its own is still open" {
+  var (store, index) = open(VolumeFolder { path: "data" }, 256 << 20)
+  with Index = take index {
+    (file, now) = (empty_file(1), Moment.epoch())
+    expect store.upload([file], now).is_empty()
+    expect store.add_files([file], newer_than: 1, _ => none).is_empty()
+    expect Index.holders(file.header.id) == [1, 2]
+  }
+}

@@ -63,6 +63,12 @@ pub fn run(edit store: Store) {
 
 // Returns the operator's reply, if this step was the compaction's last.
 fn advance(edit compaction: Compaction, edit store: Store) -> Reply? {
+  claim if result is some(:compacted(report)) {
+    report == compaction.report
+      and compaction.is_finished()
+      and report.bytes_moved <= old compaction.budget
+  }
+
   compaction.step(edit store) catch failure { return :failed(failure) }
   if compaction.is_finished() { :compacted(compaction.report) } else { none }
 }
