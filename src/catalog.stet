@@ -2,6 +2,7 @@
 // from the lowest volume number up, builds it again.
 
 import uuid { Uuid }
+import ./history { was_written }
 import ./layout { FileHeader, Group, Record }
 import ./volume { Slot, Usage, Volume }
 
@@ -24,6 +25,40 @@ pub port type Catalog {
 pub fn Catalog.new() -> Catalog { Catalog {} }
 
 pub spec fn Catalog.has_volume(self, number: VolumeNumber) -> Bool { @volumes.has(number) }
+
+// Whether the file is where a rebuild puts it: in the highest volume that it was ever written to,
+// unless it's been deleted there. This depends on the volumes' records, and not on when they came.
+pub spec fn Catalog.matches_rebuild(self, id: Uuid) -> Bool {
+  every number, volume in @volumes {
+    volume.files.has(id) == (volume.holds(id) and @has_nothing_newer(number, id))
+  }
+}
+
+spec fn Catalog.has_nothing_newer(self, number: VolumeNumber, id: Uuid) -> Bool {
+  every other, volume in @volumes { other <= number or not was_written(volume.records, id) }
+}
+
+// Whether the file has a copy but no home, so that removing a volume could bring it back.
+spec fn Catalog.has_stray_copy(self, id: Uuid) -> Bool {
+  not @homes.has(id) and any _, volume in @volumes { volume.holds(id) }
+}
+
+spec fn Catalog.is_sound(self, id: Uuid) -> Bool {
+  @matches_rebuild(id) and not @has_stray_copy(id)
+}
+
+// An upload meets this by its new id, and a move by going to a higher volume than the file's home.
+spec fn Catalog.is_written_in_order(self, number: VolumeNumber, record: Record) -> Bool {
+  id = record.id()
+  record is :deletion(_)
+    or @has_nothing_newer(number, id)
+    or (@homes.get(id) is some(home) and home < number)
+}
+
+spec fn Catalog.is_deleted_in_order(self, number: VolumeNumber, record: Record) -> Bool {
+  record is :file(_)
+    or every other, volume in @volumes { other >= number or not volume.holds(record.id()) }
+}
 
 // Returns where a file can be read, unless it's unknown, deleted or expired.
 pub fn Catalog.locate(self, id: Uuid, now: Moment) -> Location? {
@@ -109,6 +144,15 @@ pub fn Catalog.survivors(self, number: VolumeNumber, now: Moment) -> List<Uuid> 
 }
 
 pub fn Catalog.add_volume(edit self, number: VolumeNumber, group: Group) {
+  claim every other: VolumeNumber {
+    @has_volume(other) == (other == number or (old self).has_volume(other))
+  }
+
+  claim every id: Uuid {
+    @matches_rebuild(id) == (old self).matches_rebuild(id)
+      and @has_stray_copy(id) == (old self).has_stray_copy(id)
+  }
+
   if @volumes.has(number) { panic("a volume's number is used twice") }
   @volumes[number] = Volume.new(group)
 }
@@ -121,9 +165,37 @@ pub fn Catalog.remove_volume(edit self, number: VolumeNumber, now: Moment) -> Bo
   // No file is lost, and none appears.
   claim every id: Uuid { @locate(id, now) == (old self).locate(id, now) }
 
+  // Nor does a rebuild differ, unless a file that has expired here has an older copy elsewhere.
+  claim every id: Uuid {
+    uncovers_a_copy = (old @volumes)[number].files.has(id)
+      and any other, volume in old @volumes { other != number and volume.holds(id) }
+    if (old self).is_sound(id) and not uncovers_a_copy { @is_sound(id) }
+  }
+
+  claim every other, volume in @volumes { (old @volumes).get(other)?.records == volume.records }
+
   if @volumes[number].files.any((_, slot) => slot.is_live(now)) { return false }
-  for id, _ in @volumes[number].files { @homes.swap_remove(id) }
+  expired = @volumes[number].files
+  for id, _ in expired {
+    invariant identical(@volumes, old @volumes)
+    invariant every other: Uuid {
+      @homes.get(other)
+        == if expired.has(other) and not _rest.has(other) { none } else { (old @homes).get(other) }
+    }
+
+    @homes.swap_remove(id)
+  }
+
   @volumes.swap_remove(number)
+  prove every id: Uuid {
+    @homes.get(id) == if (old @volumes)[number].files.has(id) { none } else { (old @homes).get(id) }
+  }
+
+  prove every id, home in @homes { home != number and (old @homes).get(id) == home }
+  prove every other, volume in @volumes {
+    other != number and (old @volumes).has(other) and identical(volume, (old @volumes)[other])
+  }
+
   true
 }
 
@@ -161,6 +233,27 @@ pub fn Catalog.apply(edit self, number: VolumeNumber, record: Record) {
 
   claim if record is :deletion(id) { not @volumes[number].holds(id) }
 
+  // The record joins that volume's, and no other's.
+  claim every other: VolumeNumber { @has_volume(other) == (old self).has_volume(other) }
+  claim every other, volume in old @volumes {
+    @volumes[other].records
+      == if other == number { volume.records + [record] } else { volume.records }
+  }
+
+  // A rebuild agrees, as long as a file's copy doesn't go to a lower volume than an earlier one.
+  claim every id: Uuid {
+    if (old self).matches_rebuild(id) and (old self).is_written_in_order(number, record) {
+      @matches_rebuild(id)
+    }
+  }
+
+  // No copy is left astray, as long as a file's oldest copy is deleted first.
+  claim every id: Uuid {
+    if (old self).is_sound(id) and (old self).is_deleted_in_order(number, record) {
+      not @has_stray_copy(id)
+    }
+  }
+
   match record {
     :file(header) => @add_file(number, header)
     :deletion(id) => @add_deletion(number, id)
@@ -176,4 +269,48 @@ fn Catalog.add_file(edit self, number: VolumeNumber, header: FileHeader) {
 fn Catalog.add_deletion(edit self, number: VolumeNumber, id: Uuid) {
   @volumes[number].add_deletion(id)
   if @homes.get(id) == number { @homes.swap_remove(id) }
+}
+
+// Whether each of this index's volumes is in `other` too, with the same records.
+spec fn Catalog.is_within(self, other: Catalog) -> Bool {
+  every number, volume in @volumes {
+    other.volumes.has(number) and other.volumes[number].records == volume.records
+  }
+}
+
+pub proof fn a_rebuild_finds_the_same(running: Catalog, rebuilt: Catalog, id: Uuid, now: Moment) {
+  require rebuilt.is_within(running), running.is_within(rebuilt)
+  require running.matches_rebuild(id), rebuilt.matches_rebuild(id)
+
+  claim rebuilt.locate(id, now) == running.locate(id, now)
+  claim rebuilt.has_stray_copy(id) == running.has_stray_copy(id)
+
+  prove every number, volume in running.volumes {
+    rebuilt.volumes.has(number) and rebuilt.volumes[number].holds(id) == volume.holds(id)
+  }
+
+  same_home(running, rebuilt, id)
+  same_home(rebuilt, running, id)
+  prove rebuilt.homes.get(id) == running.homes.get(id)
+}
+
+proof fn same_home(a: Catalog, b: Catalog, id: Uuid) {
+  require a.is_within(b), b.is_within(a), a.matches_rebuild(id), b.matches_rebuild(id)
+
+  claim if a.homes.get(id) is some(home) {
+    b.homes.get(id) == home and b.volumes[home].files[id] == a.volumes[home].files[id]
+  }
+
+  if a.homes.get(id) is some(home) {
+    prove a.volumes[home].holds(id) and a.has_nothing_newer(home, id)
+    prove b.volumes[home].holds(id) and b.has_nothing_newer(home, id)
+    prove b.volumes[home].files.has(id)
+  }
+}
+
+// This holds whichever volumes have been removed or lost since.
+pub proof fn no_rebuild_revives(running: Catalog, rebuilt: Catalog, id: Uuid, now: Moment) {
+  require rebuilt.is_within(running)
+
+  claim if running.holders(id).is_empty() { rebuilt.locate(id, now) is none }
 }

@@ -95,16 +95,41 @@ pub fn open(folder: VolumeFolder, volume_size: Size) -> (Store, Catalog) {
     }
   }
 
+  claim if succeeds {
+    every id: Uuid { result.1.matches_rebuild(id) }
+  }
+
   io.make_folders(folder.path)
   var store = Store { folder, volume_size, lock: io.lock("{folder.path}/", 0s) }
   var index = Catalog.new()
   _ = file_changes.remove_temps(folder.path)
 
-  for number in folder.list() {
+  numbers = folder.list()
+  for at, number in numbers {
+    invariant every id: Uuid { index.matches_rebuild(id) }
+    invariant not store.is_folder_synced and store.to_remove.is_empty()
+    invariant every known: VolumeNumber {
+      if index.has_volume(known) {
+        store.unsettled.has(known)
+          and known < store.next_number
+          and at > 0
+          and known <= numbers[at - 1]
+      }
+    }
+
     reader = folder.open(number)
     header = reader.header()
     index.add_volume(number, header.group)
-    reader.scan(header.committed, record => index.apply(number, record))
+    reader.scan(header.committed, record => {
+      invariant every id: Uuid { index.matches_rebuild(id) }
+      invariant every known: VolumeNumber {
+        if index.has_volume(known) {
+          known == number or (store.unsettled.has(known) and known < number)
+        }
+      }
+
+      index.apply(number, record)
+    })
 
     store.open_volumes[header.group] = number
     store.next_number = number + 1

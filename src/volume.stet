@@ -1,7 +1,8 @@
 // What's known in memory about one volume: where its files are, and what each byte is used for.
 
 import uuid { Uuid }
-import ./layout { ContentSize, FileHeader, Group, record_header_size, volume_header_size }
+import ./history { copy_in, size_with }
+import ./layout { ContentSize, FileHeader, Group, Record, record_header_size, volume_header_size }
 
 // A file's record in a volume. `at` is the offset of the record's header.
 pub data Slot { at: Size, size: ContentSize, expires_at: Moment? }
@@ -19,8 +20,22 @@ pub type Volume {
   pub readonly moved: Set<Uuid> = Set(),
   hole_bytes: Size = 0,
   bookkeeping_bytes: Size = volume_header_size,
+  // Every record that it has taken in, in order. This takes no memory.
+  pub readonly records: ProofOnly<List<Record>> = proof_only([]),
 }
   claim @files.values().sum(slot => slot.size) + @hole_bytes + @bookkeeping_bytes == @size
+
+  // What it says is what its records say.
+  claim @size == size_with(@records) and @bookkeeping_bytes == 32 + 37 * @records.size
+  claim every id: Uuid {
+    (@files.has(id) or @moved.has(id)) == (copy_in(@records, id) is not none)
+  }
+  claim every id, slot in @files {
+    copy_in(@records, id) is some(placed)
+      and slot.at == placed.at
+      and slot.size == placed.header.size
+      and slot.expires_at == placed.header.expires_at
+  }
 
 pub fn Slot.is_live(self, now: Moment) -> Bool {
   if @expires_at is some(expiry) { now < expiry } else { true }
@@ -41,6 +56,7 @@ pub fn Volume.add_file(edit self, header: FileHeader) {
   @files[header.id] = Slot { at: @size, size: header.size, expires_at: header.expires_at }
   @bookkeeping_bytes += record_header_size
   @size += record_header_size + header.size
+  @records = proof_only(@records + [:file(header)])
 }
 
 // Notes that a deletion was appended.
@@ -51,6 +67,7 @@ pub fn Volume.add_deletion(edit self, id: Uuid) {
   @moved.swap_remove(id)
   @bookkeeping_bytes += record_header_size
   @size += record_header_size
+  @records = proof_only(@records + [:deletion(id)])
 }
 
 // Notes that a file now has a newer copy.
@@ -64,6 +81,7 @@ pub fn Volume.mark_moved(edit self, id: Uuid) {
 
 pub fn Volume.usage(self, now: Moment) -> Usage {
   claim result.live_bytes + result.dead_bytes + result.bookkeeping_bytes == @size
+  claim result.bookkeeping_bytes == 32 + 37 * @records.size
   claim result.live_files == @files.values().count(slot => slot.is_live(now))
   claim result.live_bytes
     == @files.values().sum(slot => if slot.is_live(now) { slot.size } else { 0 })
