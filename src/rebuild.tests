@@ -1,0 +1,110 @@
+// Compares the running index with one that's rebuilt from the volumes' bytes, after every change.
+// Compactions stop partway here, so files come to have two, three and more copies.
+import io
+import random
+import system { FakeDisk }
+import uuid { Uuid }
+import ./catalog { Catalog }
+import ./compaction { Compaction }
+import ./disk { VolumeFolder }
+import ./layout { FileHeader }
+import ./store { File, Index, Store }
+
+with Fs, Disk, FileInfo, FileControl = FakeDisk.new()
+
+const volume_size = 300
+
+data Known { file: File, is_deleted: Bool = false }
+
+type World { known: List<Known> = [], now: Moment = Moment.epoch() }
+
+fn World.upload(edit self, edit volumes: Store, size: Size, lifetime: Duration?) {
+  id = Uuid { high: 0, low: u64(@known.size) }
+  content = List.filled(size, u8.wrap(@known.size))
+  file = File { header: FileHeader.of(id, lifetime.map(span => @now + span), content), content }
+  expect volumes.upload([file], @now).is_empty()
+  @known.push(Known { file })
+}
+
+fn World.delete(edit self, edit volumes: Store, at: Size) {
+  id = @known[at].file.header.id
+  expect volumes.delete_files(Set.of([id])).is_empty() and Index.holders(id).is_empty()
+  @known[at].is_deleted = true
+}
+
+fn World.change(edit self, edit volumes: Store, edit rng: random.Rng) {
+  match rng.below(10) {
+    0..=2 => @upload(edit volumes, rng.below(40), if rng.below(2) == 0 { 50m } else { none })
+    3..=4 => @delete(edit volumes, rng.below(@known.size))
+    5 => @now += 20m
+    else => {
+      var job = Compaction.start(edit volumes, [0, 150, 10_000][rng.below(3)], @now)
+      for _ in 0..rng.below(5) { job.step(edit volumes) }
+    }
+  }
+}
+
+// The running store has its folder locked, so this opens a copy.
+fn rebuild(from: VolumeFolder, into: VolumeFolder) -> Catalog {
+  io.make_folders(into.path)
+  for name in io.list_names(into.path) { io.remove("{into.path}/{name}") }
+  for name in io.list_names(from.path) {
+    io.save("{into.path}/{name}", io.read("{from.path}/{name}"))
+  }
+
+  store.open(into, volume_size).1
+}
+
+fn World.check(self, folder: VolumeFolder) {
+  rebuilt = rebuild(folder, VolumeFolder { path: "copy" })
+  summaries = Index.summaries(@now)
+  expect rebuilt.summaries(@now) == summaries
+  expect summaries.map(volume => (volume.number, volume.size))
+    == folder.list().map(number => (number, folder.size_of(number)))
+
+  for known in @known {
+    FileHeader { id, expires_at, .. } = known.file.header
+    expect rebuilt.locate(id, @now) == Index.locate(id, @now)
+    expect rebuilt.holders(id) == Index.holders(id)
+
+    is_gone = known.is_deleted or (expires_at is some(expiry) and expiry <= @now)
+    expect store.read(folder, id, @now) == if is_gone { none } else { known.file.content }
+  }
+}
+
+test "a rebuild gives the running index, wherever compactions stop" (seed: u16) {
+  set_time_limit(120s)
+  folder = VolumeFolder { path: "data" }
+  var world = World {}, rng = random.new(seed)
+  for _ in 0..3 {
+    var (volumes, index) = store.open(folder, volume_size)
+    with Index = take index {
+      for _ in 0..4 { world.upload(edit volumes, 30, none) }
+      for _ in 0..15 {
+        world.change(edit volumes, edit rng)
+        world.check(folder)
+      }
+    }
+  }
+}
+
+// This is the case that `Catalog.remove_volume`'s claim about rebuilds leaves out.
+test "an expired file whose newer copy is removed first stays gone, and can still be deleted" {
+  folder = VolumeFolder { path: "data" }
+  var world = World {}, (volumes, index) = store.open(folder, volume_size)
+  with Index = take index {
+    world.upload(edit volumes, 30, 10m)
+    world.upload(edit volumes, 30, 50m)
+    file = world.known[0].file
+    expect volumes.add_files([file], newer_than: 1, _ => Index.group_of(1)).is_empty()
+
+    world.now += 10m
+    volumes.close_volumes(Set.of([2]))
+    expect volumes.remove_volume(2, world.now) and Index.holders(file.header.id) == [1]
+    world.check(folder)
+
+    world.delete(edit volumes, 0)
+    world.now = Moment.epoch()
+    world.check(folder)
+  }
+}
