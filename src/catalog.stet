@@ -91,7 +91,11 @@ pub fn Catalog.file_count(self) -> Size { @homes.size }
 
 pub fn Catalog.files_in(self, number: VolumeNumber) -> Size { @volumes[number].files.size }
 
-pub fn Catalog.size_of(self, number: VolumeNumber) -> Size { @volumes[number].size }
+pub fn Catalog.size_of(self, number: VolumeNumber) -> Size {
+  claim result == history.size_with(@volumes[number].records)
+
+  @volumes[number].size
+}
 
 pub fn Catalog.group_of(self, number: VolumeNumber) -> Group { @volumes[number].group }
 

@@ -43,7 +43,7 @@ pub type Compaction {
   claim every method { @budget == old @budget and @now == old @now }
 
 pub fn Compaction.start(edit store: Store, budget: Size, now: Moment) -> Compaction {
-  claim result.budget == budget and result.report == Report {}
+  claim result.budget == budget and result.now == now and result.report == Report {}
   claim before plan.choose(volumes, granted) {
     granted == budget and last Index.summaries(now) returned listed and listed == volumes
   }
@@ -76,6 +76,18 @@ pub fn Compaction.step(edit self, edit volumes: Store) fails store.Failure {
   }
 
   claim Store.add_files.calls.size <= 1
+  claim every Store.add_files(_, files, _, _) returned failures {
+    not failures.is_empty() or @report.bytes_moved == old @report.bytes_moved + bytes_in(files)
+  }
+
+  claim @report.bytes_moved >= old @report.bytes_moved
+
+  // It copies only live files, and to a newer volume than their own.
+  claim before Store.add_files(_, files, newer_than, _) {
+    every file in files { is_survivor(file, newer_than) }
+  }
+
+  claim before Store.remove_volume(_, _, now) { now == old @now }
 
   // The volumes are taken in the plan's order.
   claim @waiting.items()

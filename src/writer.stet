@@ -36,6 +36,9 @@ data Running { caller: Ticket, compaction: Compaction }
 
 // Serves requests until it's canceled.
 pub fn run(edit store: Store) {
+  // A compaction drops the files that have expired, so its time mustn't be ahead of the clock.
+  claim before Compaction.start(_, _, now) { Clock.now returned now }
+
   var running: Running? = none
   while tasks.yield_now() {
     var batch = Batch {}
