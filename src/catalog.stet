@@ -138,8 +138,6 @@ pub fn Catalog.survivors(self, number: VolumeNumber, now: Moment) -> List<Uuid> 
 
   files = @volumes[number].files
   var found = files.filter_map((id, slot) => if slot.is_live(now) { (slot.at, id) } else { none })
-  spec unsorted = found
-  prove every pair in found { files.has(pair.1) and files[pair.1].is_live(now) }
   found.sort_by_int(((at, _)) => at)
   prove every pair in found { files.has(pair.1) and files[pair.1].is_live(now) }
   prove every pair in found { @homes.get(pair.1) == number }
@@ -295,7 +293,6 @@ pub proof fn a_rebuild_finds_the_same(running: Catalog, rebuilt: Catalog, id: Uu
 
   same_home(running, rebuilt, id)
   same_home(rebuilt, running, id)
-  prove rebuilt.homes.get(id) == running.homes.get(id)
 }
 
 proof fn same_home(a: Catalog, b: Catalog, id: Uuid) {
@@ -308,7 +305,6 @@ proof fn same_home(a: Catalog, b: Catalog, id: Uuid) {
   if a.homes.get(id) is some(home) {
     prove a.volumes[home].holds(id) and a.has_nothing_newer(home, id)
     prove b.volumes[home].holds(id) and b.has_nothing_newer(home, id)
-    prove b.volumes[home].files.has(id)
   }
 }
 

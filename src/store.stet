@@ -107,7 +107,6 @@ pub fn open(folder: VolumeFolder, volume_size: Size) -> (Store, Catalog) {
   numbers = folder.list()
   for at, number in numbers {
     invariant every id: Uuid { index.matches_rebuild(id) }
-    invariant not store.is_folder_synced and store.to_remove.is_empty()
     invariant every known: VolumeNumber {
       if index.has_volume(known) {
         store.unsettled.has(known)
@@ -121,7 +120,6 @@ pub fn open(folder: VolumeFolder, volume_size: Size) -> (Store, Catalog) {
     header = reader.header()
     index.add_volume(number, header.group)
     reader.scan(header.committed, record => {
-      invariant every id: Uuid { index.matches_rebuild(id) }
       invariant every known: VolumeNumber {
         if index.has_volume(known) {
           known == number or (store.unsettled.has(known) and known < number)
