@@ -1,8 +1,9 @@
 // Crashes, power cuts, disk faults and races, at every write that the server makes.
 import tasks
-import server/scenarios { kill, power_loss, set_disk_fault, start, wait, wait_for }
+import server/scenarios { kill, power_loss, read_file_bytes, set_disk_fault, start, wait, wait_for }
 import ./helpers {
-  client, compact, delete, download, operator, try_compact, try_upload, upload, volumes,
+  client, compact, delete, download, operator, total_size, try_compact, try_upload, upload,
+  volume_path, volumes,
 }
 import ./main
 
@@ -30,8 +31,19 @@ fn expect_files(ids: [Text], deleted: [Int]) {
 }
 
 fn compact_with_faults(budget: Int) {
-  _ = simulate(() => try_compact(budget))
+  size_before = total_size()
+  report = simulate(() => try_compact(budget))
   wait(10s)  // If only the operator's connection was lost, the compaction is still running.
+  if report.end is :status(200) {
+    expect report.int_at("bytes_moved") <= budget
+    expect report.int_at("bytes_recovered") == size_before - total_size()
+  }
+
+  // A volume that has left the list has left the disk too.
+  listed = volumes().map(volume => volume.number)
+  for number in 1..=2 {
+    expect listed.has(number) == (read_file_bytes(volume_path(number)) is not none)
+  }
 }
 
 fn restart_after_power_loss() {
