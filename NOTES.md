@@ -4,7 +4,7 @@
 - **Who may call?** The spec names clients and an operator, but no way to sign in. Each has a bearer token. Files belong to the application as a whole, so any client that knows a file's id may read or delete it.
 - **Does a record's header count against the copying budget?** Here it does, since it's copied too.
 - **Should a volume with nothing alive go by itself?** Here nothing is removed until the operator asks. A budget of 0 removes just those volumes.
-- **Should a damaged volume stop the service?** A damaged record header does, at startup, since the records after it may be deletions. So does a commit mark that's past recognition, since nothing then shows that the volume still has its end. Damage to a file's own bytes only affects that file.
+- **Should a damaged volume stop the service?** A damaged record header does, at startup, since the records after it may be deletions. So does a commit mark that's past recognition, since nothing then shows that the volume still has its end. That includes one that a power cut has filled with garbage, which a second mark in the format would get past. Damage to a file's own bytes only affects that file.
 
 ## Rules that must always hold
 1. Once my upload is acknowledged, its id gives me the same bytes until I delete it or it expires, through any compaction, crash or power cut.

@@ -45,23 +45,53 @@ Uploads get 507 when the index is near the memory limit, or when they'd leave th
 
 ## On the disk
 
-The volumes are all that's saved, and each start rebuilds the index by scanning them. src/layout.stet has their format. An unfinished write is cut off then. A commit mark that has one wrong byte, or that a power cut left half old and half new, is mended and logged. Worse damage to a mark, a damaged label or record header, or a volume that's shorter than its mark says, stops the start with exit code 4, and the message names the volume. Restore that volume, or move it out of the folder to go on without its files. That revives nothing, since a deletion is written in every volume that has the file. A second server on the same folder exits with 3.
+The volumes are all that's saved, and each start rebuilds the index by scanning them. src/layout.stet has their format. An unfinished write is cut off then. A commit mark that has one wrong byte, or that a power cut left half old and half new, is mended and logged. Worse damage to a mark, a damaged label or record header, or a volume that's shorter than its mark says, stops the start with exit code 4, and the message names the volume. Restore that volume, or move it out of the folder to go on without its files. Moving it out revives nothing, since a deletion is written in every volume that has the file. A second server on the same folder exits with 3.
 
 ## What's proved, and what's tested
 
-Proved, for every input:
-- In the index, a volume's live, dead and bookkeeping bytes add up to its size. That this is the size of its file is only tested.
-- The volumes that are chosen cost no more than the budget, and come best ratio first. One is only left out if those at least as good left no room for it, so a free one never is. The estimate of each gain, and that the copying keeps to the plan, are only tested.
-- In the index, a record never affects another file, a moved file's old copy is remembered, and removing a volume loses no live file. The index never finds a file that has expired.
-- An append only succeeds once its records, and then the mark that commits them, have been synced. Only then does the index take them in.
-- A record's header and a commit mark read back as they were written.
-- A file's group ends less than an hour, or a quarter of its lifetime, after it expires. One that never expires isn't grouped with any that do.
+Each proof is about one part: the index, the plan, or what a function of the store asks of the disk and the index. No proof covers a crash, what a file holds, or a whole request. Those are tested.
 
-Checked on every download and every move: the file's id and checksums.
+### Proved, for every input
 
-Only tested:
-- Files keep their ids and bytes, and deleted ones stay deleted, through compactions and rebuilds. The tests simulate kills, power cuts, disk faults and races, compare the server with a plain list, and kill the built program during compactions.
-- The reported gain is what the volumes shrank by.
-- Who may call what, and the room that's kept on the disk and in memory. The built program is filled to limits of 64 to 128 MB, and then has to delete, compact and restart.
+Uploads and downloads:
+- The store only reports an upload as stored once an append with its record has succeeded. An append only succeeds once its bytes, and then the mark that commits them, have been synced. Only then does the index take in its records, all of them and in order.
+- The writer only says that an upload or a deletion is done if the store has reported that for the same id. Those routes only succeed if the writer reports no failure. That a request reaches the store unchanged, and that its reply gets back to the right caller, are only tested.
+- After a start or a failed write, no record is written and no volume is removed until the volumes concerned have been cut to what the index says, and synced.
+- The index never finds a file that has expired, and a download asks it at the clock's time. A record never affects another file.
+
+Deletions and rebuilds:
+- A deletion only succeeds once the index lists no volume with a copy of the file. The copies are deleted oldest first, and no other file's are. That list has exactly the volumes whose last record about the file isn't a deletion.
+- Once it's empty, no index that's built from those records finds the file, whichever volumes are missing.
+- A start puts each file in the highest volume that it was written to, unless it was deleted there. Two indexes that do that, with the same records, find the same files in the same places.
+- Each change to the index keeps that true, provided that a copy never goes to a lower volume than an earlier one, and that copies are deleted oldest first. The store is proved to ask for that order in moves and deletions. That the two proofs fit together over a whole run is only tested, and a new file's random id is assumed to be unused.
+- That leaves out one case. If an expired file's newer copy is removed before its older one, a rebuild knows the older one. That it's still expired, and can be deleted, is only tested.
+- A record's header and a commit mark read back as they were written. That a scan finds the records that were appended, and that a file's own bytes follow its header, are only tested.
+
+Compactions:
+- A volume's file is only removed once the index has found no live file in it, and everything in the index has been synced by then. Removing a volume from the index loses no live file.
+- A compaction only copies files that the index has just found live, as they were read and checked, and to a higher volume than their own.
+- A volume's cost is its live files with their headers, and its gain is how much smaller it would be with only those. The chosen volumes cost no more than the budget, and come best ratio first. One with anything to gain is only left out if those at least as good left no room for it, so one with nothing alive never is. That the older wins a tie is only tested.
+- A compaction takes the chosen volumes in that order, and they take no more files. That it empties them all is only tested.
+- The report is charged for each copy and each new volume's header, and credited with a volume's size once its file is removed. That the total is what the files shrank by is only tested.
+
+Accounts, groups and callers:
+- In the index, a volume's live, dead and bookkeeping bytes add up to its size, and that is 32 bytes and the sizes of its records. An append writes just as many bytes as its records say, where the index says that the volume ends. That the file then has that size is only tested.
+- A file's group ends less than an hour, or a quarter of its lifetime, after it expires. One that never expires isn't grouped with any that do. That it's put in a volume of that group is only tested.
+- Every route but the health check needs a token, and all but the three for files are for operators. Telling the tokens apart is only tested.
+
+### Checked at run time
+
+- On every download and every move: the file's id and checksums.
+- On every step of a compaction: that its copies fit what's left of that volume's planned cost. Given that check, it's proved that a compaction never copies more than its budget. If it failed, the server would stop before it copied. That it never fails is only tested.
+
+### Only tested
+
+- Valid requests succeed, and files keep their ids and bytes, and deleted ones stay deleted, through compactions, crashes and rebuilds. The tests simulate kills, power cuts, disk faults and races, and kill the built program during compactions.
+- Every listing and report agrees with a plain model, down to the volumes chosen, the bytes moved, the gain and the size of each file.
+- After every change, an index that's rebuilt from the volumes' bytes agrees with the running one, wherever compactions stop.
+- Damaged labels, marks and records are noticed, and a mark is mended where that's safe.
+- The room that's kept on the disk and in memory. The built program is filled to limits of 64 to 128 MB, and then has to delete, compact and restart. Larger limits were only tried by hand.
+
+### Assumed
 
 All of it assumes that the disk keeps what it has synced, and that an interrupted write harms no bytes outside its own range. If one leaves garbage in a commit mark, no file is lost or revived, but the start stops until you deal with that volume. A volume that's put back from an older backup can't be told from a current one, so it revives what was deleted since.
