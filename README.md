@@ -55,7 +55,7 @@ Each proof is about one part: the index, the plan, or what a function of the sto
 
 Uploads and downloads:
 - The store only reports an upload as stored once an append with its record has succeeded. An append only succeeds once its bytes, and then the mark that commits them, have been synced. Only then does the index take in its records, all of them and in order.
-- The writer only says that an upload or a deletion is done if the store has reported that for the same id. Those routes only succeed if the writer reports no failure. That a request reaches the store unchanged, and that its reply gets back to the right caller, are only tested.
+- When the writer answers a batch of uploads and deletions, it only says that one is done if the store has reported that for the same id. Those routes only succeed if the writer reports no failure. That a request reaches the store unchanged, and that its reply gets back to the right caller, are only tested.
 - After a start or a failed write, no record is written and no volume is removed until the volumes concerned have been cut to what the index says, and synced.
 - The index never finds a file that has expired, and a download asks it at the clock's time. A record never affects another file.
 

@@ -21,6 +21,7 @@ const operator_role = 1
 // going through them.
 claim never uses Index.apply except [store.open, store.append]
 claim never uses VolumeFolder.append except [store.append]
+claim never uses store.append except [Store.commit]
 claim never uses Index.remove_volume except [Store.remove_volume]
 claim never uses Index.add_volume except [store.open, Store.volume_for]
 claim never uses VolumeFolder.create except [Store.volume_for]
