@@ -97,6 +97,15 @@ pub fn Catalog.size_of(self, number: VolumeNumber) -> Size {
   @volumes[number].size
 }
 
+// The size of the largest volume, or 0 if there's none.
+pub fn Catalog.largest_size(self) -> Size {
+  claim every _, volume in @volumes { volume.size <= result }
+
+  var largest: Size = 0
+  for _, volume in @volumes { largest = max(largest, volume.size) }
+  largest
+}
+
 pub fn Catalog.group_of(self, number: VolumeNumber) -> Group { @volumes[number].group }
 
 // Describes every volume at one instant, lowest number first. It visits every file.

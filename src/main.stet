@@ -9,6 +9,7 @@ import server/config
 import server/http
 import server/mailbox
 import ./catalog { Catalog }
+import ./compaction { Compaction }
 import ./disk { Damaged, VolumeFolder }
 import ./routes
 import ./store { Index, Store }
@@ -22,6 +23,7 @@ const operator_role = 1
 claim never uses Index.apply except [store.open, store.append]
 claim never uses VolumeFolder.append except [store.append]
 claim never uses store.append except [Store.commit]
+claim never uses Store.add_files except [Store.upload, Compaction.move_files]
 claim never uses Index.remove_volume except [Store.remove_volume]
 claim never uses Index.add_volume except [store.open, Store.volume_for]
 claim never uses VolumeFolder.create except [Store.volume_for]

@@ -198,6 +198,12 @@ pub fn Store.summaries(edit self, now: Moment) -> List<Summary> {
 // Stores new files, unless that would use up the room that deletions and compactions need.
 pub fn Store.upload(edit self, files: [File], now: Moment) -> Failures {
   claim every file in files { result.has(file.header.id) or is_stored(file) }
+  claim before Store.add_files(_, accepted, _, _) {
+    Disk.free_space called
+      and every Disk.free_space(_) returned answer {
+        if answer is :ok(free) { leaves_room(accepted, free, old @volume_size) }
+      }
+  }
 
   needed = files.sum(file => Record.file(file.header).size()) + @reserved_space()
 
@@ -422,6 +428,17 @@ spec fn is_committed(record: Record) -> Bool {
 }
 
 spec fn is_stored(file: File) -> Bool { is_committed(:file(file.header)) }
+
+// Whether, once the files are stored, there'd be room to delete every file, and besides that to
+// copy any one volume. That includes a volume which the largest file has just filled.
+spec fn leaves_room(files: [File], free: Int, volume_size: Size) -> Bool {
+  left = free - files.sum(file => 37 + file.content.size)
+  any Index.file_count() returned count {
+    any Index.largest_size() returned largest {
+      left - 37 * (count + files.size) >= max(largest, volume_size + 37 + (4 << 20))
+    }
+  }
+}
 
 spec fn has_no_copy(id: Uuid) -> Bool {
   any Index.holders(asked) returned holders { asked == id and holders.is_empty() }
