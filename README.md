@@ -41,7 +41,7 @@ Live bytes are the content of files that can be downloaded. Dead bytes are that 
 
 A compaction takes volumes by space recovered per byte moved, and passes over those that don't fit what's left of the budget. Moving a file costs its size and its 37 bytes. A budget of 0 removes just the volumes with nothing alive. Other requests go on meanwhile, and so does the compaction if its caller hangs up. `bytes_recovered` is the net gain. A volume with a damaged file stays until you delete that file, so the gain can then be negative.
 
-Uploads get 507 when the index is near the memory limit, or when they'd leave the disk with less than twice `VOLUME_BYTES` and 8 MiB. That room is kept for deletions and compactions. A change that gets a 5xx or no reply may still have been made. Deletions and compactions are safe to repeat, and a repeated upload may leave a second file.
+Uploads get 507 when the index is near the memory limit, or when they'd leave the disk with less than 37 bytes for each file, 8 MiB, and twice `VOLUME_BYTES` or twice the largest volume, whichever is more. That room is kept for deletions and compactions. A change that gets a 5xx or no reply may still have been made. Deletions and compactions are safe to repeat, and a repeated upload may leave a second file.
 
 ## On the disk
 
@@ -57,6 +57,7 @@ Uploads and downloads:
 - The store only reports an upload as stored once an append with its record has succeeded. An append only succeeds once its bytes, and then the mark that commits them, have been synced. Only then does the index take in its records, all of them and in order.
 - When the writer answers a batch of uploads and deletions, it only says that one is done if the store has reported that for the same id. Those routes only succeed if the writer reports no failure. That a request reaches the store unchanged, and that its reply gets back to the right caller, are only tested.
 - After a start or a failed write, no record is written and no volume is removed until the volumes concerned have been cut to what the index says, and synced.
+- If the disk says how much is free, an upload is only accepted if that leaves room for one deletion of every file, and for a copy of any one volume. This counts records' bytes, and not the disk's blocks or the headers of new volumes.
 - The index never finds a file that has expired, and a download asks it at the clock's time. A record never affects another file.
 
 Deletions and rebuilds:
@@ -90,7 +91,8 @@ Accounts, groups and callers:
 - Every listing and report agrees with a plain model, down to the volumes chosen, the bytes moved, the gain and the size of each file.
 - After every change, an index that's rebuilt from the volumes' bytes agrees with the running one, wherever compactions stop.
 - Damaged labels, marks and records are noticed, and a mark is mended where that's safe.
-- The room that's kept on the disk and in memory. The built program is filled to limits of 64 to 128 MB, and then has to delete, compact and restart. Larger limits were only tried by hand.
+- That deletions and compactions succeed on a disk that uploads have filled.
+- The room that's kept in memory. The built program is filled to limits of 64 to 128 MB, and then has to delete, compact and restart. Larger limits were only tried by hand.
 
 ### Assumed
 

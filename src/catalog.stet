@@ -100,6 +100,7 @@ pub fn Catalog.size_of(self, number: VolumeNumber) -> Size {
 // The size of the largest volume, or 0 if there's none.
 pub fn Catalog.largest_size(self) -> Size {
   claim every _, volume in @volumes { volume.size <= result }
+  claim result == 0 or any _, volume in @volumes { volume.size == result }
 
   var largest: Size = 0
   for _, volume in @volumes { largest = max(largest, volume.size) }

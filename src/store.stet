@@ -205,20 +205,24 @@ pub fn Store.upload(edit self, files: [File], now: Moment) -> Failures {
       }
   }
 
-  needed = files.sum(file => Record.file(file.header).size()) + @reserved_space()
+  file_count = Index.file_count() + files.size
+  needed = files.sum(file => Record.file(file.header).size()) + @reserved_space(file_count)
 
   // A disk that can't say how much is free is written until it's full.
   if Disk.free_space(@lock.file) is :ok(free) and free < needed {
     return fail_all(files, :disk_full)
   }
 
-  _memory = runtime.reserve(reserved_memory(Index.file_count() + files.size))
-    else return fail_all(files, :index_full)
+  _memory = runtime.reserve(reserved_memory(file_count)) else return fail_all(files, :index_full)
   @add_files(files, newer_than: 0, file => grouping.group_for(file.header.expires_at, now))
 }
 
-// One volume's worth is for its survivors, and the other is for deletions.
-fn Store.reserved_space(self) -> Size { 2 * (@volume_size + layout.max_content_size) }
+// There's a deletion for each file, and a volume's worth for its survivors. Another volume's worth
+// is for the second copies that an interrupted compaction leaves, and their deletions.
+fn Store.reserved_space(self, file_count: Size) -> Size {
+  largest_volume = max(@volume_size, Index.largest_size()) + layout.max_content_size
+  file_count * layout.record_header_size + 2 * largest_volume
+}
 
 fn reserved_memory(file_count: Size) -> Size {
   file_count * index_growth_per_file
