@@ -1,7 +1,7 @@
 import tasks
-import server/scenarios { kill, move_clock, power_loss, set_disk_fault, start }
+import server/scenarios { kill, main_host, move_clock, power_loss, set_disk_fault, start }
 import ./helpers {
-  client, compact, delete, download, flip_byte, operator, try_compact, upload, volumes,
+  client, compact, delete, download, flip_byte, operator, try_compact, upload, volume_path, volumes,
 }
 import ./main
 
@@ -83,6 +83,22 @@ test "a damaged file keeps its volume until it's deleted" {
 
     delete(ids[0])
     expect compact(0).json_at("volumes_removed") == "[1]" and volumes().is_empty()
+  })
+}
+
+test "a volume that can't be read doesn't keep the others from being compacted" {
+  with_server(() => {
+    ids = upload_many(8)
+    for number in [0, 1, 4] { delete(ids[number]) }  // So volume 1 has the better ratio.
+
+    main_host().edit_disk(disk => disk.denied = [volume_path(1)])
+    report = try_compact(1000)
+    expect report.status() == 200 and report.json_at("volumes_removed") == "[2]"
+    expect report.json_at("unreadable_volumes") == "[1]" and report.json_at("damaged_files") == "[]"
+
+    main_host().edit_disk(disk => disk.denied = [])
+    expect compact(1000).json_at("volumes_removed") == "[1]"
+    for number in [2, 3, 5, 6, 7] { expect download(ids[number]) == content(number) }
   })
 }
 

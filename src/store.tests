@@ -1,4 +1,5 @@
 import system { FakeDisk }
+import ./compaction { Compaction }
 
 with Fs, Disk, FileInfo, FileControl = FakeDisk.new()
 
@@ -23,5 +24,25 @@ test "a moved file goes to a newer volume, even if its own is still open" {
     expect store.upload([file], now).is_empty()
     expect store.add_files([file], newer_than: 1, _ => none).is_empty()
     expect Index.holders(file.header.id) == [1, 2]
+  }
+}
+
+test "a bad sector only keeps its own volume from being compacted, until that file is deleted" {
+  var (store, index) = open(VolumeFolder { path: "data" }, 100)
+  with Index = take index {
+    (files, now) = (List.filled_by(4, empty_file), Moment.epoch())
+    expect store.upload(files, now).is_empty()
+    expect store.delete_files(Set.of([files[0].header.id, files[2].header.id])).is_empty()
+
+    Disk.read_at_yielding.answer_next(:failed(:other))
+    var job = Compaction.start(edit store, 1000, now)
+    while not job.is_finished() { job.step(edit store) }
+    expect job.report.volumes_removed == [2] and job.report.files_moved == 1
+    expect read(store.folder, files[1].header.id, now) is not none
+
+    expect store.delete_files(Set.of([files[1].header.id])).is_empty()
+    job = Compaction.start(edit store, 0, now)
+    while not job.is_finished() { job.step(edit store) }
+    expect job.report.volumes_removed == [1]
   }
 }
