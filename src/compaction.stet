@@ -89,6 +89,13 @@ pub fn Compaction.step(edit self, edit volumes: Store) fails store.Failure {
 
   claim before Store.remove_volume(_, _, now) { now == old @now }
 
+  // Only a failed write ends a compaction early. Trouble in reading one volume is no reason to
+  // leave the others.
+  claim if fails {
+    Store.remove_volume failed _
+      or any Store.add_files returned failures { not failures.is_empty() }
+  }
+
   // The volumes are taken in the plan's order.
   claim @waiting.items()
     == if old @source is none and not (old @waiting).is_empty() {
