@@ -18,6 +18,7 @@
 - A file's expiry is judged by the server's clock. If that goes back, an expired file returns, unless it was deleted or compacted away.
 - A compaction judges expiry at the time that it starts. Its chosen volumes take no more uploads, and survivors stay in their group.
 - Of two volumes with the same ratio, the older is compacted first. A volume with no holes is left alone, however small it is.
+- A volume that has a damaged file or can't be read is still chosen, and its share of the budget doesn't pass to others.
 - While a failed write can't be undone, all changes are refused, and downloads go on. What it left in a volume counts as bookkeeping.
 - A volume's number may be used again after a restart, if it was the highest and has been removed.
 - Files in the data folder that aren't named like volumes are ignored.

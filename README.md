@@ -34,12 +34,12 @@ Once it has printed `ready`:
 | `GET /files/ID` | client | The bytes, as application/octet-stream. 404 if it's unknown, deleted or expired, and 500 `damaged` if its checksum is wrong |
 | `DELETE /files/ID` | client | 204 once it's gone for good, even if it was gone already |
 | `GET /volumes` | operator | `volumes`, each with `number`, `expires_by`, `size`, `live_files`, `live_bytes`, `dead_bytes` and `bookkeeping_bytes` |
-| `POST /compactions` with `{"budget_bytes": N}` | operator | `volumes_removed`, `files_moved`, `bytes_moved`, `bytes_recovered` and `damaged_files`, when it's done. 409 if one is running |
+| `POST /compactions` with `{"budget_bytes": N}` | operator | `volumes_removed`, `files_moved`, `bytes_moved`, `bytes_recovered`, `damaged_files` and `unreadable_volumes`, when it's done. 409 if one is running |
 | `GET /healthz` | anyone | 200 |
 
 Live bytes are the content of files that can be downloaded. Dead bytes are that of files that were deleted, have expired or have moved. Bookkeeping is 32 bytes for the volume, and 37 for each upload and each deletion.
 
-A compaction takes volumes by space recovered per byte moved, and passes over those that don't fit what's left of the budget. Moving a file costs its size and its 37 bytes. A budget of 0 removes just the volumes with nothing alive. Other requests go on meanwhile, and so does the compaction if its caller hangs up. `bytes_recovered` is the net gain. A volume with a damaged file stays until you delete that file, so the gain can then be negative.
+A compaction takes volumes by space recovered per byte moved, and passes over those that don't fit what's left of the budget. Moving a file costs its size and its 37 bytes. A budget of 0 removes just the volumes with nothing alive. Other requests go on meanwhile, and so does the compaction if its caller hangs up. `bytes_recovered` is the net gain. A volume with a damaged file stays until you delete that file, so the gain can then be negative. If the disk gives an error in reading a volume, the compaction lists it as unreadable and goes on to the next, and the log names any file that it was reading.
 
 Uploads get 507 when the index is near the memory limit, or when they'd leave the disk with less than 37 bytes for each file, 8 MiB, and twice `VOLUME_BYTES` or twice the largest volume, whichever is more. That room is kept for deletions and compactions. A change that gets a 5xx or no reply may still have been made. Deletions and compactions are safe to repeat, and a repeated upload may leave a second file.
 
@@ -72,7 +72,7 @@ Compactions:
 - A volume's file is only removed once the index has found no live file in it, and everything in the index has been synced by then. Removing a volume from the index loses no live file.
 - A compaction only copies files that the index has just found live, as they were read and checked, and to a higher volume than their own.
 - A volume's cost is its live files with their headers, and its gain is how much smaller it would be with only those. The chosen volumes cost no more than the budget, and come best ratio first. One with anything to gain is only left out if those at least as good left no room for it, so one with nothing alive never is. That the older wins a tie is only tested.
-- A compaction takes the chosen volumes in that order, and they take no more files. That it empties them all is only tested.
+- A compaction takes the chosen volumes in that order, and they take no more files. Only a failed write ends it early. That it empties them all is only tested.
 - The report is charged for each copy and each new volume's header, and credited with a volume's size once its file is removed. That the total is what the files shrank by is only tested.
 
 Accounts, groups and callers:

@@ -8,7 +8,7 @@ import io
 import json { Json }
 import uuid { Uuid }
 import ./catalog { VolumeNumber }
-import ./disk { Damaged }
+import ./disk
 import ./layout { Group, Record, volume_header_size }
 import ./plan { Candidate }
 import ./store { File, Index, Store }
@@ -23,6 +23,8 @@ pub data Report is Json {
   bytes_recovered: Int = 0,
   // These couldn't be copied, so their volumes stay until they're deleted.
   damaged_files: List<Uuid> = [],
+  // The disk gave an error in reading these, so they stay too. That may pass, unlike damage.
+  unreadable_volumes: List<Int> = [],
 }
 
 // A volume that's being emptied.
@@ -110,15 +112,16 @@ pub fn Compaction.step(edit self, edit volumes: Store) fails store.Failure {
     Source { number: pick.number, survivors: Index.survivors(pick.number, @now) }
   }
 
-  {
-    if source.done < source.survivors.size {
-      @move_files(edit volumes, @read_next(volumes, edit source), source.number)
-      @source = source
-    } else {
-      @remove_volume(edit volumes, source.number)
+  if source.done < source.survivors.size {
+    files = @read_next(volumes, edit source) catch problem {
+      Log.line("can't compact volume {source.number}: {problem}")
+      return @report.unreadable_volumes.push(source.number)
     }
-  } catch io.Error(problem) {
-    fail store.report(problem)
+
+    @move_files(edit volumes, files, source.number)
+    @source = source
+  } else {
+    @remove_volume(edit volumes, source.number) catch problem { fail store.report(problem) }
   }
 }
 
@@ -143,8 +146,9 @@ fn Compaction.read_next(edit self, volumes: Store, edit source: Source) -> List<
     found = Index.locate(id, @now) else continue
     if found.volume != source.number { panic("only a compaction moves a file") }
     bytes += found.slot.record_size()
-    (header, content) = reader.read_file(id, found.slot) catch Damaged(damage) {
-      Log.line("can't move the file {id}: {damage}")
+    (header, content) = reader.read_file(id, found.slot) catch problem {
+      Log.line("can't move the file {id}: {problem}")
+      if problem is io.Error(unreadable) { fail unreadable }
       @report.damaged_files.push(id)
       continue
     }

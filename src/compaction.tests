@@ -26,7 +26,7 @@ test "the budget goes to the volumes that recover the most per byte" {
 
     expect compact(99).json_at("volumes_removed") == "[]"
     expect compact(599).body
-      == `{"volumes_removed":[2,3],"files_moved":3,"bytes_moved":300,"bytes_recovered":717,"damaged_files":[]}`
+      == `{"volumes_removed":[2,3],"files_moved":3,"bytes_moved":300,"bytes_recovered":717,"damaged_files":[],"unreadable_volumes":[]}`
     expect compact(300).json_at("volumes_removed") == "[1]"
     expect compact(1_000_000).int_at("bytes_moved") == 0
 

@@ -23,6 +23,7 @@ pub data ModelReport is Json {
   bytes_moved: Int = 0,
   bytes_recovered: Int = 0,
   damaged_files: List<Text> = [],
+  unreadable_volumes: List<Int> = [],
 }
 
 pub fn ModelDisk.new() -> ModelDisk { ModelDisk {} }

@@ -38,6 +38,7 @@ test "a bad sector only keeps its own volume from being compacted, until that fi
     var job = Compaction.start(edit store, 1000, now)
     while not job.is_finished() { job.step(edit store) }
     expect job.report.volumes_removed == [2] and job.report.files_moved == 1
+    expect job.report.unreadable_volumes == [1] and job.report.damaged_files.is_empty()
     expect read(store.folder, files[1].header.id, now) is not none
 
     expect store.delete_files(Set.of([files[1].header.id])).is_empty()
