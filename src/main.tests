@@ -1,4 +1,5 @@
 // These tests run the real server on a simulated network, disk and clock.
+import time
 import server/scenarios {
   anonymous, checkpoint, kill, main_host, move_clock, power_loss, read_file_bytes, run_command,
   set_disk_fault, start, write_file,
@@ -105,6 +106,19 @@ test "an expiry has to be a time in the future" {
     far = client().call_with_bytes("POST", "/files?expires_at=9999-12-31T23:59:59Z", "tea")
     expect far.text_at("expires_at") == "9999-12-31T23:59:59.000Z"
     expect download(far.text_at("id")) == "tea"
+  })
+}
+
+test "however late an expiry is, every time in a reply is in RFC 3339" {
+  with_server(() => {
+    expiry = each("9999-12-31T23:59:59Z", "9999-12-31T23:59:59-05:00", "%2B020000-01-01T00:00:00Z")
+    reply = client().call_with_bytes("POST", "/files?expires_at={expiry}", "tea")
+    listing = operator().get("/volumes")
+    expires_by = time.parse(listing.text_at("volumes.0.expires_by"))
+    expect expires_by is some(end)
+      and time.parse(reply.text_at("expires_at")) is some(at)
+      and at <= end
+    expect download(reply.text_at("id")) == "tea"
   })
 }
 
