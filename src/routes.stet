@@ -3,6 +3,7 @@
 import error
 import json { Json }
 import settings
+import time
 import uuid { Uuid }
 import server/http { Created, SignedIn, Staff }
 import server/mailbox
@@ -18,12 +19,13 @@ import ./writer { Requests }
 data UploadOptions { expires_at: Moment? }
 UploadOptions is http.Query { null_is_none = false }
 
-data Uploaded { id: Uuid, size: Size, expires_at: Moment? }
+// Replies use `time.format`, since a Moment's own JSON isn't RFC 3339 after the year 9999.
+data Uploaded { id: Uuid, size: Size, expires_at: Text? }
 Uploaded is Json { writes_null = true }
 
 data VolumeView {
   number: Int,
-  expires_by: Moment?,
+  expires_by: Text?,
   size: Size,
   live_files: Size,
   live_bytes: Size,
@@ -77,7 +79,11 @@ fn upload(_: SignedIn<Text>, options: UploadOptions, body: http.Body) -> Created
 
   header = FileHeader.of(uuid.v4(Random.bytes(16)), options.expires_at, body.bytes)
   _ = ask(:upload(File { header, content: body.bytes }))
-  Created(Uploaded { id: header.id, size: header.size, expires_at: header.expires_at })
+  Created(Uploaded {
+    id: header.id,
+    size: header.size,
+    expires_at: header.expires_at.map(time.format),
+  })
 }
 
 fn download(_: SignedIn<Text>, id: Uuid) -> http.Response {
@@ -109,7 +115,7 @@ fn list_volumes(_: Staff<Text>) -> VolumeList {
 fn view_of(summary: Summary) -> VolumeView {
   VolumeView {
     number: summary.number,
-    expires_by: summary.group,
+    expires_by: summary.group.map(time.format),
     size: summary.size,
     live_files: summary.usage.live_files,
     live_bytes: summary.usage.live_bytes,
