@@ -47,3 +47,16 @@ test "a bad sector only keeps its own volume from being compacted, until that fi
     expect job.report.volumes_removed == [1]
   }
 }
+
+test "whichever write of an upload fails, the listing has every volume in the folder" {
+  var (store, index) = open(VolumeFolder { path: "data" }, 100)
+  with Index = take index {
+    store.try_to_settle()
+    Disk.failing_changes = [each(0..24)]
+    _ = store.upload(List.filled_by(3, empty_file), Moment.epoch())
+
+    Disk.failing_changes = []
+    expect store.summaries(Moment.epoch()).map(summary => (summary.number, summary.size))
+      == store.folder.list().map(number => (number, store.folder.size_of(number)))
+  }
+}
