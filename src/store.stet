@@ -70,6 +70,17 @@ pub type Store {
     every number in old @to_remove { @to_remove.has(number) or is_removed(number) }
   }
 
+  claim every method {
+    after VolumeFolder.create(_, number, _) failed _ {
+      @to_remove.has(number) or is_removed(number)
+    }
+  }
+
+  // A new volume never replaces one that the store has.
+  claim every method {
+    before VolumeFolder.create(_, number, _) { number >= old @next_number }
+  }
+
 // Records on their way to the end of one volume.
 type Append { records: List<Record> = [], bytes: List<u8> = [] }
   // The volume's file grows by just as much as the index will say.
