@@ -39,18 +39,18 @@ pub type Store {
   pub readonly next_number: VolumeNumber = 1,
   // Volumes whose files may differ from what the index says. Nothing is written until they don't.
   unsettled: Set<VolumeNumber> = Set(),
-  // Volumes that have left the index, and may still be on the disk with old copies that a deletion
+  // Volumes that aren't in the index, but may be on the disk, even with old copies that a deletion
   // would miss. Nothing is written until they've gone, either.
   to_remove: Set<VolumeNumber> = Set(),
   is_folder_synced: Bool = false,
 }
-  // A volume's file only goes once the index has found no live file in it.
+  // A volume's file only goes once the index has found no live file in it, or making it failed.
   claim every method {
-    before VolumeFolder.remove(_, number) { (old @to_remove).has(number) or is_emptied(number) }
+    before VolumeFolder.remove(_, number) { (old @to_remove).has(number) or is_unused(number) }
   }
 
   claim every method {
-    every number in @to_remove { (old @to_remove).has(number) or is_emptied(number) }
+    every number in @to_remove { (old @to_remove).has(number) or is_unused(number) }
   }
 
   // A volume that's been closed stays closed.
@@ -71,14 +71,9 @@ pub type Store {
   }
 
   claim every method {
-    after VolumeFolder.create(_, number, _) failed _ {
-      @to_remove.has(number) or is_removed(number)
+    every number: VolumeNumber {
+      not is_half_made(number) or @to_remove.has(number) or is_removed(number)
     }
-  }
-
-  // A new volume never replaces one that the store has.
-  claim every method {
-    before VolumeFolder.create(_, number, _) { number >= old @next_number }
   }
 
 // Records on their way to the end of one volume.
@@ -360,6 +355,12 @@ fn Store.volume_for(
   newer_than: Size,
   pending: Map<VolumeNumber, Append>,
 ) -> VolumeNumber {
+  // Otherwise the next number might still be waiting for removal.
+  proved require @is_settled()
+
+  // A new volume never replaces one that the store has.
+  claim before VolumeFolder.create(_, number, _) { number >= old @next_number }
+
   if @open_volumes.get(group) is some(open) and open > newer_than {
     size = Index.size_of(open) + (pending.get(open)?.bytes.size else 0)
     file_count = Index.files_in(open) + (pending.get(open)?.records.size else 0)
@@ -367,7 +368,11 @@ fn Store.volume_for(
   }
 
   number = @next_number
-  @folder.create(number, group)
+  @folder.create(number, group) catch e {
+    @to_remove.add(number)  // Its file may be there all the same.
+    fail e
+  }
+
   Index.add_volume(number, group)
   @open_volumes[group] = number
   @next_number += 1
@@ -472,6 +477,10 @@ spec fn deletes_oldest_copies(appends: Map<VolumeNumber, Append>, ids: Set<Uuid>
 }
 
 spec fn is_emptied(number: VolumeNumber) -> Bool { Index.remove_volume(number) returned true }
+
+spec fn is_half_made(number: VolumeNumber) -> Bool { VolumeFolder.create(number: number) failed _ }
+
+spec fn is_unused(number: VolumeNumber) -> Bool { is_emptied(number) or is_half_made(number) }
 
 spec fn is_removed(number: VolumeNumber) -> Bool { VolumeFolder.remove(number: number) returned _ }
 
