@@ -1,6 +1,8 @@
 // Crashes, power cuts, disk faults and races, at every write that the server makes.
 import tasks
-import server/scenarios { kill, power_loss, read_file_bytes, set_disk_fault, start, wait, wait_for }
+import server/scenarios {
+  kill, power_loss, read_file_bytes, send_sigterm, set_disk_fault, start, wait, wait_for,
+}
 import ./helpers {
   client, compact, delete, download, operator, total_size, try_compact, try_upload, upload,
   volume_path, volumes,
@@ -164,5 +166,28 @@ test "uploads, downloads and deletions go on during a compaction" {
     expect volumes() == before
     expect_files(ids, [0, 3, 4, 5])
     expect download(added) == "added"
+  })
+}
+
+test "a shutdown doesn't wait for a long compaction, and no file changes" {
+  set_time_limit(120s)
+  with_server(() => {
+    ids = upload_with_holes()
+    set_disk_fault(:slow(2s))
+    delay = 1s * each(1..=8)
+    (report, _) = tasks.all(
+      () => try_compact(600),
+      () => {
+        wait(delay)
+        send_sigterm()
+      },
+    )
+
+    expect report.end is not :status(200)
+    set_disk_fault(:ok)
+    restart_after_power_loss()
+    expect_files(ids, [0, 4])
+    _ = compact(600)
+    expect volumes().all(volume => volume.dead_bytes == 0)
   })
 }
