@@ -17,6 +17,11 @@ pub fn choose(volumes: [Summary], budget: Size) -> List<Candidate> {
     any volume in volumes { describes(pick, volume) }
   }
 
+  // None is taken twice, which would use up the budget of those that are left out.
+  claim every pick in result {
+    result.count_of(pick) <= volumes.count(one => describes(pick, one))
+  }
+
   claim every i in 0..result.size {
     every j in 0..i { not beats(result[i], result[j]) }
   }
@@ -36,7 +41,20 @@ pub fn choose(volumes: [Summary], budget: Size) -> List<Candidate> {
     }
   }
 
+  prove every pick: Candidate {
+    volumes.filter_map(candidate_for).count_of(pick) <= volumes.count(one => describes(pick, one))
+  } by {
+    one_candidate_each(volumes, pick)
+  }
+
   fill_budget(volumes.filter_map(candidate_for), budget)
+}
+
+proof fn one_candidate_each(volumes: [Summary], pick: Candidate) {
+  claim volumes.filter_map(candidate_for).count_of(pick)
+    <= volumes.count(one => describes(pick, one))
+
+  if not volumes.is_empty() { one_candidate_each(volumes[..volumes.size - 1], pick) }
 }
 
 // Returns none for a volume that has nothing to give back.
@@ -67,6 +85,7 @@ fn is_better(a: Candidate, b: Candidate) -> Bool {
 fn fill_budget(candidates: [Candidate], budget: Size) -> List<Candidate> {
   claim result.sum(pick => pick.cost) <= budget
   claim every pick in result { candidates.has(pick) }
+  claim every pick: Candidate { result.count_of(pick) <= candidates.count_of(pick) }
   claim every i in 0..result.size {
     every j in 0..i { not beats(result[i], result[j]) }
   }
@@ -87,6 +106,7 @@ fn fill_budget(candidates: [Candidate], budget: Size) -> List<Candidate> {
   var picks = List<Candidate>(), spent = 0
   for at, candidate in ranked {
     invariant spent == picks.sum(pick => pick.cost) and spent <= budget
+    invariant every pick: Candidate { picks.count_of(pick) <= ranked[..at].count_of(pick) }
     invariant every pick in picks {
       every i in at..ranked.size { not beats(ranked[i], pick) }
     }
