@@ -45,7 +45,7 @@ Uploads get 507 when the index is near the memory limit, or when they'd leave th
 
 ## On the disk
 
-The volumes are all that's saved, and each start rebuilds the index by scanning them. src/layout.stet has their format. An unfinished write is cut off then. A commit mark that has one wrong byte, or that a power cut left half old and half new, is mended and logged. Worse damage to a mark, a damaged label or record header, or a volume that's shorter than its mark says, stops the start with exit code 4, and the message names the volume. Restore that volume, or move it out of the folder to go on without its files. Moving it out revives nothing, since a deletion is written in every volume that has the file. A second server on the same folder exits with 3.
+The volumes are all that's saved, and each start rebuilds the index by scanning them. src/layout.stet has their format. An unfinished write is cut off then. A commit mark that has one wrong byte, or that a power cut left half old and half new, is mended and logged. Worse damage to a mark, a damaged label or record header, or a volume that's shorter than its mark says, stops the start with exit code 4, and the message names the volume. Restore that volume, or move it out of the folder to go on without its files. Moving it out revives nothing, since a deletion is written in every volume that has the file. But a volume that's restored or put back revives the files that were deleted meanwhile, and if it was the highest, a new volume may have its name by then, so never write over one that isn't damaged. A second server on the same folder exits with 3.
 
 ## What's proved, and what's tested
 
@@ -72,7 +72,7 @@ Compactions:
 - A volume's file is only removed once the index has found no live file in it, and everything in the index has been synced by then, or if the store failed to make it. Removing a volume from the index loses no live file.
 - A compaction only copies files that the index has just found live, as they were read and checked, and to a higher volume than their own.
 - A volume's cost is its live files with their headers, and its gain is how much smaller it would be with only those. The chosen volumes cost no more than the budget, and come best ratio first, each once. One with anything to gain is only left out if those at least as good left no room for it, so one with nothing alive never is. That the older wins a tie is only tested.
-- A compaction takes the chosen volumes in that order, and they take no more files. Only a failed write ends it early. That it empties them all is only tested.
+- A compaction takes the chosen volumes in that order, and they take no more files. It only fails if a write or a removal does. That it empties them all is only tested.
 - The report is charged for each copy and each new volume's header, and credited with a volume's size once its file is removed. That the total is what the files shrank by is only tested.
 
 Accounts, groups and callers:
@@ -83,11 +83,11 @@ Accounts, groups and callers:
 ### Checked at run time
 
 - On every download and every move: the file's id and checksums.
-- On every step of a compaction: that its copies fit what's left of that volume's planned cost. Given that check, it's proved that a compaction never copies more than its budget. If it failed, the server would stop before it copied. That it never fails is only tested.
+- On every step of a compaction: that its copies fit what's left of that volume's planned cost. Given that check, it's proved that a compaction never copies more than its budget. If it failed, the server would stop before it copied. That it never fails, and that the budget is the one that the operator sent, are only tested.
 
 ### Only tested
 
-- Valid requests succeed, and files keep their ids and bytes, and deleted ones stay deleted, through compactions, crashes and rebuilds. The tests simulate kills, power cuts, disk faults and races, and kill the built program during compactions.
+- Valid requests succeed, and files keep their ids and bytes, and deleted ones stay deleted, through compactions, crashes and rebuilds. The tests simulate kills, shutdowns, power cuts, disk faults and races, and kill the built program during compactions.
 - Every listing and report agrees with a plain model, down to the volumes chosen, the bytes moved, the gain and the size of each file.
 - After every change, an index that's rebuilt from the volumes' bytes agrees with the running one, wherever compactions stop.
 - Damaged labels, marks and records are noticed, and a mark is mended where that's safe.
