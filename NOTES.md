@@ -19,7 +19,7 @@
 
 ## Other rules
 - A file's expiry is judged by the server's clock. If that goes back, an expired file returns, unless it was deleted or every copy of it was compacted away. An older copy that an unfinished compaction left may only bring it back after a restart.
-- A reply shows any time after the year 9999 as the last instant of that year.
+- A reply shows any time after the year 9999 as a time in the last millisecond of that year.
 - A compaction judges expiry at the time that it starts. Its chosen volumes take no more uploads, and survivors stay in their group.
 - Of two volumes with the same ratio, the older is compacted first. A volume with no holes is left alone, however small it is.
 - A volume that has a damaged file or can't be read is still chosen, and its share of the budget doesn't pass to others.
