@@ -1,7 +1,8 @@
 import tasks
-import server/scenarios { kill, main_host, move_clock, power_loss, set_disk_fault, start }
+import server/scenarios { Reply, kill, main_host, move_clock, power_loss, set_disk_fault, start }
 import ./helpers {
-  client, compact, delete, download, flip_byte, operator, try_compact, upload, volume_path, volumes,
+  client, compact, delete, download, flip_byte, hundred_bytes, move_out, operator, small_store,
+  try_compact, upload, volume_path, volumes,
 }
 import ./main
 
@@ -99,6 +100,70 @@ test "a volume that can't be read doesn't keep the others from being compacted" 
     main_host().edit_disk(disk => disk.denied = [])
     expect compact(1000).json_at("volumes_removed") == "[1]"
     for number in [2, 3, 5, 6, 7] { expect download(ids[number]) == content(number) }
+  })
+}
+
+fn figures(report: Reply) -> (Text, Int, Int, Int) {
+  (
+    report.json_at("volumes_removed"),
+    report.int_at("files_moved"),
+    report.int_at("bytes_moved"),
+    report.int_at("bytes_recovered"),
+  )
+}
+
+fn is_only_damaged_file(report: Reply, id: Str) -> Bool {
+  report.int_at("damaged_files.size") == 1 and report.text_at("damaged_files.0") == id
+}
+
+test "a damaged volume's share of the budget passes to the others" {
+  with_server(() => {
+    ids = small_store()
+    expect volumes().map(volume => volume.size) == [691, 654]
+    flip_byte(1, 32 + 37)
+
+    short = compact(273)
+    expect figures(short) == ("[]", 0, 0, 0) and is_only_damaged_file(short, ids[0])
+    enough = compact(300)
+    expect figures(enough) == ("[2]", 2, 274, 348) and is_only_damaged_file(enough, ids[0])
+    for number in [4, 5] { expect download(ids[number]) == hundred_bytes(number) }
+    expect client().get("/healthz").status() == 200
+  })
+}
+
+test "an unreadable volume's share of the budget passes to the others" {
+  with_server(() => {
+    _ = small_store()
+    _ = move_out(1)
+    report = try_compact(300)
+    expect figures(report) == ("[2]", 2, 274, 348)
+    expect report.json_at("unreadable_volumes") == "[1]" and report.json_at("damaged_files") == "[]"
+  })
+}
+
+test "a damaged volume's sound files are moved, and are its share of the budget" {
+  with_server(() => {
+    ids = small_store(deleted: [2, 3, 6, 7])
+    flip_byte(1, 32 + 37)
+    budget = each(411, 410)
+    report = compact(budget)
+    expect figures(report)
+      == if budget == 411 { ("[2]", 3, 411, 211) } else { ("[]", 1, 137, -169) }
+    expect is_only_damaged_file(report, ids[0])
+  })
+}
+
+test "a share of the budget that passes on goes to the best volume, and not to one chosen earlier" {
+  with_server(() => {
+    _ = small_store()
+    _ = upload(hundred_bytes(8))
+    delete(upload("x"))
+    expect volumes()[2].size == 244
+    flip_byte(1, 32 + 37)
+
+    report = compact(300)
+    expect report.json_at("volumes_removed") == "[2]" and report.int_at("bytes_moved") == 274
+    expect volumes().any(volume => volume.number == 3)
   })
 }
 

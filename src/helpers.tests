@@ -1,6 +1,8 @@
 // What the scenes share.
 import json { Json }
-import server/scenarios { Reply, TestClient, as_user, checkpoint, read_file_bytes, write_file }
+import server/scenarios {
+  Reply, TestClient, as_user, checkpoint, read_file_bytes, remove_file, start, write_file,
+}
 
 const data_folder = "data"
 const client_token = "client-token-0123456789"
@@ -99,4 +101,22 @@ pub fn flip_byte(volume: Int, at: Int) {
   var bytes = read_file_bytes(volume_path(volume)) else panic("there's no such volume")
   bytes[at] ^= 1
   write_file(volume_path(volume), bytes)
+}
+
+// Takes a volume out of the folder, and returns its bytes.
+pub fn move_out(volume: Int) -> List<u8> {
+  bytes = read_file_bytes(volume_path(volume)) else panic("there's no such volume")
+  remove_file(volume_path(volume))
+  bytes
+}
+
+pub fn hundred_bytes(number: Int) -> Text { number.zero_pad(100) }
+
+// Puts files 0 to 3 in volume 1 and files 4 to 7 in volume 2, and deletes some. Each costs 137
+// bytes to move.
+pub fn small_store(deleted: [Int] = [1, 2, 3, 6, 7]) -> List<Text> {
+  start(["VOLUME_BYTES=500"])
+  ids = List.filled_by(8, number => upload(hundred_bytes(number)))
+  for number in deleted { delete(ids[number]) }
+  ids
 }
