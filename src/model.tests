@@ -2,8 +2,11 @@
 // model of the volumes, which says what each listing and each compaction's report has to be.
 import json
 import random
-import server/scenarios { kill, move_clock, power_loss, start }
-import ./helpers { compact, delete, download, server_time, upload, volumes }
+import server/scenarios { kill, main_host, move_clock, power_loss, start }
+import ./helpers {
+  client, compact, delete, download, flip_byte, server_time, try_compact, upload, volume_path,
+  volumes,
+}
 import ./main
 import ./model_volumes { ModelDisk, ModelReport }
 
@@ -25,14 +28,22 @@ table Budget | bytes: Int {
 type Action =
   | add(size: u8, lifetime: Lifetime)
   | remove(which: u8)
+  | damage(which: u8)
   | pass_an_hour
   | tidy(Budget)
+  | tidy_with_unreadable_volumes(budget: Budget, which: u8)
   | crash
   | cut_power
 
 type Actions = List<Action> where it.size <= 24
 
-data ModelFile { id: Text, content: Text, expires_at: Moment?, is_deleted: Bool = false }
+data ModelFile {
+  id: Text,
+  content: Text,
+  expires_at: Moment?,
+  is_deleted: Bool = false,
+  is_damaged: Bool = false,
+}
 
 fn ModelFile.is_there(self, now: Moment) -> Bool {
   not @is_deleted and not (@expires_at is some(expiry) and expiry <= now)
@@ -62,11 +73,28 @@ fn compare_with_models(actions: [Action]) {
           disk.delete(model[at].id)
           model[at].is_deleted = true
         }
+        :damage(which) => {
+          at = Int(which) % model.size
+          if disk.damage(model[at].id, server_time()) is some((volume, offset)) {
+            flip_byte(volume, offset)
+            model[at].is_damaged = true
+          }
+        }
         :pass_an_hour => move_clock(1h)
         :tidy(budget) => {
           expected = disk.compact(budget.bytes, server_time())
           expect json.decode_strict<ModelReport>(compact(budget.bytes).body) == expected
-          if budget is :ample { expect volumes().all(volume => volume.dead_bytes == 0) }
+          if budget is :ample {
+            expect volumes().count(volume => volume.dead_bytes > 0) <= expected.damaged_files.size
+          }
+        }
+        :tidy_with_unreadable_volumes(budget, which) => {
+          unreadable =
+            disk.full_volumes_in_use(server_time()).filter(number => number % 2 == which % 2)
+          expected = disk.compact(budget.bytes, server_time(), unreadable)
+          main_host().edit_disk(real => real.denied = unreadable.map(volume_path))
+          expect json.decode_strict<ModelReport>(try_compact(budget.bytes).body) == expected
+          main_host().edit_disk(real => real.denied = [])
         }
         :crash => {
           kill()
@@ -89,7 +117,11 @@ fn compare_with_models(actions: [Action]) {
     }
 
     for file in model {
-      expect download(file.id) == if file.is_there(server_time()) { file.content } else { none }
+      if file.is_damaged and file.is_there(server_time()) {
+        expect client().get("/files/{file.id}").text_at("error") == "damaged"
+      } else {
+        expect download(file.id) == if file.is_there(server_time()) { file.content } else { none }
+      }
     }
   })
 }
@@ -111,6 +143,24 @@ test "it agrees with them over a long run, where volumes compete for the budget"
     for _ in 0..7 { actions.push(:remove(u8(rng.below(256)))) }
     actions.push([Action.pass_an_hour, :crash, :cut_power][rng.below(3)])
     actions.push(:tidy([Budget.small, :middling][rng.below(2)]))
+  }
+
+  compare_with_models(actions)
+}
+
+test "it agrees with them where some of the volumes that compete have to stay" (seed: u8) {
+  set_time_limit(120s)
+  var rng = random.new(seed), actions = List<Action>()
+  for _ in 0..2 {
+    for _ in 0..14 {
+      actions.push(:add(u8(rng.below(100)), Lifetime.all[rng.below(3)]))
+    }
+
+    for _ in 0..12 { actions.push(:remove(u8(rng.below(256)))) }
+    for _ in 0..4 { actions.push(:damage(u8(rng.below(256)))) }
+    actions.push(:tidy_with_unreadable_volumes(:middling, u8(rng.below(2))))
+    actions.push(:tidy(Budget.all[rng.below(4)]))
+    actions.push([Action.pass_an_hour, :crash, :cut_power][rng.below(3)])
   }
 
   compare_with_models(actions)

@@ -6,7 +6,15 @@ import ./helpers { Listed }
 const volume_size = 400
 
 // A volume keeps a Stored for each file that was ever written to it.
-data Stored { id: Text, size: Int, expires_at: Moment?, is_deleted: Bool = false }
+data Stored {
+  id: Text,
+  size: Int,
+  expires_at: Moment?,
+  content_at: Int = 32 + 37,
+  is_deleted: Bool = false,
+  is_damaged: Bool = false,
+  has_moved: Bool = false,
+}
 
 data ModelVolume {
   number: Int,
@@ -29,7 +37,9 @@ pub data ModelReport is Json {
 pub fn ModelDisk.new() -> ModelDisk { ModelDisk {} }
 
 fn ModelVolume.survivors(self, now: Moment) -> List<Stored> {
-  @files.filter(file => not file.is_deleted and not (file.expires_at is some(end) and end <= now))
+  @files.filter(file => {
+    not (file.is_deleted or file.has_moved or (file.expires_at is some(end) and end <= now))
+  })
 }
 
 fn ModelVolume.bookkeeping(self) -> Int {
@@ -71,7 +81,7 @@ pub fn ModelDisk.add(edit self, id: Str, size: Int, expires_at: Moment?) {
   if edit @volumes.last_where(volume => volume.expires_by == expires_by) is some(newest)
       and newest.is_open
       and newest.size() < volume_size {
-    return newest.files.push(file)
+    return newest.files.push(Stored { ..file, content_at: newest.size() + 37 })
   }
 
   for edit volume in @volumes {
@@ -90,25 +100,92 @@ pub fn ModelDisk.delete(edit self, id: Str) {
   }
 }
 
-pub fn ModelDisk.restart(edit self) {
-  @last_number = @volumes.last()?.number else 0
-  for edit volume in @volumes { volume.is_open = true }
-}
-
-pub fn ModelDisk.compact(edit self, budget: Int, now: Moment) -> ModelReport {
-  size_before = @volumes.sum(volume => volume.size())
-  candidates = @volumes.filter(volume => volume.gain(now) > 0)
-  var report = ModelReport {}, survivors = List<Stored>()
-  for volume in candidates.sorted_by(volume => (volume.cost_per_byte(now), volume.number)) {
-    if report.bytes_moved + volume.cost(now) > budget { continue }
-    report.volumes_removed.push(volume.number)
-    report.bytes_moved += volume.cost(now)
-    survivors.append(volume.survivors(now))
+// Marks a file as damaged, and returns its volume and where its content starts. Returns none if it
+// has no live, sound content.
+pub fn ModelDisk.damage(edit self, id: Str, now: Moment) -> (Int, Int)? {
+  for edit volume in @volumes {
+    if not volume.survivors(now).any(file => file.id == id) { continue }
+    edit file = try volume.files.first_where(stored => stored.id == id)
+    if file.is_damaged { return none }
+    file.is_damaged = true
+    return (volume.number, file.content_at)
   }
 
-  @volumes.retain(volume => not report.volumes_removed.has(volume.number))
-  for file in survivors { @add(file.id, file.size, file.expires_at) }
-  report.files_moved = survivors.size
+  none
+}
+
+// The volumes that a compaction may have to read, but won't write to.
+pub fn ModelDisk.full_volumes_in_use(self, now: Moment) -> List<Int> {
+  @volumes
+    .filter(volume => volume.size() >= volume_size and not volume.survivors(now).is_empty())
+    .map(volume => volume.number)
+}
+
+pub fn ModelDisk.restart(edit self) {
+  @last_number = @volumes.last()?.number else 0
+  newest = Map.of(@volumes, volume => (volume.expires_by, volume.number))
+  for edit volume in @volumes { volume.is_open = newest[volume.expires_by] == volume.number }
+}
+
+// Returns the best of the volumes that haven't been tried, as far as the budget goes.
+fn ModelDisk.choose(edit self, budget: Int, tried: [Int], now: Moment) -> List<Int> {
+  candidates = @volumes.filter(volume => volume.gain(now) > 0 and not tried.has(volume.number))
+  var chosen = List<Int>(), left = budget
+  for volume in candidates.sorted_by(volume => (volume.cost_per_byte(now), volume.number)) {
+    if volume.cost(now) > left { continue }
+    chosen.push(volume.number)
+    left -= volume.cost(now)
+  }
+
+  for edit volume in @volumes {
+    if chosen.has(volume.number) { volume.is_open = false }
+  }
+
+  chosen
+}
+
+// Moves a volume's sound survivors, and removes it if it has no others.
+fn ModelDisk.empty_volume(edit self, number: Int, now: Moment, edit report: ModelReport) {
+  at = @volumes.find_where(volume => volume.number == number) else panic("it was chosen")
+  for file in @volumes[at].survivors(now) {
+    if file.is_damaged {
+      report.damaged_files.push(file.id)
+      continue
+    }
+
+    for edit stored in @volumes[at].files {
+      if stored.id == file.id { stored.has_moved = true }
+    }
+
+    @add(file.id, file.size, file.expires_at)
+    report.files_moved += 1
+    report.bytes_moved += 37 + file.size
+  }
+
+  if @volumes[at].survivors(now).is_empty() {
+    @volumes.remove(at)
+    report.volumes_removed.push(number)
+  }
+}
+
+pub fn ModelDisk.compact(edit self, budget: Int, now: Moment, unreadable: [Int] = []) -> ModelReport {
+  size_before = @volumes.sum(volume => volume.size())
+  var report = ModelReport {}, tried = List<Int>()
+  var chosen = @choose(budget, tried, now)
+  while not chosen.is_empty() {
+    number = chosen.remove(0)
+    tried.push(number)
+    if unreadable.has(number) {
+      report.unreadable_volumes.push(number)
+    } else {
+      @empty_volume(number, now, edit report)
+    }
+
+    if not report.volumes_removed.has(number) {
+      chosen = @choose(budget - report.bytes_moved, tried, now)
+    }
+  }
+
   report.bytes_recovered = size_before - @volumes.sum(volume => volume.size())
   report
 }
