@@ -8,7 +8,7 @@ There are none.
 2. A file that I've deleted never comes back, even when the index is rebuilt from the volumes alone.
 3. I never get a file after its expiry, and I never get damaged bytes.
 4. A volume's live, dead and bookkeeping bytes add up exactly to the size of its file.
-5. A compaction never copies more than the budget that I granted, and spends it first on the volumes that recover the most per byte moved.
+5. A compaction never copies more than the budget that I granted, and spends it first on the volumes that recover the most per byte moved. A volume that has to stay costs me only what was copied from it.
 6. The gain that a compaction reports is the space that it really gave back.
 
 ## Other rules
@@ -18,9 +18,11 @@ There are none.
 - A missing or out-of-date volume isn't noticed. A start without a volume answers 404 for its files and 204 for their deletion, and they return if it's put back.
 - A file's expiry is judged by the server's clock. If that goes back, an expired file returns, unless it was deleted or every copy of it was compacted away. An older copy that an unfinished compaction left may only bring it back after a restart.
 - A reply shows any time after the year 9999 as a time in the last millisecond of that year.
-- A compaction judges expiry at the time that it starts. Its chosen volumes take no more uploads, and survivors stay in their group.
+- A compaction judges expiry at the time that it starts. If the clock goes back meanwhile, and a new upload expires before that time, it leaves that upload's volume alone, to keep rule 1.
+- A chosen volume takes no more uploads, even if the compaction then chooses again without it. Survivors stay in their group.
 - Of two volumes with the same ratio, the older is compacted first. A volume with no holes is left alone, however small it is.
-- A volume that has a damaged file or can't be read is still chosen, and its share of the budget doesn't pass to others.
+- A volume that has a damaged file or can't be read is still chosen by each compaction, at its usual cost.
+- When a compaction chooses again, it may take a volume that it has just copied files into. Those files then move twice, and count twice.
 - While a failed write can't be undone, all changes are refused, and downloads go on. What it left in a volume counts as bookkeeping.
 - A volume's number may be used again after a restart, if it was the highest and has been removed.
 - Files in the data folder that aren't named like volumes are ignored.

@@ -39,7 +39,7 @@ Once it has printed `ready`:
 
 Live bytes are the content of files that can be downloaded. Dead bytes are that of files that were deleted, have expired or have moved. Bookkeeping is 32 bytes for the volume, and 37 for each upload and each deletion.
 
-A compaction takes volumes by space recovered per byte moved, and passes over those that don't fit what's left of the budget. Moving a file costs its size and its 37 bytes. A budget of 0 removes just the volumes with nothing alive. Other requests go on meanwhile, and so does the compaction if its caller hangs up. `bytes_recovered` is the net gain. A volume with a damaged file stays until you delete that file, so the gain can then be negative. If the disk gives an error in reading a volume, the compaction lists it as unreadable and goes on to the next, and the log names any file that it was reading.
+A compaction takes volumes by space recovered per byte moved, and passes over those that don't fit what's left of the budget. Moving a file costs its size and its 37 bytes. A budget of 0 removes just the volumes with nothing alive. Other requests go on meanwhile, and so does the compaction if its caller hangs up. `bytes_recovered` is the net gain. A volume with a damaged file stays until you delete that file, so the gain can then be negative. If the disk gives an error in reading a volume, it stays too: the compaction lists it as unreadable, and the log names any file that it was reading. A volume that stays costs only what was copied from it. The compaction then chooses afresh from the volumes that it hasn't tried, with the budget less the bytes that it has moved.
 
 Uploads get 507 when the index is near the memory limit, or when they'd leave the disk with less than 37 bytes for each file, 8 MiB, and twice `VOLUME_BYTES` or twice the largest volume, whichever is more. That room is kept for deletions and compactions. A change that gets a 5xx or no reply may still have been made. Deletions and compactions are safe to repeat, and a repeated upload may leave a second file.
 
@@ -72,7 +72,7 @@ Compactions:
 - A volume's file is only removed once the index has found no live file in it, and everything in the index has been synced by then, or if the store failed to make it. Removing a volume from the index loses no live file.
 - A compaction only copies files that the index has just found live, as they were read and checked, and to a higher volume than their own.
 - A volume's cost is its live files with their headers, and its gain is how much smaller it would be with only those. The chosen volumes cost no more than the budget, and come best ratio first, each once. One with anything to gain is only left out if those at least as good left no room for it, so one with nothing alive never is. That the older wins a tie is only tested.
-- A compaction takes the chosen volumes in that order, and they take no more files. It only fails if a write or a removal does. That it empties them all is only tested.
+- A compaction takes the chosen volumes in that order, and they take no more files. If one can't be read, or still has a live file at the end, it chooses again, with exactly the budget less the bytes moved, at the time of its start, and without the volumes that it has taken. It only fails if a write or a removal does. That it considers all the other volumes again, empties the sound ones, and lists nothing twice, is only tested.
 - The report is charged for each copy and each new volume's header, and credited with a volume's size once its file is removed. That the total is what the files shrank by is only tested.
 
 Accounts, groups and callers:
@@ -88,7 +88,7 @@ Accounts, groups and callers:
 ### Only tested
 
 - Valid requests succeed, and files keep their ids and bytes, and deleted ones stay deleted, through compactions, crashes and rebuilds. The tests simulate kills, shutdowns, power cuts, disk faults and races, and kill the built program during compactions.
-- Every listing and report agrees with a plain model, down to the volumes chosen, the bytes moved, the gain and the size of each file.
+- Every listing and report agrees with a plain model, down to the volumes chosen, the bytes moved, the gain and the size of each file, even with damaged files and unreadable volumes.
 - After every change, an index that's rebuilt from the volumes' bytes agrees with the running one, wherever compactions stop.
 - Damaged labels, marks and records are noticed, and a mark is mended where that's safe.
 - That deletions and compactions succeed on a disk that uploads have filled.

@@ -35,7 +35,9 @@ pub type Compaction {
   // volume cost more than was planned.
   now: Moment,
   pub readonly budget: Size,
-  waiting: Deque<Candidate>,
+  waiting: Deque<Candidate> = Deque(),
+  // The volumes that it has tried, or has to spare. It won't choose them from now on.
+  ruled_out: Set<VolumeNumber> = Set(),
   source: Source? = none,
   // What's left of the cost that was planned for the source.
   allowance: Size = 0,
@@ -43,6 +45,9 @@ pub type Compaction {
 }
   claim @report.bytes_moved + @allowance + @waiting.items().sum(pick => pick.cost) <= @budget
   claim every method { @budget == old @budget and @now == old @now }
+  claim every method {
+    every number in old @ruled_out { @ruled_out.has(number) }
+  }
 
 pub fn Compaction.start(edit store: Store, budget: Size, now: Moment) -> Compaction {
   claim result.budget == budget and result.now == now and result.report == Report {}
@@ -54,18 +59,44 @@ pub fn Compaction.start(edit store: Store, budget: Size, now: Moment) -> Compact
 
   claim every pick in result.waiting.items() { not store.is_open(pick.number) }
 
-  picks = plan.choose(Index.summaries(now), budget)
+  var compaction = Compaction { now, budget }
+  compaction.plan_the_rest(edit store)
+  compaction
+}
+
+// Chooses the volumes that are still to be compacted, in place of any that were waiting.
+fn Compaction.plan_the_rest(edit self, edit store: Store) {
+  claim before plan.choose(volumes, granted) {
+    granted == old @budget - old @report.bytes_moved
+      and last Index.summaries(old @now) returned listed
+      and volumes == listed.filter(volume => not (old @ruled_out).has(volume.number))
+  }
+
+  claim last plan.choose(_, granted) returned picks
+    and granted == @budget - @report.bytes_moved
+    and @waiting.items() == picks
+
+  claim every pick in @waiting.items() {
+    not store.is_open(pick.number) and not @ruled_out.has(pick.number)
+  }
+
+  volumes = Index.summaries(@now).filter(volume => not @ruled_out.has(volume.number))
+  picks = plan.choose(volumes, @budget - @report.bytes_moved)
 
   // A file that entered a chosen volume from now on would have to be moved outside the budget.
   store.close_volumes(Set.of(picks.map(pick => pick.number)))
-  var waiting = Deque<Candidate>()
-  for at, pick in picks {
-    invariant waiting.items() == picks[..at]
+  @allowance = 0
+  @waiting = Deque.of(picks)
+}
 
-    waiting.push_back(pick)
+// If the clock has gone back since the start, a new upload may already look expired to this
+// compaction. Choosing its volume would then lose it.
+pub fn Compaction.spare_uploads(edit self, files: [File]) {
+  for file in files {
+    if file.header.expires_at is some(expiry) and expiry <= @now {
+      @ruled_out.extend(Index.holders(file.header.id))
+    }
   }
-
-  Compaction { now, budget, waiting }
 }
 
 pub fn Compaction.is_finished(self) -> Bool { @source is none and @waiting.is_empty() }
@@ -98,16 +129,29 @@ pub fn Compaction.step(edit self, edit volumes: Store) fails store.Failure {
       or any Store.add_files returned failures { not failures.is_empty() }
   }
 
-  // The volumes are taken in the plan's order.
-  claim @waiting.items()
-    == if old @source is none and not (old @waiting).is_empty() {
-      (old @waiting).items()[1..]
-    } else {
-      (old @waiting).items()
-    }
+  // The volumes are taken in the plan's order, until one has to stay.
+  claim volume_has_to_stay()
+    or @waiting.items()
+      == if old @source is none and not (old @waiting).is_empty() {
+        (old @waiting).items()[1..]
+      } else {
+        (old @waiting).items()
+      }
+
+  // That costs only what was copied from it, and all the rest of the budget goes to a new plan.
+  claim not volume_has_to_stay()
+    or (last plan.choose(_, granted) returned picks
+      and granted == @budget - @report.bytes_moved
+      and @waiting.items() == picks)
+
+  // A volume that's been taken is in no later plan.
+  claim if old @source is none and (old @waiting).items().first() is some(taken) {
+    @ruled_out.has(taken.number)
+  }
 
   var source = @source.take() else {
     pick = @waiting.pop_front() else return
+    @ruled_out.add(pick.number)
     @allowance = pick.cost
     Source { number: pick.number, survivors: Index.survivors(pick.number, @now) }
   }
@@ -115,13 +159,18 @@ pub fn Compaction.step(edit self, edit volumes: Store) fails store.Failure {
   if source.done < source.survivors.size {
     files = @read_next(volumes, edit source) catch problem {
       Log.line("can't compact volume {source.number}: {problem}")
-      return @report.unreadable_volumes.push(source.number)
+      @report.unreadable_volumes.push(source.number)
+      return @plan_the_rest(edit volumes)
     }
 
     @move_files(edit volumes, files, source.number)
     @source = source
   } else {
-    @remove_volume(edit volumes, source.number) catch problem { fail store.report(problem) }
+    is_removed = @remove_volume(edit volumes, source.number) catch problem {
+      fail store.report(problem)
+    }
+
+    if not is_removed { @plan_the_rest(edit volumes) }
   }
 }
 
@@ -190,7 +239,8 @@ fn Compaction.move_files(edit self, edit volumes: Store, files: [File], source: 
   @report.bytes_recovered -= bytes + new_headers
 }
 
-fn Compaction.remove_volume(edit self, edit volumes: Store, number: VolumeNumber) {
+// Returns false if the volume has to stay, because it still has a file that couldn't be moved.
+fn Compaction.remove_volume(edit self, edit volumes: Store, number: VolumeNumber) -> Bool {
   claim before Store.remove_volume(_, volume, now) { volume == number and now == old @now }
 
   // The report is credited with the volume's size, and only once its file has gone.
@@ -207,13 +257,17 @@ fn Compaction.remove_volume(edit self, edit volumes: Store, number: VolumeNumber
     }
 
   size = Index.size_of(number)
-  if volumes.remove_volume(number, @now) {
-    @report.volumes_removed.push(number)
-    @report.bytes_recovered += size
-  }
+  if not volumes.remove_volume(number, @now) { return false }
+  @report.volumes_removed.push(number)
+  @report.bytes_recovered += size
+  true
 }
 
 spec fn bytes_in(files: [File]) -> Int { files.sum(file => 37 + file.content.size) }
+
+spec fn volume_has_to_stay() -> Bool {
+  Compaction.read_next failed _ or Store.remove_volume returned false
+}
 
 spec fn is_survivor(file: File, source: VolumeNumber) -> Bool {
   (any Index.locate(id, _) returned some(found) { id == file.header.id and found.volume == source })

@@ -1,5 +1,7 @@
 import tasks
-import server/scenarios { Reply, kill, main_host, move_clock, power_loss, set_disk_fault, start }
+import server/scenarios {
+  Reply, kill, main_host, move_clock, power_loss, set_disk_fault, start, wait,
+}
 import ./helpers {
   client, compact, delete, download, flip_byte, hundred_bytes, move_out, operator, small_store,
   try_compact, upload, volume_path, volumes,
@@ -164,6 +166,40 @@ test "a share of the budget that passes on goes to the best volume, and not to o
     report = compact(300)
     expect report.json_at("volumes_removed") == "[2]" and report.int_at("bytes_moved") == 274
     expect volumes().any(volume => volume.number == 3)
+  })
+}
+
+test "a volume that took a damaged one's survivor is judged by what it costs by then" {
+  with_server(() => {
+    ids = upload_many(7)
+    for number in [2, 3, 6] { delete(ids[number]) }
+    flip_byte(1, 32 + 37)
+
+    // Volume 2 cost 200 at the start, but costs 300 when 299 are left.
+    expect figures(compact(399)) == ("[]", 1, 100, -100)
+    for number in [1, 4, 5] { expect download(ids[number]) == content(number) }
+  })
+}
+
+test "when the clock moves during a compaction, choosing again drops no file early" {
+  with_server(() => {
+    _ = small_store(deleted: [2, 3, 6, 7])
+    flip_byte(1, 32 + 37)
+    earlier = upload("earlier", 30m)
+    jump = each(2h, -2h)
+    set_disk_fault(:slow(1s))
+    (report, meanwhile) = tasks.all(
+      () => try_compact(411),
+      () => {
+        wait(500ms)
+        move_clock(jump)
+        upload("meanwhile", 30m)
+      },
+    )
+
+    expect report.json_at("volumes_removed") == "[2]" and download(meanwhile) == "meanwhile"
+    move_clock(jump * -1)
+    expect download(earlier) == "earlier"
   })
 }
 

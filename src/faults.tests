@@ -4,8 +4,8 @@ import server/scenarios {
   kill, power_loss, read_file_bytes, send_sigterm, set_disk_fault, start, wait, wait_for,
 }
 import ./helpers {
-  client, compact, delete, download, operator, total_size, try_compact, try_upload, upload,
-  volume_path, volumes,
+  client, compact, delete, download, flip_byte, operator, total_size, try_compact, try_upload,
+  upload, volume_path, volumes,
 }
 import ./main
 
@@ -165,6 +165,33 @@ test "uploads, downloads and deletions go on during a compaction" {
     restart_after_power_loss()
     expect volumes() == before
     expect_files(ids, [0, 3, 4, 5])
+    expect download(added) == "added"
+  })
+}
+
+test "a volume that's only chosen once another has to stay loses no upload that it took meanwhile" {
+  set_time_limit(120s)
+  with_server(() => {
+    // Volume 2 is in another group, so it takes the upload but not volume 1's survivor.
+    ids = List.filled_by(7, number => upload(content(number), if number < 4 { none } else { 30m }))
+    for number in [2, 3, 6] { delete(ids[number]) }
+    flip_byte(1, 32 + 37)
+    set_disk_fault(:slow(10ms))
+    delay = 15ms * each(0..8)
+    (report, added) = simulate(
+      only: [],
+      () => tasks.all(
+        () => try_compact(399),
+        () => {
+          wait(delay)
+          upload("added", 30m)
+        },
+      ),
+    )
+
+    expect report.json_at("volumes_removed") == "[2]" and report.int_at("bytes_moved") <= 399
+    restart_after_power_loss()
+    for number in [1, 4, 5] { expect download(ids[number]) == content(number) }
     expect download(added) == "added"
   })
 }

@@ -168,7 +168,12 @@ fn ModelDisk.empty_volume(edit self, number: Int, now: Moment, edit report: Mode
   }
 }
 
-pub fn ModelDisk.compact(edit self, budget: Int, now: Moment, unreadable: [Int] = []) -> ModelReport {
+pub fn ModelDisk.compact(
+  edit self,
+  budget: Int,
+  now: Moment,
+  unreadable: [Int] = [],
+) -> ModelReport {
   size_before = @volumes.sum(volume => volume.size())
   var report = ModelReport {}, tried = List<Int>()
   var chosen = @choose(budget, tried, now)

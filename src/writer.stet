@@ -45,6 +45,7 @@ pub fn run(edit store: Store) {
     if running is none { batch.add(mailbox.receive(Requests) else break) }
     while batch.content_bytes < max_batch_bytes { batch.add(Requests.try_receive() else break) }
     write(edit store, batch)
+    if edit running is some(job) { job.compaction.spare_uploads(batch.files) }
     for caller in batch.listings { Requests.reply(caller, list_volumes(edit store)) }
 
     for (caller, budget) in batch.budgets {
