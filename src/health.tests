@@ -4,7 +4,8 @@ import server/scenarios {
   anonymous, becomes_true, consistently, kill, main_host, set_disk_fault, start, wait, write_file,
 }
 import ./helpers {
-  client, delete, download, hundred_bytes, move_out, small_store, try_upload, upload, volume_path,
+  client, delete, download, flip_byte, hundred_bytes, move_out, small_store, try_compact,
+  try_upload, upload, volume_path,
 }
 import ./main
 
@@ -66,5 +67,83 @@ test "a start on a disk that can't sync serves downloads, and fails the health c
     set_disk_fault(:ok)
     expect becomes_true(5s, () => health() == 200)
     delete(ids[0])
+  })
+}
+
+type Fault =
+  | volume_missing
+  | volume_read_only
+  | folder_read_only
+  | syncs_fail
+  | disk_full
+  | little_room
+  | file_damaged
+
+type Attempt = upload | upload_to_new_volume | deletion | compaction | restart
+
+// Any fault in a single volume is in volume 1.
+fn with_fault(fault: Fault, scene: fn()) {
+  match fault {
+    :volume_missing => {
+      bytes = move_out(1)
+      scene()
+      write_file(volume_path(1), bytes)
+    }
+    :volume_read_only | :folder_read_only => {
+      path: Path = if fault is :volume_read_only { "data/00000001.vol" } else { "data" }
+      set_writable(path, false)
+      scene()
+      set_writable(path, true)
+    }
+    :syncs_fail | :disk_full => {
+      set_disk_fault(if fault is :syncs_fail { :error } else { :full }, optional: true)
+      scene()
+      set_disk_fault(:ok)
+    }
+    :little_room => {
+      main_host().edit_disk(disk => disk.free_bytes = 1 << 20)
+      scene()
+      main_host().edit_disk(disk => disk.free_bytes = 1 << 30)
+    }
+    :file_damaged => {
+      flip_byte(1, 32 + 37)
+      scene()
+    }
+  }
+}
+
+test "whatever meets a bad disk, the health check says whether all changes are refused" {
+  set_time_limit(120s)
+  with_server(() => {
+    ids = small_store()
+    _ = upload("This leaves a volume open.")
+    (fault, attempt) = (each(Fault.all), each(Attempt.all))
+    with_fault(fault, () => {
+      match attempt {
+        :upload => _ = try_upload("tea")
+        :upload_to_new_volume => _ = try_upload("tea", 1h)
+        :deletion => _ = client().delete("/files/{ids[0]}")
+        :compaction => _ = try_compact(137)
+        :restart => {
+          kill()
+          start([])
+        }
+      }
+
+      wait(1s)
+      status = health()
+      upload_works = try_upload("tea").status() == 201
+      deletion_works = client().delete("/files/{ids[4]}").status() == 204
+
+      expected = if upload_works or deletion_works { 200 } else { 503 }
+      expect status == expected
+      wait(1s)
+      expect health() == expected and download(ids[5]) == hundred_bytes(5)
+    })
+
+    wait(4s)
+    expect health() == 200
+    _ = upload("tea")
+    delete(ids[5])
   })
 }
