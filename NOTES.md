@@ -10,6 +10,7 @@ There are none.
 4. A volume's live, dead and bookkeeping bytes add up exactly to the size of its file.
 5. A compaction never copies more than the budget that I granted, and spends it first on the volumes that recover the most per byte moved. A volume that has to stay costs me only what was copied from it.
 6. The gain that a compaction reports is the space that it really gave back.
+7. The health check doesn't go on saying 200 while every change is refused because a volume can't be put right, or 503 once the disk is well.
 
 ## Other rules
 - Files belong to the application as a whole, so any client that knows a file's id may read or delete it.
@@ -23,6 +24,7 @@ There are none.
 - Of two volumes with the same ratio, the older is compacted first. A volume with no holes is left alone, however small it is.
 - A volume that has a damaged file or can't be read is still chosen by each compaction, at its usual cost.
 - When a compaction chooses again, it may take a volume that it has just copied files into. Those files then move twice, and count twice.
-- While a failed write can't be undone, all changes are refused, and downloads go on. What it left in a volume counts as bookkeeping.
+- While a failed write can't be undone, all changes are refused, and downloads go on. What it left in a volume counts as bookkeeping. The server tries again every half second, and doesn't log those tries.
+- A start on a disk that can't sync exits if the folder has no volumes yet.
 - A volume's number may be used again after a restart, if it was the highest and has been removed.
 - Files in the data folder that aren't named like volumes are ignored.

@@ -35,13 +35,15 @@ Once it has printed `ready`:
 | `DELETE /files/ID` | client | 204 once it's gone for good, even if it was gone already |
 | `GET /volumes` | operator | `volumes`, each with `number`, `expires_by`, `size`, `live_files`, `live_bytes`, `dead_bytes` and `bookkeeping_bytes` |
 | `POST /compactions` with `{"budget_bytes": N}` | operator | `volumes_removed`, `files_moved`, `bytes_moved`, `bytes_recovered`, `damaged_files` and `unreadable_volumes`, when it's done. 409 if one is running |
-| `GET /healthz` | anyone | 200 |
+| `GET /healthz` | anyone | 200, or 503 while all changes are refused because a volume can't be put right |
 
 Live bytes are the content of files that can be downloaded. Dead bytes are that of files that were deleted, have expired or have moved. Bookkeeping is 32 bytes for the volume, and 37 for each upload and each deletion.
 
 A compaction takes volumes by space recovered per byte moved, and passes over those that don't fit what's left of the budget. Moving a file costs its size and its 37 bytes. A budget of 0 removes just the volumes with nothing alive. Other requests go on meanwhile, and so does the compaction if its caller hangs up. `bytes_recovered` is the net gain. A volume with a damaged file stays until you delete that file, so the gain can then be negative. If the disk gives an error in reading a volume, it stays too: the compaction lists it as unreadable, and the log names any file that it was reading. A volume that stays costs only what was copied from it. The compaction then chooses afresh from the volumes that it hasn't tried, with the budget less the bytes that it has moved.
 
 Uploads get 507 when the index is near the memory limit, or when they'd leave the disk with less than 37 bytes for each file, 8 MiB, and twice `VOLUME_BYTES` or twice the largest volume, whichever is more. That room is kept for deletions and compactions. A change that gets a 5xx or no reply may still have been made. Deletions and compactions are safe to repeat, and a repeated upload may leave a second file.
+
+After a failed write, and at each start, the volumes concerned are cut to their committed size and synced. While that fails, all changes are refused and the health check says 503, but downloads go on. The server keeps trying, and recovers by itself once the disk works. A lack of room for uploads, or a damaged file, leaves the check at 200. It doesn't probe the disk, so it only knows of a fault that a change or a start has met.
 
 ## On the disk
 
@@ -57,6 +59,7 @@ Uploads and downloads:
 - The store only reports an upload as stored once an append with its record has succeeded. An append only succeeds once its bytes, and then the mark that commits them, have been synced. Only then does the index take in its records, all of them and in order.
 - When the writer answers a batch of uploads and deletions, it only says that one is done if the store has reported that for the same id. Those routes only succeed if the writer reports no failure. That a request reaches the store unchanged, and that its reply gets back to the right caller, are only tested.
 - After a start or a failed write, no record is written and no volume is removed until the volumes concerned have been cut to what the index says, and synced.
+- Every try at that records whether it failed, and nothing else changes that record. That the health check reports it, and that the tries go on with no requests, are only tested.
 - If the disk says how much is free, an upload is only accepted if that leaves room for one deletion of every file, and for a copy of any one volume. This counts records' bytes, and not the disk's blocks or the headers of new volumes.
 - The index never finds a file that has expired, and a download asks it at the clock's time. A record never affects another file.
 

@@ -20,8 +20,8 @@ fn health() -> Int { anonymous().get("/healthz").status() }
 fn set_writable(path: Path, is_writable: Bool) {
   (read_only, read_write) = (0b101_000_000, 0b111_000_000)
   main_host().run_function(() => {
-    file_details.chmod(path, if is_writable { read_write } else { read_only }) catch _ {
-      panic("the path is there")
+    file_details.chmod(path, if is_writable { read_write } else { read_only }) catch e {
+      expect e.reason is :missing  // A compaction can remove a read-only volume.
     }
   })
 }
@@ -136,7 +136,11 @@ test "whatever meets a bad disk, the health check says whether all changes are r
       deletion_works = client().delete("/files/{ids[4]}").status() == 204
 
       expected = if upload_works or deletion_works { 200 } else { 503 }
-      expect status == expected
+
+      // An upload that's refused for lack of room writes nothing, so it leaves nothing to put
+      // right.
+      wrote_nothing = fault is :disk_full and attempt is :upload | :upload_to_new_volume
+      expect status == if wrote_nothing { 200 } else { expected }
       wait(1s)
       expect health() == expected and download(ids[5]) == hundred_bytes(5)
     })
@@ -145,5 +149,24 @@ test "whatever meets a bad disk, the health check says whether all changes are r
     expect health() == 200
     _ = upload("tea")
     delete(ids[5])
+  })
+}
+
+test "a stream of uploads that are refused for lack of room doesn't put off the recovery" {
+  with_server(() => {
+    ids = small_store()
+    with_fault(:volume_missing, () => {
+      expect client().delete("/files/{ids[0]}").status() == 500
+      expect health() == 503
+    })
+
+    with_fault(:little_room, () => {
+      for _ in 0..40 {
+        expect try_upload("tea").status() == 507
+        wait(100ms)
+      }
+
+      expect health() == 200
+    })
   })
 }

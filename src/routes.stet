@@ -11,6 +11,7 @@ import server/verbs { Verbs }
 import ./catalog { Summary }
 import ./compaction { Report }
 import ./disk { Damaged, VolumeFolder }
+import ./health { Health }
 import ./layout { FileHeader }
 import ./store { File }
 import ./writer { Requests }
@@ -49,7 +50,7 @@ pub fn add_routes(edit router: http.Router<Text>) {
     }
   }
 
-  router.health("/healthz", () => true)
+  router.health("/healthz", () => Health.takes_changes())
   router.with(http.Options { max_body: layout.max_content_size }, group => {
     group.write("POST /files", upload)
   })

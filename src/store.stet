@@ -9,6 +9,7 @@ import uuid { Uuid }
 import ./catalog { Catalog, Summary, VolumeNumber }
 import ./disk { VolumeFolder }
 import ./grouping
+import ./health { Health }
 import ./layout { FileHeader, Group, Record }
 
 // A volume's survivors are in the index twice while it's compacted, so this bounds that memory.
@@ -105,7 +106,13 @@ pub fn open(folder: VolumeFolder, volume_size: Size) -> (Store, Catalog) {
     every id: Uuid { result.1.matches_rebuild(id) }
   }
 
-  io.make_folders(folder.path)
+  // A disk that can't be written mustn't stop a start that has files to serve. The run that made
+  // their volumes has synced the folder's name.
+  io.make_folders(folder.path) catch e {
+    if not io.exists(folder.path) or folder.list().is_empty() { fail e }
+    _ = report(e)
+  }
+
   var store = Store { folder, volume_size, lock: io.lock("{folder.path}/", 0s) }
   var index = Catalog.new()
   _ = file_changes.remove_temps(folder.path)
@@ -158,31 +165,47 @@ pub fn read(folder: VolumeFolder, id: Uuid, now: Moment) -> List<u8>? {
   content
 }
 
-// Makes the disk durably agree with the index.
+// Makes the disk durably agree with the index. Every change is refused while this fails.
 fn Store.settle(edit self) {
   claim if succeeds { @is_settled() }
   claim before VolumeFolder.settle(_, number, size) { last Index.size_of(number) returned size }
   claim old @is_folder_synced or not @is_folder_synced or io.sync(@folder.path) returned _
 
-  for number in @unsettled.keys() {
-    @folder.settle(number, Index.size_of(number))
-    @unsettled.swap_remove(number)
+  // The health check is told how every try ends.
+  claim last Health.set_stuck(is_stuck) returned _ and is_stuck == fails
+
+  {
+    for number in @unsettled.keys() {
+      @folder.settle(number, Index.size_of(number))
+      @unsettled.swap_remove(number)
+    }
+
+    for number in @to_remove.keys() {
+      @folder.remove(number)
+      @to_remove.swap_remove(number)
+    }
+
+    if not @is_folder_synced {
+      io.sync(@folder.path)
+      @is_folder_synced = true
+    }
+  } catch e {
+    Health.set_stuck(true)
+    fail e
   }
 
-  for number in @to_remove.keys() {
-    @folder.remove(number)
-    @to_remove.swap_remove(number)
-  }
-
-  if not @is_folder_synced {
-    io.sync(@folder.path)
-    @is_folder_synced = true
-  }
+  Health.set_stuck(false)
 }
 
 // If this fails, reads still work, and the next change tries again.
 pub fn Store.try_to_settle(edit self) {
   @settle() catch e { _ = report(e) }
+}
+
+// Returns whether the store takes changes. It logs nothing, since it's repeated until it does.
+pub fn Store.recover(edit self) -> Bool {
+  @settle() catch _ { return false }
+  true
 }
 
 // Describes every volume as it is on the disk. What a failed write has left in one, and can't be

@@ -9,6 +9,7 @@ import ./compaction { Compaction, Report }
 import ./store { Failure, Failures, File, Store, report }
 
 const max_batch_bytes = 8 << 20
+const recovery_interval = 500ms
 
 pub type Request = upload(File) | delete(Uuid) | list_volumes | compact(budget: Size)
 
@@ -41,8 +42,13 @@ pub fn run(edit store: Store) {
 
   var running: Running? = none
   while tasks.yield_now() {
+    // While the health check fails, there may be no request to wake this task.
+    max_wait = if store.recover() { forever } else { recovery_interval }
     var batch = Batch {}
-    if running is none { batch.add(mailbox.receive(Requests) else break) }
+    if running is none {
+      batch.add(tasks.limit_waits(max_wait, () => mailbox.receive(Requests)) else continue)
+    }
+
     while batch.content_bytes < max_batch_bytes { batch.add(Requests.try_receive() else break) }
     write(edit store, batch)
     if edit running is some(job) { job.compaction.spare_uploads(batch.files) }
