@@ -109,6 +109,44 @@ test "an expiry has to be a time in the future" {
   })
 }
 
+fn upload_with_query(query: Str) -> scenarios.Reply {
+  client().call_with_bytes("POST", "/files{query}", "tea")
+}
+
+test "a misspelled expiry is refused by name, and nothing is stored" {
+  with_server(() => {
+    _ = helpers.small_store(deleted: [])
+    before = volumes()
+    refusals = [
+      ("?expires=2040-01-01T00:00:00Z", "expires"),
+      ("?Expires_At=2040-01-01T00:00:00Z", "Expires_At"),
+      ("?expires_at=2040-01-01T00:00:00Z&ttl=60", "ttl"),
+    ]
+
+    for (query, name) in refusals {
+      reply = upload_with_query(query)
+      expect reply.status() == 400 and reply.text_at("field") == name
+    }
+
+    expect volumes() == before
+    for query in ["", "?", "?expires_at=2040-01-01T00:00:00Z"] {
+      expect upload_with_query(query).status() == 201
+    }
+  })
+}
+
+test "the other routes ignore their queries" {
+  with_server(() => {
+    id = upload("tea")
+    for path in ["/files/{id}", "/volumes", "/healthz"] {
+      expect operator().get("{path}?ttl=60").status() == 200
+    }
+
+    expect client().delete("/files/{id}?ttl=60").status() == 204
+    expect operator().post("/compactions?ttl=60", `{"budget_bytes":0}`).status() == 200
+  })
+}
+
 test "however late an expiry is, every time in a reply is in RFC 3339" {
   with_server(() => {
     expiry = each("9999-12-31T23:59:59Z", "9999-12-31T23:59:59-05:00", "%2B020000-01-01T00:00:00Z")
