@@ -135,6 +135,43 @@ test "a misspelled expiry is refused by name, and nothing is stored" {
   })
 }
 
+// A query parameter's name as it's sent, and as it's meant.
+table Spelling    | sent: Str          | meant: Str {
+  plain           | "expires_at"       | "expires_at"
+  escaped         | "expires%5Fat"     | "expires_at"
+  escaped_twice   | "expires%255Fat"   | "expires%5Fat"
+  capitals        | "EXPIRES_AT"       | "EXPIRES_AT"
+  spaced          | "expires_at+"      | "expires_at "
+  listed          | "expires_at%5B%5D" | "expires_at[]"
+  second_mark     | "?expires_at"      | "?expires_at"
+  after_semicolon | "a;expires_at"     | "a;expires_at"
+  other           | "ttl"              | "ttl"
+}
+
+test "an upload's query is obeyed in full, or else refused with nothing stored" {
+  with_server(() => {
+    expiry = "2040-01-01T00:00:00.000Z"
+    first = each(Spelling.all)
+    var queries: List<List<Spelling>> = [[first]]
+    for second in Spelling.all { queries.push([first, second]) }
+    for names in queries {
+      for value in ["={expiry}", "=2020-01-01T00:00:00Z", "=60", "=", ""] {
+        before = volumes()
+        reply = upload_with_query("?" + names.map(name => "{name.sent}{value}").join("&"))
+        unknown = names.map(name => name.meant).filter(name => name != "expires_at")
+        if unknown.is_empty() and names.size == 1 and value == "={expiry}" {
+          expect reply.status() == 201 and reply.text_at("expires_at") == expiry
+        } else {
+          expect reply.status() == 400 and volumes() == before
+          expect reply.text_at("field") == (unknown.first() else "expires_at")
+        }
+      }
+    }
+
+    expect upload_with_query("?={expiry}").status() == 400
+  })
+}
+
 test "the other routes ignore their queries" {
   with_server(() => {
     id = upload("tea")
