@@ -11,6 +11,7 @@ There are none.
 5. A compaction never copies more than the budget that I granted, and spends it first on the volumes that recover the most per byte moved. A volume that has to stay costs me only what was copied from it.
 6. The gain that a compaction reports is the space that it really gave back.
 7. The health check doesn't go on saying 200 while every change is refused because a volume can't be put right, or 503 once the disk is well.
+8. An upload that gets 400 leaves the volumes as they were.
 
 ## Other rules
 - Files belong to the application as a whole, so any client that knows a file's id may read or delete it.
@@ -18,6 +19,7 @@ There are none.
 - A sector that can't be read stops the start, if the scan meets it, since it might hide a deletion.
 - A missing or out-of-date volume isn't noticed. A start without a volume answers 404 for its files and 204 for their deletion, and they return if it's put back.
 - A file's expiry is judged by the server's clock. If that goes back, an expired file returns, unless it was deleted or every copy of it was compacted away. An older copy that an unfinished compaction left may only bring it back after a restart.
+- An upload with several unknown query parameters is told of the first, even if its `expires_at` is wrong too.
 - A reply shows any time after the year 9999 as a time in the last millisecond of that year.
 - A compaction judges expiry at the time that it starts. If the clock goes back meanwhile, and a new upload expires before that time, it leaves that upload's volume alone, to keep rule 1.
 - A chosen volume takes no more uploads, even if the compaction then chooses again without it. Survivors stay in their group.

@@ -30,7 +30,7 @@ Once it has printed `ready`:
 
 | Request | Who | Reply |
 |-|-|-|
-| `POST /files`, with up to 4 MiB as the body, and optionally `?expires_at=` a future time in RFC 3339 | client | 201 with `id`, `size` and `expires_at`, once it's on the disk |
+| `POST /files`, with up to 4 MiB as the body, and optionally `?expires_at=` a future time in RFC 3339 | client | 201 with `id`, `size` and `expires_at`, once it's on the disk. Any other query parameter gets 400 `unknown_parameter`, with its name in `field` |
 | `GET /files/ID` | client | The bytes, as application/octet-stream. 404 if it's unknown, deleted or expired, and 500 `damaged` if its checksum is wrong |
 | `DELETE /files/ID` | client | 204 once it's gone for good, even if it was gone already |
 | `GET /volumes` | operator | `volumes`, each with `number`, `expires_by`, `size`, `live_files`, `live_bytes`, `dead_bytes` and `bookkeeping_bytes` |
@@ -93,6 +93,7 @@ Accounts, groups and callers:
 - Valid requests succeed, and files keep their ids and bytes, and deleted ones stay deleted, through compactions, crashes and rebuilds. The tests simulate kills, shutdowns, power cuts, disk faults and races, and kill the built program during compactions.
 - Every listing and report agrees with a plain model, down to the volumes chosen, the bytes moved, the gain and the size of each file, even with damaged files and unreadable volumes.
 - After every change, an index that's rebuilt from the volumes' bytes agrees with the running one, wherever compactions stop.
+- An upload with an unknown query parameter or a bad expiry gets 400, and stores nothing.
 - Damaged labels, marks and records are noticed, and a mark is mended where that's safe.
 - That deletions and compactions succeed on a disk that uploads have filled.
 - The room that's kept in memory. The built program is filled to limits of 64 to 128 MB, and then has to delete, compact and restart. Larger limits were only tried by hand.

@@ -4,6 +4,7 @@ import error
 import json { Json }
 import settings
 import time
+import url
 import uuid { Uuid }
 import server/http { Created, SignedIn, Staff }
 import server/mailbox
@@ -63,17 +64,26 @@ pub fn add_routes(edit router: http.Router<Text>) {
   })
 }
 
-fn upload(_: SignedIn<Text>, options: UploadOptions, body: http.Body) -> Created<Uploaded> {
+fn upload(
+  _: SignedIn<Text>,
+  request: http.Request,
+  query: http.Later<UploadOptions>,
+  body: http.Body,
+) -> Created<Uploaded> {
   // The id in the reply is the one under which the writer has stored this body and expiry.
   claim if succeeds {
-    any ask(request) returned _ {
-      request is :upload(file)
+    any ask(asked) returned _ {
+      asked is :upload(file)
         and file.header.id == result.value.id
-        and file.header.expires_at == options.expires_at
         and file.content == body.bytes
+        and any http.Later<UploadOptions>.read returned sent {
+          file.header.expires_at == sent.expires_at
+        }
     }
   }
 
+  refuse_unknown_params(request)
+  options = query.read()
   if options.expires_at is some(expiry) and expiry <= Clock.now() {
     fail error.with_field(error.bad_request("must be in the future", code: "expired"), "expires_at")
   }
@@ -85,6 +95,16 @@ fn upload(_: SignedIn<Text>, options: UploadOptions, body: http.Body) -> Created
     size: header.size,
     expires_at: header.expires_at.map(time.format),
   })
+}
+
+// The library would skip them, so a misspelled expiry would keep its file for good.
+fn refuse_unknown_params(request: http.Request) {
+  query = request.target().cut('?').1 else return
+  unknown = url.parse_query(query).first_where(param => param.name != "expires_at") else return
+  fail error.with_field(
+    error.bad_request("isn't a parameter of an upload", code: "unknown_parameter"),
+    unknown.name,
+  )
 }
 
 fn download(_: SignedIn<Text>, id: Uuid) -> http.Response {
