@@ -70,6 +70,20 @@ test "a start on a disk that can't sync serves downloads, and fails the health c
   })
 }
 
+test "the recovery from a bad start is in time with many volumes on a slow disk" {
+  set_time_limit(120s)
+  with_server(() => {
+    for _ in 0..100 { _ = upload("x".repeat(400)) }
+    kill()
+    set_disk_fault(:error)
+    start([])
+    expect health() == 503
+
+    set_disk_fault(:slow(50ms))
+    expect becomes_true(5s, () => health() == 200)
+  })
+}
+
 type Fault =
   | volume_missing
   | volume_read_only

@@ -30,6 +30,7 @@ claim never uses Index.add_volume except [store.open, Store.volume_for]
 claim never uses VolumeFolder.create except [Store.volume_for]
 claim never uses VolumeFolder.remove except [Store.settle]
 claim never uses VolumeFolder.settle except [Store.settle]
+claim never uses VolumeFolder.settle except [store.settle_volume]
 claim never uses Health.set_stuck except [Store.settle]
 
 claim never uses files except [

@@ -20,6 +20,8 @@ const max_files_per_volume = 250_000
 const index_growth_per_file = 64
 const compaction_memory_per_file = 256
 
+const max_parallel_writes = 16
+
 pub shared port Index = Catalog
 
 pub data File { header: FileHeader, content: List<u8> } where content.size == header.size
@@ -168,18 +170,13 @@ pub fn read(folder: VolumeFolder, id: Uuid, now: Moment) -> List<u8>? {
 // Makes the disk durably agree with the index. Every change is refused while this fails.
 fn Store.settle(edit self) {
   claim if succeeds { @is_settled() }
-  claim before VolumeFolder.settle(_, number, size) { last Index.size_of(number) returned size }
   claim old @is_folder_synced or not @is_folder_synced or io.sync(@folder.path) returned _
 
   // The health check is told how every try ends.
   claim last Health.set_stuck(is_stuck) returned _ and is_stuck == fails
 
   {
-    for number in @unsettled.keys() {
-      @folder.settle(number, Index.size_of(number))
-      @unsettled.swap_remove(number)
-    }
-
+    settle_volumes(@folder, edit @unsettled)
     for number in @to_remove.keys() {
       @folder.remove(number)
       @to_remove.swap_remove(number)
@@ -195,6 +192,38 @@ fn Store.settle(edit self) {
   }
 
   Health.set_stuck(false)
+}
+
+// After a start every volume is unsettled, so they wait for the disk side by side. It stops at the
+// first round with a failure, which keeps a try on a bad disk short.
+fn settle_volumes(folder: VolumeFolder, edit unsettled: Set<VolumeNumber>) {
+  claim if succeeds { unsettled.is_empty() }
+  claim every number in old unsettled {
+    unsettled.has(number) or VolumeFolder.settle(number: number) returned _
+  }
+
+  while not unsettled.is_empty() {
+    var round = List<VolumeNumber>()
+    for number in unsettled {
+      if round.size == max_parallel_writes { break }
+      round.push(number)
+    }
+
+    problems = tasks.map(round, number => settle_volume(folder, number))
+    for at, number in round {
+      if problems[at] is some(problem) { fail problem }
+      unsettled.swap_remove(number)
+    }
+  }
+}
+
+// The error is returned, since failing would cancel the other volumes' writes partway.
+fn settle_volume(folder: VolumeFolder, number: VolumeNumber) -> io.Error? {
+  claim before VolumeFolder.settle(_, volume, size) { last Index.size_of(volume) returned size }
+  claim if result is none { VolumeFolder.settle(number: number) returned _ }
+
+  folder.settle(number, Index.size_of(number)) catch e { return e }
+  none
 }
 
 // If this fails, reads still work, and the next change tries again.
@@ -416,7 +445,11 @@ fn Store.commit(edit self, take appends: Map<VolumeNumber, Append>) -> Failures 
   }
 
   entries = appends.entry_list()
-  outcomes = tasks.map(entries, max_tasks: 16, entry => append(@folder, entry.key, entry.value))
+  outcomes = tasks.map(
+    entries,
+    max_tasks: max_parallel_writes,
+    entry => append(@folder, entry.key, entry.value),
+  )
 
   prove every i in 0..entries.size {
     outcomes[i] is not none or every record in entries[i].value.records { is_committed(record) }
