@@ -1,7 +1,7 @@
 # Notes
 
 ## Open questions
-- **Is five seconds owed after a start on a bad disk, however many volumes there are?** A start has to sync every volume before any change, and the health check says 503 until it has. With 20,000 volumes that took 4.4 s, so more of them, or a slower disk, can take over five.
+- **Is five seconds owed after a start on a bad disk, however many volumes there are?** A start has to sync every volume before any change, and the health check says 503 until it has. With 20,000 volumes that took 1.3 to 4.4 s, so more of them, or a slower disk, can take over five.
 - **Should a disk with no room even for a deletion fail the health check?** Here it only does if a volume then can't be put right. If another program fills the disk, every change may get 507 while the check says 200.
 
 ## Rules that must always hold
