@@ -50,13 +50,13 @@ spec fn Catalog.is_sound(self, id: Uuid) -> Bool {
 // An upload meets this by its new id, and a move by going to a higher volume than the file's home.
 spec fn Catalog.is_written_in_order(self, number: VolumeNumber, record: Record) -> Bool {
   id = record.id()
-  record is :deletion(_)
+  record is not :file(_)
     or @has_nothing_newer(number, id)
     or (@homes.get(id) is some(home) and home < number)
 }
 
 spec fn Catalog.is_deleted_in_order(self, number: VolumeNumber, record: Record) -> Bool {
-  record is :file(_)
+  record is not :deletion(_)
     or every other, volume in @volumes { other >= number or not volume.holds(record.id()) }
 }
 
@@ -245,6 +245,26 @@ pub fn Catalog.apply(edit self, number: VolumeNumber, record: Record) {
 
   claim if record is :deletion(id) { not @volumes[number].holds(id) }
 
+  // After a change in its home, a file is found in the same place until the new expiry.
+  claim if record is :change(change) and (old @volumes)[number].files.get(change.id) is some(slot) {
+    every now: Moment {
+      if change.expires_at is some(expiry) and expiry <= now {
+        @locate(change.id, now) is none
+      } else {
+        @locate(change.id, now) is some(found)
+          and found.volume == number
+          and found.slot == Slot { ..slot, expires_at: change.expires_at, is_changed: true }
+      }
+    }
+  }
+
+  // No change brings back a copy that was deleted, or loses one.
+  claim if record is :change(change) {
+    every other, volume in old @volumes {
+      @volumes[other].holds(change.id) == volume.holds(change.id)
+    }
+  }
+
   // The record joins that volume's, and no other's.
   claim every other: VolumeNumber { @has_volume(other) == (old self).has_volume(other) }
   claim every other, volume in old @volumes {
@@ -269,6 +289,7 @@ pub fn Catalog.apply(edit self, number: VolumeNumber, record: Record) {
   match record {
     :file(header) => @add_file(number, header)
     :deletion(id) => @add_deletion(number, id)
+    :change(change) => @volumes[number].add_change(change)
   }
 }
 

@@ -5,6 +5,8 @@ fn file(expires_at: Moment? = none) -> Record {
   :file(FileHeader { id, expires_at, size: 10, checksum: 0 })
 }
 
+fn change(expires_at: Moment?) -> Record { :change(layout.ExpiryChange { id, expires_at }) }
+
 fn two_volumes() -> Catalog {
   var catalog = Catalog.new()
   catalog.add_volume(1, none)
@@ -64,5 +66,22 @@ test "a volume is only removed once its files have moved or expired" {
   expect catalog.locate(id, noon - 1s)?.volume == 2
 
   expect catalog.remove_volume(2, noon)
+  expect catalog.locate(id, noon - 1s) is none and catalog.holders(id).is_empty()
+}
+
+test "the last change sets a file's expiry, and it counts as changed until it moves" {
+  var catalog = two_volumes()
+  for record in [file(noon), change(none), change(noon + 1h)] { catalog.apply(1, record) }
+  expect catalog.locate(id, noon)?.slot
+    == Slot { at: 32, size: 10, expires_at: noon + 1h, is_changed: true }
+  expect catalog.locate(id, noon + 1h) is none and not catalog.remove_volume(1, noon)
+
+  catalog.apply(2, file(noon + 1h))
+  expect catalog.locate(id, noon)?.slot == Slot { at: 32, size: 10, expires_at: noon + 1h }
+}
+
+test "a change doesn't bring back a deleted file" {
+  var catalog = two_volumes()
+  for record in [file(noon), :deletion(id), change(none)] { catalog.apply(1, record) }
   expect catalog.locate(id, noon - 1s) is none and catalog.holders(id).is_empty()
 }

@@ -6,7 +6,8 @@
 //     record:  kind (1), id (16), expiry (8), content size (4), content checksum (4), checksum (4),
 //              and then the content
 //
-// The mark is the only part that's ever overwritten.
+// A deletion or a change of expiry is a record with no content. The mark is the only part that's
+// ever overwritten.
 
 import crc
 import uuid { Uuid }
@@ -20,6 +21,7 @@ pub const record_header_size = 37
 const magic = "SFVOLUM1"
 const file_kind: u8 = 'F'
 const deletion_kind: u8 = 'D'
+const change_kind: u8 = 'E'
 
 // Times are saved in microseconds after the earliest Moment, which leaves the top values free.
 const time_origin = 1 << 59
@@ -32,8 +34,11 @@ pub type Group = Moment?
 
 pub data FileHeader { id: Uuid, expires_at: Moment?, size: ContentSize, checksum: u32 }
 
-// A deletion cancels the copy of that file in its own volume, and says nothing about any other.
-pub type Record = file(FileHeader) | deletion(Uuid)
+pub data ExpiryChange { id: Uuid, expires_at: Moment? }
+
+// A deletion cancels the copy of that file in its own volume, and a change sets that copy's expiry.
+// Neither says anything about any other.
+pub type Record = file(FileHeader) | deletion(Uuid) | change(ExpiryChange)
 
 pub data Label { group: Group }
 
@@ -47,6 +52,7 @@ pub fn Record.id(self) -> Uuid {
   match self {
     :file(header) => header.id
     :deletion(id) => id
+    :change(change) => change.id
   }
 }
 
@@ -54,7 +60,7 @@ pub fn Record.id(self) -> Uuid {
 pub fn Record.size(self) -> Size {
   match self {
     :file(header) => record_header_size + header.size
-    :deletion(_) => record_header_size
+    :deletion(_) | :change(_) => record_header_size
   }
 }
 
@@ -65,6 +71,8 @@ pub fn Record.encode(self) -> List<u8> {
   (kind, header) = match self {
     :file(file) => (file_kind, file)
     :deletion(id) => (deletion_kind, FileHeader { id, expires_at: none, size: 0, checksum: 0 })
+    :change(ExpiryChange { id, expires_at }) =>
+      (change_kind, FileHeader { id, expires_at, size: 0, checksum: 0 })
   }
 
   var out: List<u8> = [kind]
@@ -81,11 +89,13 @@ pub fn decode_record(bytes: [u8]) -> Record? {
   if not has_checksum(bytes, record_header_size) { return none }
   id = Uuid { high: try bytes.be64(1), low: try bytes.be64(9) }
   if bytes[0] == deletion_kind { return :deletion(id) }
+  expires_at = try decode_time(try bytes.be64(17))
+  if bytes[0] == change_kind { return :change(ExpiryChange { id, expires_at }) }
   if bytes[0] != file_kind { return none }
 
   :file(FileHeader {
     id,
-    expires_at: try decode_time(try bytes.be64(17)),
+    expires_at,
     size: try ContentSize.of(Int(try bytes.be32(25))),
     checksum: try bytes.be32(29),
   })

@@ -58,4 +58,6 @@ test "the layout stays as it is" {
     == "460000000000000001000000000000000208000000000f424000000003e620cdeb524af72a746561"
   expect codec.hex(Record.deletion(id).encode())
     == "4400000000000000010000000000000002ffffffffffffffff0000000000000000c25f4bd6"
+  expect codec.hex(Record.change(ExpiryChange { id, expires_at: Moment.from_seconds(1) }).encode())
+    == "450000000000000001000000000000000208000000000f4240000000000000000041415455"
 }

@@ -2,13 +2,17 @@
 
 import uuid { Uuid }
 import ./history { copy_in, size_with }
-import ./layout { ContentSize, FileHeader, Group, Record, record_header_size, volume_header_size }
+import ./layout {
+  ContentSize, ExpiryChange, FileHeader, Group, Record, record_header_size, volume_header_size,
+}
 
-// A file's record in a volume. `at` is the offset of the record's header.
-pub data Slot { at: Size, size: ContentSize, expires_at: Moment? }
+// A file's record in a volume. `at` is the offset of the record's header. If `is_changed`, the
+// expiry has been changed since that was written, so the one in the header no longer counts.
+pub data Slot { at: Size, size: ContentSize, expires_at: Moment?, is_changed: Bool = false }
 
 // `live_bytes` is the content of the files that can be downloaded, and `dead_bytes` is that of the
-// ones that were deleted, have expired or have moved away. Headers and deletions are bookkeeping.
+// ones that were deleted, have expired or have moved away. Headers, deletions and changes are
+// bookkeeping.
 pub data Usage { live_files: Size, live_bytes: Size, dead_bytes: Size, bookkeeping_bytes: Size }
 
 pub type Volume {
@@ -35,6 +39,7 @@ pub type Volume {
       and slot.at == placed.at
       and slot.size == placed.header.size
       and slot.expires_at == placed.header.expires_at
+      and slot.is_changed == placed.is_changed
   }
 
 pub fn Slot.is_live(self, now: Moment) -> Bool {
@@ -68,6 +73,20 @@ pub fn Volume.add_deletion(edit self, id: Uuid) {
   @bookkeeping_bytes += record_header_size
   @size += record_header_size
   @records = proof_only(@records + [:deletion(id)])
+}
+
+// Notes that a change of expiry was appended.
+pub fn Volume.add_change(edit self, change: ExpiryChange) {
+  claim @size == old @size + record_header_size
+
+  if edit @files.get(change.id) is some(slot) {
+    slot.expires_at = change.expires_at
+    slot.is_changed = true
+  }
+
+  @bookkeeping_bytes += record_header_size
+  @size += record_header_size
+  @records = proof_only(@records + [:change(change)])
 }
 
 // Notes that a file now has a newer copy.

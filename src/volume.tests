@@ -40,3 +40,14 @@ test "a moved copy is remembered until it's deleted, and is only counted once" {
   volume.add_deletion(id(1))
   expect volume.moved.is_empty() and volume.usage(noon).dead_bytes == 10
 }
+
+test "a change is bookkeeping, and live and dead bytes follow it" {
+  var volume = Volume.new(noon)
+  volume.add_file(file(1, 1, noon))
+  volume.add_file(file(2, 20))
+  volume.add_change(ExpiryChange { id: id(1), expires_at: none })
+  volume.add_change(ExpiryChange { id: id(2), expires_at: noon })
+
+  usage = volume.usage(noon)
+  expect (usage.live_bytes, usage.dead_bytes, usage.bookkeeping_bytes) == (1, 20, 32 + 4 * 37)
+}
