@@ -4,13 +4,13 @@
 import uuid { Uuid }
 import ./history { was_written }
 import ./layout { FileHeader, Group, Record }
-import ./volume { Slot, Usage, Volume }
+import ./volume { Slot, Usage, Volume, outlasts }
 
 pub type VolumeNumber = Int where it >= 1
 
 pub data Location { volume: VolumeNumber, slot: Slot }
 
-pub data Summary { number: VolumeNumber, group: Group, size: Size, usage: Usage }
+pub data Summary { number: VolumeNumber, size: Size, usage: Usage }
 
 pub port type Catalog {
   volumes: Map<VolumeNumber, Volume> = Map(),
@@ -125,14 +125,20 @@ pub fn Catalog.summaries(self, now: Moment) -> List<Summary> {
   claim every i in 1..result.size { result[i - 1].number < result[i].number }
   claim every summary in result {
     volume = @volumes[summary.number]
-    summary.group == volume.group
-      and summary.usage.live_files == volume.files.values().count(slot => slot.is_live(now))
+    summary.usage.live_files == volume.files.values().count(slot => slot.is_live(now))
       and summary.usage.live_bytes
         == volume.files.values().sum(slot => if slot.is_live(now) { slot.size } else { 0 })
   }
 
+  // No live file outlasts what's said of its volume.
+  claim every summary in result {
+    every _, slot in @volumes[summary.number].files {
+      not (slot.is_live(now) and outlasts(slot.expires_at, summary.usage.expires_by))
+    }
+  }
+
   summaries = @volumes.map((number, volume) => {
-    Summary { number, group: volume.group, size: volume.size, usage: volume.usage(now) }
+    Summary { number, size: volume.size, usage: volume.usage(now) }
   })
 
   summaries.sorted_by(summary => summary.number)

@@ -3,7 +3,7 @@ import ./volume { Usage }
 // A volume with one live file, whose record has `cost` bytes, and `dead_bytes` in another.
 fn volume(number: VolumeNumber, cost: Size, dead_bytes: Size) -> Summary {
   usage = Usage { live_files: 1, live_bytes: cost - 37, dead_bytes, bookkeeping_bytes: 32 + 2 * 37 }
-  Summary { number, group: none, size: 32 + cost + 37 + dead_bytes, usage }
+  Summary { number, size: 32 + cost + 37 + dead_bytes, usage }
 }
 
 fn chosen(volumes: [Summary], budget: Size) -> List<Int> {
@@ -29,8 +29,8 @@ test "a volume with nothing alive is free, and one with no holes is left alone" 
   dead = Usage { live_files: 0, live_bytes: 0, dead_bytes: 10, bookkeeping_bytes: 69 }
   full = Usage { live_files: 1, live_bytes: 10, dead_bytes: 0, bookkeeping_bytes: 69 }
   volumes = [
-    Summary { number: 1, group: none, size: 79, usage: full },
-    Summary { number: 2, group: none, size: 79, usage: dead },
+    Summary { number: 1, size: 79, usage: full },
+    Summary { number: 2, size: 79, usage: dead },
   ]
 
   expect choose(volumes, each(0, 1000)) == [Candidate { number: 2, cost: 0, gain: 79 }]

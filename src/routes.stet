@@ -136,7 +136,7 @@ fn list_volumes(_: Staff<Text>) -> VolumeList {
 fn view_of(summary: Summary) -> VolumeView {
   VolumeView {
     number: summary.number,
-    expires_by: summary.group.map(time.format),
+    expires_by: summary.usage.expires_by.map(time.format),
     size: summary.size,
     live_files: summary.usage.live_files,
     live_bytes: summary.usage.live_bytes,

@@ -13,7 +13,14 @@ pub data Slot { at: Size, size: ContentSize, expires_at: Moment?, is_changed: Bo
 // `live_bytes` is the content of the files that can be downloaded, and `dead_bytes` is that of the
 // ones that were deleted, have expired or have moved away. Headers, deletions and changes are
 // bookkeeping.
-pub data Usage { live_files: Size, live_bytes: Size, dead_bytes: Size, bookkeeping_bytes: Size }
+pub data Usage {
+  live_files: Size,
+  live_bytes: Size,
+  dead_bytes: Size,
+  bookkeeping_bytes: Size,
+  // The end of the volume's group, unless a live file outlasts that. None is never.
+  expires_by: Moment? = none,
+}
 
 pub type Volume {
   pub readonly group: Group,
@@ -105,7 +112,15 @@ pub fn Volume.usage(self, now: Moment) -> Usage {
   claim result.live_bytes
     == @files.values().sum(slot => if slot.is_live(now) { slot.size } else { 0 })
 
-  var live_files = 0, live_bytes = 0, expired_bytes = 0
+  claim not outlasts(@group, result.expires_by)
+  claim every _, slot in @files {
+    not (slot.is_live(now) and outlasts(slot.expires_at, result.expires_by))
+  }
+
+  claim result.expires_by == @group
+    or any _, slot in @files { slot.is_live(now) and slot.expires_at == result.expires_by }
+
+  var live_files = 0, live_bytes = 0, expired_bytes = 0, expires_by = @group
   for _, slot in @files {
     invariant live_bytes + expired_bytes + _rest.entry_list().sum(left => left.value.size)
       == @files.values().sum(file => file.size)
@@ -113,6 +128,7 @@ pub fn Volume.usage(self, now: Moment) -> Usage {
     if slot.is_live(now) {
       live_files += 1
       live_bytes += slot.size
+      expires_by = later_of(expires_by, slot.expires_at)
     } else {
       expired_bytes += slot.size
     }
@@ -123,5 +139,12 @@ pub fn Volume.usage(self, now: Moment) -> Usage {
     live_bytes,
     dead_bytes: @hole_bytes + expired_bytes,
     bookkeeping_bytes: @bookkeeping_bytes,
+    expires_by,
   }
+}
+
+fn later_of(a: Moment?, b: Moment?) -> Moment? { max(try a, try b) }
+
+pub spec fn outlasts(expiry: Moment?, limit: Moment?) -> Bool {
+  limit is some(end) and not (expiry is some(time) and time <= end)
 }

@@ -51,3 +51,21 @@ test "a change is bookkeeping, and live and dead bytes follow it" {
   usage = volume.usage(noon)
   expect (usage.live_bytes, usage.dead_bytes, usage.bookkeeping_bytes) == (1, 20, 32 + 4 * 37)
 }
+
+test "a volume expires with its group, or with the last live file to outlast that" {
+  var volume = Volume.new(noon)
+  for number in [1, 2, 3] { volume.add_file(file(u64(number), 1, noon - 1m)) }
+  expect volume.usage(noon - 1h).expires_by == noon
+
+  volume.add_change(ExpiryChange { id: id(1), expires_at: none })
+  volume.add_change(ExpiryChange { id: id(2), expires_at: noon + 2h })
+  volume.add_change(ExpiryChange { id: id(3), expires_at: noon + 1h })
+  expect volume.usage(noon).expires_by is none
+
+  volume.add_deletion(id(1))
+  expect volume.usage(noon).expires_by == noon + 2h
+
+  volume.mark_moved(id(2))
+  expect volume.usage(noon).expires_by == noon + 1h
+  expect volume.usage(noon + 1h).expires_by == noon
+}
