@@ -2,13 +2,12 @@
 
 import uuid { Uuid }
 import ./history { copy_in, size_with }
-import ./layout {
-  ContentSize, ExpiryChange, FileHeader, Group, Record, record_header_size, volume_header_size,
-}
+import ./layout { ExpiryChange, FileHeader, Group, Record, record_header_size, volume_header_size }
 
 // A file's record in a volume. `at` is the offset of the record's header. If `is_changed`, the
 // expiry has been changed since that was written, so the one in the header no longer counts.
-pub data Slot { at: Size, size: ContentSize, expires_at: Moment?, is_changed: Bool = false }
+// There's one for every file, and with these types in this order it takes 32 bytes, and not 40.
+pub data Slot { at: Size, size: u32, is_changed: Bool = false, expires_at: Moment? }
 
 // `live_bytes` is the content of the files that can be downloaded, and `dead_bytes` is that of the
 // ones that were deleted, have expired or have moved away. Headers, deletions and changes are
@@ -65,7 +64,7 @@ pub fn Volume.add_file(edit self, header: FileHeader) {
   claim @size == old @size + record_header_size + header.size
 
   @hole_bytes += @files.get(header.id)?.size else 0
-  @files[header.id] = Slot { at: @size, size: header.size, expires_at: header.expires_at }
+  @files[header.id] = Slot { at: @size, size: u32(header.size), expires_at: header.expires_at }
   @bookkeeping_bytes += record_header_size
   @size += record_header_size + header.size
   @records = proof_only(@records + [:file(header)])

@@ -2,7 +2,7 @@ const noon = Moment.from_seconds(43_200)
 
 fn id(number: u64) -> Uuid { Uuid { high: 0, low: number } }
 
-fn file(number: u64, size: ContentSize, expires_at: Moment? = none) -> FileHeader {
+fn file(number: u64, size: layout.ContentSize, expires_at: Moment? = none) -> FileHeader {
   FileHeader { id: id(number), expires_at, size, checksum: 0 }
 }
 
