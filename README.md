@@ -32,6 +32,7 @@ Once it has printed `ready`:
 |-|-|-|
 | `POST /files`, with up to 4 MiB as the body, and optionally `?expires_at=` a future time in RFC 3339 | client | 201 with `id`, `size` and `expires_at`, once it's on the disk. Any other query parameter gets 400 `unknown_parameter`, with its name in `field` |
 | `GET /files/ID` | client | The bytes, as application/octet-stream. 404 if it's unknown, deleted or expired, and 500 `damaged` if its checksum is wrong |
+| `GET /files/ID/info` | client | `id`, `size` and `expires_at`, as for an upload. 404 if it's unknown, deleted or expired |
 | `DELETE /files/ID` | client | 204 once it's gone for good, even if it was gone already |
 | `GET /volumes` | operator | `volumes`, each with `number`, `expires_by`, `size`, `live_files`, `live_bytes`, `dead_bytes` and `bookkeeping_bytes` |
 | `POST /compactions` with `{"budget_bytes": N}` | operator | `volumes_removed`, `files_moved`, `bytes_moved`, `bytes_recovered`, `damaged_files` and `unreadable_volumes`, when it's done. 409 if one is running |

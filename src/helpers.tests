@@ -46,6 +46,8 @@ pub fn download(id: Str) -> Text? {
   reply.body
 }
 
+pub fn info(id: Str) -> Reply { client().get("/files/{id}/info") }
+
 pub fn delete(id: Str) { expect client().delete("/files/{id}").status() == 204 }
 
 pub data Listed is Json {

@@ -18,6 +18,7 @@ test "only the health check works without a token" {
     expect anonymous().get("/healthz").status() == 200
     expect anonymous().get("/files/{id}").status() == 401
     expect anonymous().call_with_bytes("POST", "/files", "tea").status() == 401
+    expect anonymous().get("/files/{id}/info").status() == 401
     expect anonymous().delete("/files/{id}").status() == 401
   })
 }
@@ -175,7 +176,7 @@ test "an upload's query is obeyed in full, or else refused with nothing stored" 
 test "the other routes ignore their queries" {
   with_server(() => {
     id = upload("tea")
-    for path in ["/files/{id}", "/volumes", "/healthz"] {
+    for path in ["/files/{id}", "/files/{id}/info", "/volumes", "/healthz"] {
       expect operator().get("{path}?ttl=60").status() == 200
     }
 

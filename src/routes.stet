@@ -14,7 +14,7 @@ import ./compaction { Report }
 import ./disk { Damaged, VolumeFolder }
 import ./health { Health }
 import ./layout { FileHeader }
-import ./store { File }
+import ./store { File, Index }
 import ./writer { Requests }
 
 // An empty expiry is refused, since it would otherwise keep the file for good.
@@ -22,8 +22,8 @@ data UploadOptions { expires_at: Moment? }
 UploadOptions is http.Query { null_is_none = false }
 
 // Replies use `time.format`, since a Moment's own JSON isn't RFC 3339 after the year 9999.
-data Uploaded { id: Uuid, size: Size, expires_at: Text? }
-Uploaded is Json { writes_null = true }
+data FileInfo { id: Uuid, size: Size, expires_at: Text? }
+FileInfo is Json { writes_null = true }
 
 data VolumeView {
   number: Int,
@@ -47,6 +47,7 @@ pub fn add_routes(edit router: http.Router<Text>) {
     match route.text {
       "GET /healthz" => not route.writes
       "POST /files" | "GET /files/:id" | "DELETE /files/:id" => route.entry is :credential
+      "GET /files/:id/info" => route.entry is :credential
       else => route.entry is :staff
     }
   }
@@ -57,6 +58,7 @@ pub fn add_routes(edit router: http.Router<Text>) {
   })
 
   router.read("GET /files/:id", download)
+  router.read("GET /files/:id/info", show_info)
   router.write("DELETE /files/:id", delete)
   router.read("GET /volumes", list_volumes)
   router.with(http.Options { time_limit: forever }, group => {
@@ -69,7 +71,7 @@ fn upload(
   request: http.Request,
   query: http.Later<UploadOptions>,
   body: http.Body,
-) -> Created<Uploaded> {
+) -> Created<FileInfo> {
   // The id in the reply is the one under which the writer has stored this body and expiry.
   claim if succeeds {
     any ask(asked) returned _ {
@@ -90,7 +92,7 @@ fn upload(
 
   header = FileHeader.of(uuid.v4(Random.bytes(16)), options.expires_at, body.bytes)
   _ = ask(:upload(File { header, content: body.bytes }))
-  Created(Uploaded {
+  Created(FileInfo {
     id: header.id,
     size: header.size,
     expires_at: header.expires_at.map(time.format),
@@ -119,6 +121,13 @@ fn download(_: SignedIn<Text>, id: Uuid) -> http.Response {
   }
 
   http.bytes(200, "application/octet-stream", error.found(content))
+}
+
+fn show_info(_: SignedIn<Text>, id: Uuid) -> FileInfo {
+  claim before Index.locate(asked, now) { asked == id and last Clock.now returned now }
+
+  slot = error.found(Index.locate(id, Clock.now())).slot
+  FileInfo { id, size: slot.size, expires_at: slot.expires_at.map(time.format) }
 }
 
 // This succeeds for a file that's already gone, so a client can safely retry.
