@@ -9,7 +9,7 @@ import json { Json }
 import uuid { Uuid }
 import ./catalog { VolumeNumber }
 import ./disk
-import ./layout { Group, Record, volume_header_size }
+import ./layout { FileHeader, Group, Record, volume_header_size }
 import ./plan { Candidate }
 import ./store { File, Index, Store }
 
@@ -202,7 +202,8 @@ fn Compaction.read_next(edit self, volumes: Store, edit source: Source) -> List<
       continue
     }
 
-    files.push(File { header, content })
+    // The copy has the file's present expiry, so the changes stay behind.
+    files.push(File { header: FileHeader { ..header, expires_at: found.slot.expires_at }, content })
   }
 
   files
@@ -270,6 +271,14 @@ spec fn volume_has_to_stay() -> Bool {
 }
 
 spec fn is_survivor(file: File, source: VolumeNumber) -> Bool {
-  (any Index.locate(id, _) returned some(found) { id == file.header.id and found.volume == source })
-    and any disk.Reader.read_file returned checked { checked == (file.header, file.content) }
+  is_as_found = any Index.locate(id, _) returned some(found) {
+    id == file.header.id
+      and found.volume == source
+      and found.slot.expires_at == file.header.expires_at
+  }
+
+  is_as_found and any disk.Reader.read_file returned checked {
+    file.content == checked.1
+      and file.header == FileHeader { ..checked.0, expires_at: file.header.expires_at }
+  }
 }

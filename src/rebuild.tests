@@ -7,7 +7,7 @@ import uuid { Uuid }
 import ./catalog { Catalog }
 import ./compaction { Compaction }
 import ./disk { VolumeFolder }
-import ./layout { FileHeader }
+import ./layout { ExpiryChange, FileHeader }
 import ./store { File, Index, Store }
 
 with Fs, Disk, FileInfo, FileControl = FakeDisk.new()
@@ -32,11 +32,31 @@ fn World.delete(edit self, edit volumes: Store, at: Size) {
   @known[at].is_deleted = true
 }
 
+fn Known.is_gone(self, now: Moment) -> Bool {
+  @is_deleted or (@file.header.expires_at is some(expiry) and expiry <= now)
+}
+
+fn World.set_lifetime(edit self, edit volumes: Store, at: Size, lifetime: Duration?) {
+  File { header, content } = @known[at].file
+  expires_at = lifetime.map(span => @now + span)
+  outcomes = volumes.change_expiries([ExpiryChange { id: header.id, expires_at }], @now)
+  if @known[at].is_gone(@now) {
+    expect outcomes == [:no_such_file]
+  } else {
+    expect outcomes == [:expiry_set(content.size)]
+    @known[at].file = File { header: FileHeader { ..header, expires_at }, content }
+  }
+}
+
 fn World.change(edit self, edit volumes: Store, edit rng: random.Rng) {
-  match rng.below(10) {
+  match rng.below(14) {
     0..=2 => @upload(edit volumes, rng.below(40), if rng.below(2) == 0 { 50m } else { none })
     3..=4 => @delete(edit volumes, rng.below(@known.size))
     5 => @now += 20m
+    6..=9 => {
+      lifetime = [some(10m), some(30m), some(3h), none][rng.below(4)]
+      @set_lifetime(edit volumes, rng.below(@known.size), lifetime)
+    }
     else => {
       var job = Compaction.start(edit volumes, [0, 150, 10_000][rng.below(3)], @now)
       for _ in 0..rng.below(5) { job.step(edit volumes) }
@@ -67,7 +87,9 @@ fn World.check(self, folder: VolumeFolder) {
     expect rebuilt.locate(id, @now) == Index.locate(id, @now)
     expect rebuilt.holders(id) == Index.holders(id)
 
-    is_gone = known.is_deleted or (expires_at is some(expiry) and expiry <= @now)
+    is_gone = known.is_gone(@now)
+    expect is_gone
+      or (Index.locate(id, @now) is some(found) and found.slot.expires_at == expires_at)
     expect store.read(folder, id, @now) == if is_gone { none } else { known.file.content }
   }
 }
@@ -80,7 +102,7 @@ test "a rebuild gives the running index, wherever compactions stop" (seed: u16) 
     var (volumes, index) = store.open(folder, volume_size)
     with Index = take index {
       for _ in 0..4 { world.upload(edit volumes, 30, none) }
-      for _ in 0..15 {
+      for _ in 0..21 {
         world.change(edit volumes, edit rng)
         world.check(folder)
       }
@@ -105,6 +127,34 @@ test "an expired file whose newer copy is removed first stays gone, and can stil
 
     world.delete(edit volumes, 0)
     world.now = Moment.epoch()
+    world.check(folder)
+  }
+}
+
+test "however many copies a file has, and whichever write of a change fails, none revives it" {
+  set_time_limit(120s)
+  folder = VolumeFolder { path: "data" }
+  var world = World {}, (volumes, index) = store.open(folder, volume_size)
+  with Index = take index {
+    world.upload(edit volumes, 30, 1h)
+    file = world.known[0].file
+    for home in 1..=2 {
+      expect volumes.add_files([file], newer_than: home, _ => none).is_empty()
+    }
+
+    change = ExpiryChange { id: file.header.id, expires_at: world.now + each(10m, 2h) }
+    Disk.failing_changes = [Disk.changes_tried + each(0..14)]
+    if volumes.change_expiries([change], world.now) == [:expiry_set(30)] {
+      expect Index.holders(change.id) == [3]
+      world.known[0].file.header.expires_at = change.expires_at
+    }
+
+    Disk.failing_changes = []
+    world.check(folder)
+
+    world.now = world.known[0].file.header.expires_at else panic("it expires either way")
+    volumes.close_volumes(Set.of([3]))
+    expect volumes.remove_volume(3, world.now)
     world.check(folder)
   }
 }

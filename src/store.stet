@@ -6,11 +6,11 @@ import io
 import runtime
 import tasks
 import uuid { Uuid }
-import ./catalog { Catalog, Summary, VolumeNumber }
+import ./catalog { Catalog, Location, Summary, VolumeNumber }
 import ./disk { VolumeFolder }
 import ./grouping
 import ./health { Health }
-import ./layout { FileHeader, Group, Record }
+import ./layout { ExpiryChange, FileHeader, Group, Record }
 
 // A volume's survivors are in the index twice while it's compacted, so this bounds that memory.
 const max_files_per_volume = 250_000
@@ -31,6 +31,9 @@ pub type Failure = disk_full | disk_failed | index_full
 
 // The files for which a change failed. It was made for all the others.
 pub type Failures = Map<Uuid, Failure>
+
+// What became of a change of expiry. `size` is the file's.
+pub type Outcome = expiry_set(size: Size) | no_such_file | failed(Failure)
 
 pub type Store {
   pub readonly folder: VolumeFolder,
@@ -264,15 +267,19 @@ pub fn Store.upload(edit self, files: [File], now: Moment) -> Failures {
   }
 
   file_count = Index.file_count() + files.size
-  needed = files.sum(file => Record.file(file.header).size()) + @reserved_space(file_count)
-
-  // A disk that can't say how much is free is written until it's full.
-  if Disk.free_space(@lock.file) is :ok(free) and free < needed {
+  if not @has_room_for(files.sum(file => Record.file(file.header).size()), file_count) {
     return fail_all(files, :disk_full)
   }
 
   _memory = runtime.reserve(reserved_memory(file_count)) else return fail_all(files, :index_full)
   @add_files(files, newer_than: 0, file => grouping.group_for(file.header.expires_at, now))
+}
+
+fn Store.has_room_for(self, bytes: Size, file_count: Size) -> Bool {
+  needed = bytes + @reserved_space(file_count)
+
+  // A disk that can't say how much is free is written until it's full.
+  not (Disk.free_space(@lock.file) is :ok(free) and free < needed)
 }
 
 // There's a deletion for each file, and a volume's worth for its survivors. Another volume's worth
@@ -345,10 +352,18 @@ pub fn Store.add_files(
 // to keep a file deleted, and removing one can't revive anything.
 pub fn Store.delete_files(edit self, ids: Set<Uuid>) -> Failures {
   // A deletion only succeeds once no volume has a copy, and the disk durably agrees.
-  claim every id in ids { result.has(id) or (has_no_copy(id) and @is_settled()) }
+  claim every id in ids { result.has(id) or (has_at_most(0, id) and @is_settled()) }
 
   // Only these files are deleted, and each loses its oldest copy first.
-  claim before Store.commit(_, appends) { deletes_oldest_copies(appends, ids) }
+  claim before Store.commit(_, appends) { deletes_oldest_copies(appends, ids, 0) }
+
+  @delete_copies(ids, kept: 0)
+}
+
+// Deletes all but the `kept` newest copies of each file.
+fn Store.delete_copies(edit self, ids: Set<Uuid>, kept: Size) -> Failures {
+  claim every id in ids { result.has(id) or (has_at_most(kept, id) and @is_settled()) }
+  claim before Store.commit(_, appends) { deletes_oldest_copies(appends, ids, kept) }
 
   // Each round deletes each file's oldest copy, so a file is either readable or wholly gone.
   var failures = Failures()
@@ -360,19 +375,88 @@ pub fn Store.delete_files(edit self, ids: Set<Uuid>) -> Failures {
 
     var appends = Map<VolumeNumber, Append>()
     for id in ids {
-      invariant deletes_oldest_copies(appends, ids)
+      invariant deletes_oldest_copies(appends, ids, kept)
       invariant every done in ids {
-        _rest.has(done) or failures.has(done) or has_no_copy(done) or not appends.is_empty()
+        _rest.has(done) or failures.has(done) or has_at_most(kept, done) or not appends.is_empty()
       }
 
       if failures.has(id) { continue }
-      oldest = Index.holders(id).first() else continue
-      appends.get_or_insert(oldest, Append {}).add(:deletion(id), [])
+      holders = Index.holders(id)
+      if holders.size > kept {
+        appends.get_or_insert(holders[0], Append {}).add(:deletion(id), [])
+      }
     }
 
     if appends.is_empty() { return failures }
     for id, failure in @commit(appends) { failures[id] = failure }
   }
+}
+
+// Sets the expiries of live files, in order, and returns what became of each change.
+pub fn Store.change_expiries(edit self, changes: [ExpiryChange], now: Moment) -> List<Outcome> {
+  found = changes.map(change => Index.locate(change.id, now))
+  needed = without_repeats(changes, found)
+  failures = @add_changes(needed)
+
+  tried = Set.of(needed.map(((_, change)) => change))
+  var outcomes = List<Outcome>()
+  for at, change in changes {
+    outcomes.push(@outcome_of(change, found[at], tried.has(change), failures.get(change.id)))
+  }
+
+  outcomes
+}
+
+// Returns the changes that have to be written, each with its file's home.
+fn without_repeats(
+  changes: [ExpiryChange],
+  found: [Location?],
+) -> List<(VolumeNumber, ExpiryChange)> {
+  var needed = List<(VolumeNumber, ExpiryChange)>(), expiries = Map<Uuid, Moment?>()
+  for at, change in changes {
+    location = found[at] else continue
+    edit expiry = expiries.get_or_insert(change.id, location.slot.expires_at)
+    if change.expires_at != expiry { needed.push((location.volume, change)) }
+    expiry = change.expires_at
+  }
+
+  needed
+}
+
+// Appends each change to its file's home, once the file has no other copy. An older copy would keep
+// the old expiry, and so could bring the file back when its home had expired and been removed.
+fn Store.add_changes(edit self, changes: [(VolumeNumber, ExpiryChange)]) -> Failures {
+  ids = Set.of(changes.map(((_, change)) => change.id))
+  if not @has_room_for(changes.size * layout.record_header_size, Index.file_count()) {
+    return Map.of(ids.keys(), id => (id, Failure.disk_full))
+  }
+
+  var failures = @delete_copies(ids, kept: 1), appends = Map<VolumeNumber, Append>()
+  for (home, change) in changes {
+    if failures.has(change.id) { continue }
+    appends.get_or_insert(home, Append {}).add(:change(change), [])
+  }
+
+  if appends.is_empty() { return failures }
+  for id, failure in @commit(appends) { failures[id] = failure }
+  failures
+}
+
+// `found` is from before the batch, and `failure` is why the batch's changes to that file failed.
+fn Store.outcome_of(
+  self,
+  change: ExpiryChange,
+  found: Location?,
+  was_tried: Bool,
+  failure: Failure?,
+) -> Outcome {
+  location = found else return :no_such_file
+  is_written = was_tried and failure is none
+
+  // What the index says of an unsettled volume may not be what a restart would find.
+  had_expiry = change.expires_at == location.slot.expires_at and not @unsettled.has(location.volume)
+  if is_written or had_expiry { return :expiry_set(location.slot.size) }
+  :failed(failure else :disk_failed)
 }
 
 // Stops these volumes from taking any more files.
@@ -516,18 +600,24 @@ spec fn leaves_room(files: [File], free: Int, volume_size: Size) -> Bool {
   }
 }
 
-spec fn has_no_copy(id: Uuid) -> Bool {
-  any Index.holders(asked) returned holders { asked == id and holders.is_empty() }
+spec fn has_at_most(copies: Size, id: Uuid) -> Bool {
+  any Index.holders(asked) returned holders { asked == id and holders.size <= copies }
 }
 
-spec fn has_oldest_copy(number: VolumeNumber, id: Uuid) -> Bool {
-  any Index.holders(asked) returned holders { asked == id and holders.first() == number }
+spec fn has_oldest_copy(number: VolumeNumber, id: Uuid, kept: Size) -> Bool {
+  any Index.holders(asked) returned holders {
+    asked == id and holders.first() == number and holders.size > kept
+  }
 }
 
-spec fn deletes_oldest_copies(appends: Map<VolumeNumber, Append>, ids: Set<Uuid>) -> Bool {
+spec fn deletes_oldest_copies(
+  appends: Map<VolumeNumber, Append>,
+  ids: Set<Uuid>,
+  kept: Size,
+) -> Bool {
   every number, new in appends {
     every record in new.records {
-      record is :deletion(id) and ids.has(id) and has_oldest_copy(number, id)
+      record is :deletion(id) and ids.has(id) and has_oldest_copy(number, id, kept)
     }
   }
 }

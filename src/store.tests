@@ -60,3 +60,40 @@ test "whichever write of an upload fails, the listing has every volume in the fo
       == store.folder.list().map(number => (number, store.folder.size_of(number)))
   }
 }
+
+fn changes_of(file: File, expiries: [Moment?]) -> List<ExpiryChange> {
+  expiries.map(expires_at => ExpiryChange { id: file.header.id, expires_at })
+}
+
+test "a batch's changes to one file are made in order, and its repeats aren't written" {
+  var (store, index) = open(VolumeFolder { path: "data" }, 100)
+  with Index = take index {
+    (file, now) = (empty_file(1), Moment.epoch())
+    expect store.upload([file], now).is_empty()
+    asked = List.filled_by(3, _ => each(none, some(now + 1h), some(now + 2h)))
+    expect store.change_expiries(changes_of(file, asked), now)
+      == List.filled(3, Outcome.expiry_set(0))
+
+    is_new = [asked[0] is not none, asked[1] != asked[0], asked[2] != asked[1]]
+    expect store.folder.size_of(1) == 32 + 37 + 37 * is_new.count(new => new)
+    expect Index.locate(file.header.id, now) is some(found) and found.slot.expires_at == asked[2]
+  }
+}
+
+test "a change needs just its 37 bytes beyond the room that's kept, and a repeat needs none" {
+  var (store, index) = open(VolumeFolder { path: "data" }, 1000)
+  with Index = take index {
+    (file, now) = (empty_file(1), Moment.epoch())
+    expect store.upload([file], now).is_empty()
+    changes = changes_of(file, [none, now + 1h]) + changes_of(empty_file(2), [now + 1h])
+    kept = 37 + (8 << 20) + 2 * 1000
+
+    Disk.free_bytes = kept + 36
+    expect store.change_expiries(changes, now)
+      == [:expiry_set(0), :failed(:disk_full), :no_such_file]
+    expect store.folder.size_of(1) == 69
+
+    Disk.free_bytes = kept + 37
+    expect store.change_expiries(changes, now) == [:expiry_set(0), :expiry_set(0), :no_such_file]
+  }
+}
