@@ -14,6 +14,8 @@ Once it has printed `ready`:
     operator='Authorization: Bearer [REDACTED]'
     id=$(curl -s -H "$client" --data-binary 'a receipt' '127.0.0.1:8080/files?expires_at=2040-01-01T00:00:00Z' | cut -d'"' -f4)
     curl -H "$client" 127.0.0.1:8080/files/$id
+    curl -H "$client" -X PATCH 127.0.0.1:8080/files/$id --json '{"expires_at": null}'
+    curl -H "$client" 127.0.0.1:8080/files/$id/info
     curl -H "$client" -X DELETE 127.0.0.1:8080/files/$id
     curl -H "$operator" 127.0.0.1:8080/volumes
     curl -H "$operator" 127.0.0.1:8080/compactions --json '{"budget_bytes": 1000000}'
@@ -33,6 +35,7 @@ Once it has printed `ready`:
 | `POST /files`, with up to 4 MiB as the body, and optionally `?expires_at=` a future time in RFC 3339 | client | 201 with `id`, `size` and `expires_at`, once it's on the disk. Any other query parameter gets 400 `unknown_parameter`, with its name in `field` |
 | `GET /files/ID` | client | The bytes, as application/octet-stream. 404 if it's unknown, deleted or expired, and 500 `damaged` if its checksum is wrong |
 | `GET /files/ID/info` | client | `id`, `size` and `expires_at`, as for an upload. 404 if it's unknown, deleted or expired |
+| `PATCH /files/ID` with `{"expires_at": T}`, where T is a future time, or null for never | client | The same, with the new expiry, once that's on the disk. The expiry that the file already has gets 200, and writes nothing. A missing `expires_at`, any other field, or a time that an upload would refuse gets 400. Otherwise, 404 if it's unknown, deleted or expired |
 | `DELETE /files/ID` | client | 204 once it's gone for good, even if it was gone already |
 | `GET /volumes` | operator | `volumes`, each with `number`, `expires_by`, `size`, `live_files`, `live_bytes`, `dead_bytes` and `bookkeeping_bytes` |
 | `POST /compactions` with `{"budget_bytes": N}` | operator | `volumes_removed`, `files_moved`, `bytes_moved`, `bytes_recovered`, `damaged_files` and `unreadable_volumes`, when it's done. 409 if one is running |
@@ -42,7 +45,7 @@ Live bytes are the content of files that can be downloaded. Dead bytes are that 
 
 A compaction takes volumes by space recovered per byte moved, and passes over those that don't fit what's left of the budget. Moving a file costs its size and its 37 bytes. A budget of 0 removes just the volumes with nothing alive. Other requests go on meanwhile, and so does the compaction if its caller hangs up. `bytes_recovered` is the net gain. A volume with a damaged file stays until you delete that file, so the gain can then be negative. If the disk gives an error in reading a volume, it stays too: the compaction lists it as unreadable, and the log names any file that it was reading. A volume that stays costs only what was copied from it. The compaction then chooses afresh from the volumes that it hasn't tried, with the budget less the bytes that it has moved.
 
-Uploads get 507 when the index is near the memory limit, or when they'd leave the disk with less than 37 bytes for each file, 8 MiB, and twice `VOLUME_BYTES` or twice the largest volume, whichever is more. That room is kept for deletions and compactions. A change that gets a 5xx or no reply may still have been made. Deletions and compactions are safe to repeat, and a repeated upload may leave a second file.
+Uploads get 507 when the index is near the memory limit, or when they'd leave the disk with less than 37 bytes for each file, 8 MiB, and twice `VOLUME_BYTES` or twice the largest volume, whichever is more. That room is kept for deletions and compactions, so a change of expiry that would use it gets 507 too. A change that gets a 5xx or no reply may still have been made, and a change of expiry that's under way as the file expires may still succeed. Deletions, changes of expiry and compactions are safe to repeat, and a repeated upload may leave a second file.
 
 After a failed write, and at each start, the volumes concerned are cut to their committed size and synced. While that fails, all changes are refused and the health check says 503, but downloads go on. The server keeps trying, and recovers by itself once the disk works. A lack of room for uploads, or a damaged file, leaves the check at 200. It doesn't probe the disk, so it only knows of a fault that a change or a start has met. If something else fills the disk, every change may get 507 while the check says 200. Recovery after a start takes as long as syncing every volume does, which was 1.3 to 4.4 s for 20,000 volumes.
 

@@ -1,6 +1,11 @@
 // Seeing and changing a file's expiry.
-import server/scenarios { move_clock }
-import ./helpers { delete, info, try_upload, upload }
+import json
+import tasks
+import server/scenarios { kill, main_host, move_clock, power_loss, start }
+import ./helpers {
+  change, client, compact, delete, download, expiry_in, flip_byte, hundred_bytes, info, server_time,
+  try_change, try_upload, upload, volumes,
+}
 import ./main
 
 with scenarios
@@ -8,6 +13,25 @@ with scenarios
 fn with_server(scene: fn()) {
   settings = helpers.usual_settings.filter(setting => not setting.starts_with("VOLUME_BYTES"))
   scenarios.run(main.main, settings: settings, scene)
+}
+
+const year_2040 = Moment.from_seconds(2_208_988_800)
+
+fn soon() -> Moment { server_time() + 2s }
+
+fn upload_until(number: Int, expires_at: Moment?) -> Text {
+  upload(hundred_bytes(number), expires_at.map(end => end - server_time()))
+}
+
+fn restart() {
+  power_loss()
+  start([])
+}
+
+// The size of the only volume, and its live, dead and bookkeeping bytes.
+fn accounts() -> (Int, Int, Int, Int) {
+  [volume] = volumes() else panic("there's just one volume")
+  (volume.size, volume.live_bytes, volume.dead_bytes, volume.bookkeeping_bytes)
 }
 
 test "a file's info is what its upload said" {
@@ -28,5 +52,155 @@ test "an unknown, deleted or expired file has no info" {
     for id in ["00000000-0000-4000-8000-000000000000", "tea", deleted, expired] {
       expect info(id).status() == 404
     }
+  })
+}
+
+test "a file whose expiry is put off outlasts the old one, and a repeat writes nothing" {
+  with_server(() => {
+    first_expiry = soon()
+    id = upload_until(0, first_expiry)
+    expect info(id).int_at("size") == 100 and expiry_in(info(id)) == first_expiry
+
+    for _ in 0..2 {
+      reply = client().patch("/files/{id}", `{"expires_at":"2040-01-01T00:00:00Z"}`)
+      expect reply.status() == 200 and reply.text_at("expires_at") == "2040-01-01T00:00:00.000Z"
+      expect reply.body == info(id).body
+      expect accounts() == (206, 100, 0, 106) and volumes()[0].expires_by == year_2040
+    }
+
+    move_clock(3s)
+    expect compact(0).json_at("volumes_removed") == "[]"
+    kill()
+    start([])
+    expect download(id) == hundred_bytes(0) and expiry_in(info(id)) == year_2040
+
+    change(id, none)
+    expect accounts().0 == 243 and volumes()[0].expires_by is none
+  })
+}
+
+test "a file whose expiry is brought forward goes then, and no change brings it back" {
+  with_server(() => {
+    id = upload_until(0, none)
+    change(id, soon())
+    expect volumes()[0].expires_by is none
+
+    move_clock(3s)
+    for _ in 0..2 {
+      expect download(id) is none and info(id).status() == 404
+      refusal = try_change(id, none)
+      expect refusal.status() == 404 and refusal.body == info(id).body
+      restart()
+    }
+
+    expect accounts() == (206, 0, 100, 106)
+    expect compact(0).int_at("bytes_recovered") == 206 and volumes().is_empty()
+  })
+}
+
+test "an older copy doesn't bring back a file that was cut short, and a damaged file can be too" {
+  with_server(() => {
+    ids = List.filled_by(3, number => upload_until(number, none))
+    delete(ids[2])
+    flip_byte(1, 32 + 37)
+    expect compact(1000).int_at("files_moved") == 1 and volumes().size == 2
+
+    change(ids[1], soon())
+    move_clock(3s)
+    expect compact(0).json_at("volumes_removed") == "[2]"
+    restart()
+    expect download(ids[1]) is none and info(ids[1]).status() == 404
+    expect info(ids[0]).status() == 200 and client().get("/files/{ids[0]}").status() == 500
+
+    change(ids[0], soon())
+    expect client().get("/files/{ids[0]}").text_at("error") == "damaged"
+    move_clock(3s)
+    expect compact(0).json_at("volumes_removed") == "[1]"
+  })
+}
+
+test "a bad change gets 400, a change of a deleted file gets 404, and neither writes anything" {
+  with_server(() => {
+    (kept, deleted) = (upload_until(0, none), upload_until(1, none))
+    delete(deleted)
+    before = volumes()
+    bodies = [
+      `{}`,
+      `{"expires_at": ""}`,
+      `{"expires_at": "2001-01-01T00:00:00Z"}`,
+      `{"expires": null}`,
+      `{"expires_at": null, "ttl": 60}`,
+      `{"expires_at": 2208988800}`,
+      `{"expires_at": null, "expires_at": "2040-01-01T00:00:00Z"}`,
+      `[null]`,
+      `null`,
+      "",
+    ]
+
+    for body in bodies {
+      for id in [kept, deleted] { expect client().patch("/files/{id}", body).status() == 400 }
+    }
+
+    expect try_change(kept, server_time()).status() == 400
+    expect try_change(deleted, year_2040).status() == 404
+    expect volumes() == before
+  })
+}
+
+test "a change takes just the times that an upload takes" {
+  with_server(() => {
+    id = upload("tea")
+    times = [
+      "2040-01-01T00:00:00+05:30",
+      "2040-01-01t00:00:00z",
+      "2040-01-01 00:00:00Z",
+      "2040-01-01",
+      "2040-01-01T00:00:00",
+      "2040-01-01T00:00Z",
+      "2040-02-30T00:00:00Z",
+      "2040-06-30T23:59:60Z",
+      "2040-01-01T00:00:00.123456789Z",
+      " 2040-01-01T00:00:00Z",
+      "9999-12-31T23:59:59-05:00",
+      "+020000-01-01T00:00:00Z",
+      "+999999-01-01T00:00:00Z",
+      "2208988800",
+      "null",
+      "tomorrow",
+    ]
+
+    for time in times {
+      uploaded =
+        client().call_with_bytes("POST", "/files?expires_at={time.percent_encode()}", "tea")
+      changed = client().patch("/files/{id}", json.object().put("expires_at", time).finish())
+      if uploaded.status() == 201 {
+        expect changed.text_at("expires_at") == uploaded.text_at("expires_at")
+      } else {
+        expect changed.status() == 400
+      }
+    }
+  })
+}
+
+test "changes at the same time each get their own reply, and the same one is written once" {
+  with_server(() => {
+    ids = List.filled_by(3, size => upload("x".repeat(size)))
+    size_before = accounts().0
+    replies = simulate(only: [], () => tasks.map_index(9, i => try_change(ids[i % 3], year_2040)))
+    for i, reply in replies { expect reply.body == info(ids[i % 3]).body }
+    expect accounts().0 == size_before + 3 * 37
+  })
+}
+
+test "changes stop while there's still room to delete and compact" {
+  with_server(() => {
+    id = upload_until(0, none)
+    main_host().edit_disk(disk => disk.free_bytes = 1 << 20)
+    refusal = try_change(id, year_2040)
+    expect refusal.status() == 507 and refusal.text_at("error") == "disk_full"
+    expect expiry_in(info(id)) is none and client().get("/healthz").status() == 200
+
+    change(id, none)
+    expect accounts().0 == 169
   })
 }

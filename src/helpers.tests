@@ -48,6 +48,23 @@ pub fn download(id: Str) -> Text? {
 
 pub fn info(id: Str) -> Reply { client().get("/files/{id}/info") }
 
+data Expiry { expires_at: Moment? }
+Expiry is Json { writes_null = true }
+
+// Reads the expiry from a reply that describes a file.
+pub fn expiry_in(reply: Reply) -> Moment? {
+  expect reply.status() == 200
+  (json.try_decode<Expiry>(reply.body) else panic("the reply has the wrong shape")).expires_at
+}
+
+pub fn try_change(id: Str, expires_at: Moment?) -> Reply {
+  client().patch("/files/{id}", json.encode(Expiry { expires_at }))
+}
+
+pub fn change(id: Str, expires_at: Moment?) {
+  expect expiry_in(try_change(id, expires_at)) == expires_at
+}
+
 pub fn delete(id: Str) { expect client().delete("/files/{id}").status() == 204 }
 
 pub data Listed is Json {

@@ -19,6 +19,7 @@ test "only the health check works without a token" {
     expect anonymous().get("/files/{id}").status() == 401
     expect anonymous().call_with_bytes("POST", "/files", "tea").status() == 401
     expect anonymous().get("/files/{id}/info").status() == 401
+    expect anonymous().patch("/files/{id}", `{"expires_at":null}`).status() == 401
     expect anonymous().delete("/files/{id}").status() == 401
   })
 }

@@ -13,13 +13,16 @@ import ./catalog { Summary }
 import ./compaction { Report }
 import ./disk { Damaged, VolumeFolder }
 import ./health { Health }
-import ./layout { FileHeader }
+import ./layout { ExpiryChange, FileHeader }
 import ./store { File, Index }
 import ./writer { Requests }
 
 // An empty expiry is refused, since it would otherwise keep the file for good.
 data UploadOptions { expires_at: Moment? }
 UploadOptions is http.Query { null_is_none = false }
+
+// The field has to be sent, and a null in it means never.
+data NewExpiry is Json { expires_at: Moment?? }
 
 // Replies use `time.format`, since a Moment's own JSON isn't RFC 3339 after the year 9999.
 data FileInfo { id: Uuid, size: Size, expires_at: Text? }
@@ -47,7 +50,7 @@ pub fn add_routes(edit router: http.Router<Text>) {
     match route.text {
       "GET /healthz" => not route.writes
       "POST /files" | "GET /files/:id" | "DELETE /files/:id" => route.entry is :credential
-      "GET /files/:id/info" => route.entry is :credential
+      "GET /files/:id/info" | "PATCH /files/:id" => route.entry is :credential
       else => route.entry is :staff
     }
   }
@@ -59,6 +62,7 @@ pub fn add_routes(edit router: http.Router<Text>) {
 
   router.read("GET /files/:id", download)
   router.read("GET /files/:id/info", show_info)
+  router.write("PATCH /files/:id", change_expiry)
   router.write("DELETE /files/:id", delete)
   router.read("GET /volumes", list_volumes)
   router.with(http.Options { time_limit: forever }, group => {
@@ -86,9 +90,7 @@ fn upload(
 
   refuse_unknown_params(request)
   options = query.read()
-  if options.expires_at is some(expiry) and expiry <= Clock.now() {
-    fail error.with_field(error.bad_request("must be in the future", code: "expired"), "expires_at")
-  }
+  refuse_past_expiry(options.expires_at)
 
   header = FileHeader.of(uuid.v4(Random.bytes(16)), options.expires_at, body.bytes)
   _ = ask(:upload(File { header, content: body.bytes }))
@@ -97,6 +99,12 @@ fn upload(
     size: header.size,
     expires_at: header.expires_at.map(time.format),
   })
+}
+
+fn refuse_past_expiry(expires_at: Moment?) {
+  if expires_at is some(expiry) and expiry <= Clock.now() {
+    fail error.with_field(error.bad_request("must be in the future", code: "expired"), "expires_at")
+  }
 }
 
 // The library would skip them, so a misspelled expiry would keep its file for good.
@@ -128,6 +136,20 @@ fn show_info(_: SignedIn<Text>, id: Uuid) -> FileInfo {
 
   slot = error.found(Index.locate(id, Clock.now())).slot
   FileInfo { id, size: slot.size, expires_at: slot.expires_at.map(time.format) }
+}
+
+fn change_expiry(_: SignedIn<Text>, id: Uuid, body: NewExpiry) -> FileInfo {
+  claim if succeeds {
+    any ask(asked) returned _ {
+      asked is :change(change) and change.id == id and body.expires_at == some(change.expires_at)
+    }
+  }
+
+  expires_at = error.check_field("expires_at", body.expires_at, "is needed")
+  refuse_past_expiry(expires_at)
+  :expiry_set(size) =
+    ask(:change(ExpiryChange { id, expires_at })) else panic("a change has the file's size")
+  FileInfo { id, size, expires_at: expires_at.map(time.format) }
 }
 
 // This succeeds for a file that's already gone, so a client can safely retry.
@@ -162,7 +184,7 @@ fn compact(_: Staff<Text>, grant: Grant) -> Report {
 // Has the writer carry out a request, and fails if it couldn't. A change is durable by then.
 fn ask(take request: writer.Request) -> writer.Reply {
   claim if succeeds {
-    result is not :failed(_) and result is not :already_compacting
+    result is not :failed(_) and result is not :already_compacting and result is not :no_such_file
   }
 
   claim if succeeds {
@@ -174,7 +196,8 @@ fn ask(take request: writer.Request) -> writer.Reply {
   is_read_only = request is :list_volumes
   reply = mailbox.call(Requests, request, is_read_only)
   match reply {
-    :done | :listed(_) | :compacted(_) => reply
+    :done | :expiry_set(_) | :listed(_) | :compacted(_) => reply
+    :no_such_file => fail error.not_found()
     :already_compacting => fail error.conflict("a compaction is running", code: "compacting")
     :failed(:disk_full) => fail error.new(507, "the disk is full", code: "disk_full")
     :failed(:index_full) => fail error.new(507, "the index has filled memory", code: "index_full")

@@ -6,15 +6,23 @@ import uuid { Uuid }
 import server/mailbox { Ticket }
 import ./catalog { Summary }
 import ./compaction { Compaction, Report }
+import ./layout { ExpiryChange }
 import ./store { Failure, Failures, File, Store, report }
 
 const max_batch_bytes = 8 << 20
 const recovery_interval = 500ms
 
-pub type Request = upload(File) | delete(Uuid) | list_volumes | compact(budget: Size)
+pub type Request =
+  | upload(File)
+  | delete(Uuid)
+  | change(ExpiryChange)
+  | list_volumes
+  | compact(budget: Size)
 
 pub type Reply =
   | done
+  | expiry_set(size: Size)
+  | no_such_file
   | listed(List<Summary>)
   | compacted(Report)
   | already_compacting
@@ -27,6 +35,7 @@ type Batch {
   content_bytes: Size = 0,
   uploads: List<(Ticket, Uuid)> = [],
   deletions: List<(Ticket, Uuid)> = [],
+  changes: List<(Ticket, ExpiryChange)> = [],
   listings: List<Ticket> = [],
   budgets: List<(Ticket, Size)> = [],
 }
@@ -52,6 +61,7 @@ pub fn run(edit store: Store) {
     while batch.content_bytes < max_batch_bytes { batch.add(Requests.try_receive() else break) }
     write(edit store, batch)
     if edit running is some(job) { job.compaction.spare_uploads(batch.files) }
+    change_expiries(edit store, batch.changes, Clock.now())
     for caller in batch.listings { Requests.reply(caller, list_volumes(edit store)) }
 
     for (caller, budget) in batch.budgets {
@@ -90,6 +100,8 @@ fn Batch.add(edit self, take call: (Ticket, Request)) {
   claim @files == old @files + if (old call).1 is :upload(file) { [file] } else { [] }
   claim @deletions
     == old @deletions + if (old call).1 is :delete(id) { [((old call).0, id)] } else { [] }
+  claim @changes
+    == old @changes + if (old call).1 is :change(change) { [((old call).0, change)] } else { [] }
 
   (ticket, request) = take call
   match take request {
@@ -99,6 +111,7 @@ fn Batch.add(edit self, take call: (Ticket, Request)) {
       @files.push(file)
     }
     :delete(id) => @deletions.push((ticket, id))
+    :change(change) => @changes.push((ticket, change))
     :list_volumes => @listings.push(ticket)
     :compact(budget) => @budgets.push((ticket, budget))
   }
@@ -118,6 +131,18 @@ fn write(edit store: Store, batch: Batch) {
 
   if not batch.deletions.is_empty() {
     reply_to(batch.deletions, store.delete_files(Set.of(batch.deletions.map(((_, id)) => id))))
+  }
+}
+
+fn change_expiries(edit store: Store, calls: [(Ticket, ExpiryChange)], now: Moment) {
+  if calls.is_empty() { return }
+  outcomes = store.change_expiries(calls.map(((_, change)) => change), now)
+  for at, (ticket, _) in calls {
+    Requests.reply(ticket, match outcomes[at] {
+      :expiry_set(size) => :expiry_set(size)
+      :no_such_file => :no_such_file
+      :failed(why) => :failed(why)
+    })
   }
 }
 
