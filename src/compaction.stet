@@ -9,9 +9,11 @@ import json { Json }
 import uuid { Uuid }
 import ./catalog { VolumeNumber }
 import ./disk
+import ./grouping
 import ./layout { FileHeader, Group, Record, volume_header_size }
 import ./plan { Candidate }
 import ./store { File, Index, Store }
+import ./volume { Slot }
 
 const max_step_bytes = 1 << 20
 
@@ -230,7 +232,11 @@ fn Compaction.move_files(edit self, edit volumes: Store, files: [File], source: 
   }
 
   (group, first_new_volume) = (Index.group_of(source), volumes.next_number)
-  failures = volumes.add_files(files, newer_than: source, _ => group)
+  failures = volumes.add_files(files, newer_than: source, file => {
+    found = Index.locate(file.header.id, @now) else panic("it was live earlier in this step")
+    group_for_survivor(found.slot, group, @now)
+  })
+
   if failures.values().first() is some(failure) { fail failure }
 
   new_headers = (volumes.next_number - first_new_volume) * volume_header_size
@@ -238,6 +244,10 @@ fn Compaction.move_files(edit self, edit volumes: Store, files: [File], source: 
   @report.files_moved += files.size
   @report.bytes_moved += bytes
   @report.bytes_recovered -= bytes + new_headers
+}
+
+fn group_for_survivor(slot: Slot, present: Group, now: Moment) -> Group {
+  if slot.is_changed { grouping.group_for(slot.expires_at, now) } else { present }
 }
 
 // Returns false if the volume has to stay, because it still has a file that couldn't be moved.

@@ -3,8 +3,8 @@ import server/scenarios {
   Reply, kill, main_host, move_clock, power_loss, set_disk_fault, start, wait,
 }
 import ./helpers {
-  client, compact, delete, download, flip_byte, hundred_bytes, move_out, operator, small_store,
-  try_compact, upload, volume_path, volumes,
+  client, compact, delete, download, figures, flip_byte, hundred_bytes, move_out, operator,
+  small_store, try_compact, upload, volume_path, volumes,
 }
 import ./main
 
@@ -103,15 +103,6 @@ test "a volume that can't be read doesn't keep the others from being compacted" 
     expect compact(1000).json_at("volumes_removed") == "[1]"
     for number in [2, 3, 5, 6, 7] { expect download(ids[number]) == content(number) }
   })
-}
-
-fn figures(report: Reply) -> (Text, Int, Int, Int) {
-  (
-    report.json_at("volumes_removed"),
-    report.int_at("files_moved"),
-    report.int_at("bytes_moved"),
-    report.int_at("bytes_recovered"),
-  )
 }
 
 fn is_only_damaged_file(report: Reply, id: Str) -> Bool {

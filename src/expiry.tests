@@ -3,8 +3,8 @@ import json
 import tasks
 import server/scenarios { kill, main_host, move_clock, power_loss, start }
 import ./helpers {
-  change, client, compact, delete, download, expiry_in, flip_byte, hundred_bytes, info, server_time,
-  try_change, try_upload, upload, volumes,
+  change, client, compact, delete, download, expiry_in, figures, flip_byte, hundred_bytes, info,
+  server_time, try_change, try_upload, upload, volumes,
 }
 import ./main
 
@@ -202,5 +202,80 @@ test "changes stop while there's still room to delete and compact" {
 
     change(id, none)
     expect accounts().0 == 169
+  })
+}
+
+test "changed survivors go to the groups of their new expiries, even after a restart" {
+  with_server(() => {
+    expiry = soon()
+    ids = List.filled_by(4, number => upload_until(number, expiry))
+    change(ids[0], none)
+    change(ids[1], year_2040)
+    expect accounts().0 == 654
+
+    move_clock(3s)
+    restart()
+    expect figures(compact(273)) == ("[]", 0, 0, 0)
+    expect figures(compact(274)) == ("[1]", 2, 274, 316)
+    expect volumes().map(volume => (volume.number, volume.size, volume.expires_by is none))
+      == [(2, 169, true), (3, 169, false)]
+
+    _ = upload_until(4, year_2040)
+    expect volumes().map(volume => volume.size) == [169, 306]
+    restart()
+    expect expiry_in(info(ids[0])) is none and expiry_in(info(ids[1])) == year_2040
+    for number in 0..2 { expect download(ids[number]) == hundred_bytes(number) }
+  })
+}
+
+test "a survivor that wasn't changed stays in its group, and the gain counts both new headers" {
+  with_server(() => {
+    ids = List.filled_by(2, number => upload_until(number, year_2040))
+    group = volumes()[0].expires_by
+    change(ids[1], none)
+    expect figures(compact(1000)) == ("[1]", 2, 274, 5)
+    expect volumes().map(volume => (volume.number, volume.expires_by)) == [(2, group), (3, none)]
+    expect figures(compact(1000)) == ("[]", 0, 0, 0)
+  })
+}
+
+test "a file that was changed back is grouped afresh, but only the first time that it moves" {
+  with_server(() => {
+    expiry = server_time() + 1001h
+    ids = List.filled_by(3, number => upload_until(number, expiry))
+    first_group = volumes()[0].expires_by
+    for id in ids[1..] {
+      change(id, none)
+      change(id, expiry)
+    }
+
+    move_clock(900h)
+    _ = compact(1000)
+    probe = upload_until(3, expiry)
+    second_group = volumes()[1].expires_by
+    expect second_group != first_group
+    expect volumes().map(volume => (volume.expires_by, volume.live_files))
+      == [(first_group, 1), (second_group, 3)]
+
+    move_clock(100h)
+    delete(probe)
+    expect compact(1000).int_at("files_moved") == 2
+    _ = upload_until(4, expiry)
+    expect volumes().map(volume => volume.live_files) == [1, 2, 1]
+    expect volumes()[1].expires_by == second_group
+  })
+}
+
+test "a file costs the same to move, however often it was changed" {
+  set_time_limit(120s)
+  with_server(() => {
+    id = upload_until(0, none)
+    for turn in 0..1000 {
+      change(id, if turn % 2 == 0 { year_2040 } else { none })
+    }
+
+    expect accounts().0 == 37_169
+    expect figures(compact(137)) == ("[1]", 1, 137, 37_000)
+    expect expiry_in(info(id)) is none
   })
 }

@@ -116,6 +116,15 @@ pub fn compact(budget: Int) -> Reply {
   report
 }
 
+pub fn figures(report: Reply) -> (Text, Int, Int, Int) {
+  (
+    report.json_at("volumes_removed"),
+    report.int_at("files_moved"),
+    report.int_at("bytes_moved"),
+    report.int_at("bytes_recovered"),
+  )
+}
+
 pub fn flip_byte(volume: Int, at: Int) {
   var bytes = read_file_bytes(volume_path(volume)) else panic("there's no such volume")
   bytes[at] ^= 1
