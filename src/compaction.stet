@@ -10,7 +10,7 @@ import uuid { Uuid }
 import ./catalog { VolumeNumber }
 import ./disk
 import ./grouping
-import ./layout { FileHeader, Group, Record, volume_header_size }
+import ./layout { ExpiryChange, FileHeader, Group, Record, volume_header_size }
 import ./plan { Candidate }
 import ./store { File, Index, Store }
 import ./volume { Slot }
@@ -40,6 +40,8 @@ pub type Compaction {
   waiting: Deque<Candidate> = Deque(),
   // The volumes that it has tried, or has to spare. It won't choose them from now on.
   ruled_out: Set<VolumeNumber> = Set(),
+  // The volumes that it has to spare even if it has chosen or begun them.
+  spared: Set<VolumeNumber> = Set(),
   source: Source? = none,
   // What's left of the cost that was planned for the source.
   allowance: Size = 0,
@@ -101,6 +103,21 @@ pub fn Compaction.spare_uploads(edit self, files: [File]) {
   }
 }
 
+// If the clock has gone back since the start, a live file may look expired to this compaction. If
+// it will after its change, removing its volume would lose it. If it does until then, its volume
+// will cost more than was planned. Call this before the changes are made.
+pub fn Compaction.spare_changes(edit self, changes: [ExpiryChange], now: Moment) {
+  for change in changes {
+    found = Index.locate(change.id, now) else continue
+    if [found.slot.expires_at, change.expires_at].any(at => at is some(end) and now < end <= @now) {
+      @ruled_out.add(found.volume)
+      @spared.add(found.volume)
+    }
+  }
+}
+
+fn Compaction.has_to_spare(self, number: VolumeNumber) -> Bool { @spared.has(number) }
+
 pub fn Compaction.is_finished(self) -> Bool { @source is none and @waiting.is_empty() }
 
 // Moves some survivors, or removes a volume that has none left. It can't go on after a failure.
@@ -158,6 +175,7 @@ pub fn Compaction.step(edit self, edit volumes: Store) fails store.Failure {
     Source { number: pick.number, survivors: Index.survivors(pick.number, @now) }
   }
 
+  if @has_to_spare(source.number) { return @plan_the_rest(edit volumes) }
   if source.done < source.survivors.size {
     files = @read_next(volumes, edit source) catch problem {
       Log.line("can't compact volume {source.number}: {problem}")
@@ -277,7 +295,9 @@ fn Compaction.remove_volume(edit self, edit volumes: Store, number: VolumeNumber
 spec fn bytes_in(files: [File]) -> Int { files.sum(file => 37 + file.content.size) }
 
 spec fn volume_has_to_stay() -> Bool {
-  Compaction.read_next failed _ or Store.remove_volume returned false
+  Compaction.read_next failed _
+    or Store.remove_volume returned false
+    or Compaction.has_to_spare returned true
 }
 
 spec fn is_survivor(file: File, source: VolumeNumber) -> Bool {

@@ -1,10 +1,10 @@
 // Seeing and changing a file's expiry.
 import json
 import tasks
-import server/scenarios { kill, main_host, move_clock, power_loss, start }
+import server/scenarios { kill, main_host, move_clock, power_loss, set_disk_fault, start, wait }
 import ./helpers {
   change, client, compact, delete, download, expiry_in, figures, flip_byte, hundred_bytes, info,
-  server_time, try_change, try_upload, upload, volumes,
+  server_time, try_change, try_compact, try_upload, upload, volumes,
 }
 import ./main
 
@@ -277,5 +277,37 @@ test "a file costs the same to move, however often it was changed" {
     expect accounts().0 == 37_169
     expect figures(compact(137)) == ("[1]", 1, 137, 37_000)
     expect expiry_in(info(id)) is none
+  })
+}
+
+test "when the clock goes back during a compaction, it loses no change and keeps to its budget" {
+  set_time_limit(120s)
+  with_server(() => {
+    // Volume 1 is taken first. Volume 2 has a file that has expired when the compaction starts.
+    start(["VOLUME_BYTES=500"])
+    _ = upload_until(0, none)
+    delete(upload("x".repeat(1000)))
+    ids = [10m, 50m, 50m, 50m].map(lifetime => upload(hundred_bytes(1), lifetime))
+    move_clock(30m)
+
+    // Either that file is given longer, or one that's yet to move is made to look expired too.
+    (id, expiry) = each((ids[0], year_2040), (ids[3], server_time() - 10m))
+    delay = 500ms + 2s * each(0..6)
+    set_disk_fault(:slow(1s))
+    (report, changed) = tasks.all(
+      () => try_compact(4 * 137),
+      () => {
+        wait(delay)
+        move_clock(-30m)
+        try_change(id, expiry)
+      },
+    )
+
+    set_disk_fault(:ok)
+    expect report.json_at("volumes_removed") == "[1]" and report.int_at("bytes_moved") <= 4 * 137
+    expect changed.status() == 200
+    restart()
+    expect expiry_in(info(id)) == expiry
+    for kept in ids { expect download(kept) == hundred_bytes(1) }
   })
 }

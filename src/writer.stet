@@ -47,7 +47,7 @@ data Running { caller: Ticket, compaction: Compaction }
 // Serves requests until it's canceled.
 pub fn run(edit store: Store) {
   // A compaction drops the files that have expired, so its time mustn't be ahead of the clock.
-  claim before Compaction.start(_, _, now) { Clock.now returned now }
+  claim before Compaction.start(_, _, time) { Clock.now returned time }
 
   var running: Running? = none
   while tasks.yield_now() {
@@ -60,8 +60,14 @@ pub fn run(edit store: Store) {
 
     while batch.content_bytes < max_batch_bytes { batch.add(Requests.try_receive() else break) }
     write(edit store, batch)
-    if edit running is some(job) { job.compaction.spare_uploads(batch.files) }
-    change_expiries(edit store, batch.changes, Clock.now())
+
+    now = Clock.now()
+    if edit running is some(job) {
+      job.compaction.spare_uploads(batch.files)
+      job.compaction.spare_changes(batch.changes.map(((_, change)) => change), now)
+    }
+
+    change_expiries(edit store, batch.changes, now)
     for caller in batch.listings { Requests.reply(caller, list_volumes(edit store)) }
 
     for (caller, budget) in batch.budgets {
