@@ -19,6 +19,9 @@ pub Damaged is Shown {
   fn text(self) -> LogLine { "volume {@volume} is damaged at byte {@at}" }
 }
 
+// An append failed as it moved the mark, so its records may be committed all the same.
+pub data InDoubt { cause: io.Error }
+
 pub data VolumeFolder { path: Path }
 
 // A volume that's open for reading. It stays readable even if it's removed meanwhile.
@@ -59,7 +62,7 @@ pub fn VolumeFolder.append(self, number: VolumeNumber, size: Size, records: [u8]
   file = io.open_to_write(@path_of(number), create: false)
   file.write_at(size, records)
   file.sync()
-  commit(file, size + records.size)
+  commit(file, size + records.size) catch cause { fail InDoubt { cause } }
 }
 
 // Makes it certain that a volume is just its first `size` bytes, whatever a failed write or an

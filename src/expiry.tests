@@ -311,3 +311,51 @@ test "when the clock goes back during a compaction, it loses no change and keeps
     for kept in ids { expect download(kept) == hundred_bytes(1) }
   })
 }
+
+// A change syncs its record and then its mark, and undoing it takes more syncs.
+fn fail_syncs_after(count: Int?) {
+  main_host().edit_disk(disk => disk.syncs_before_failure = count)
+}
+
+fn statuses(id: Str) -> List<Int> {
+  [client().get("/files/{id}").status(), info(id).status(), try_change(id, none).status()]
+}
+
+test "a file doesn't get 404 while a failed change might yet keep it alive" {
+  with_server(() => {
+    (first_expiry, later_expiry) = (server_time() + 1m, server_time() + 1h)
+    (id, other) = (upload_until(0, first_expiry), upload_until(1, first_expiry))
+    fail_syncs_after(1)
+    expect try_change(id, later_expiry).status() == 500
+    expect expiry_in(info(id)) == first_expiry and client().get("/healthz").status() == 503
+    expect try_change(id, first_expiry).status() == 500
+
+    move_clock(1m)
+    expect statuses(id) == [500, 500, 500] and statuses(other) == [404, 404, 404]
+
+    // The doubt ends when the change is undone, or when it no longer matters.
+    if each(true, false) { fail_syncs_after(none) } else { move_clock(1h) }
+    wait(1s)
+    expect statuses(id) == [404, 404, 404]
+
+    fail_syncs_after(none)
+    restart()
+    expect statuses(id) == [404, 404, 404]
+  })
+}
+
+test "a change that fails before its commit leaves no doubt" {
+  with_server(() => {
+    (id, elsewhere) = (upload("tea", 1m), upload("tea"))
+    fail_syncs_after(0)
+    expect try_change(id, none).status() == 500
+    change(elsewhere, none)
+
+    move_clock(1m)
+    expect statuses(id) == [404, 404, 404]
+    kill()
+    fail_syncs_after(none)
+    start([])
+    expect statuses(id) == [404, 404, 404]
+  })
+}

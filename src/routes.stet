@@ -12,6 +12,7 @@ import server/verbs { Verbs }
 import ./catalog { Summary }
 import ./compaction { Report }
 import ./disk { Damaged, VolumeFolder }
+import ./doubts { Doubts }
 import ./health { Health }
 import ./layout { ExpiryChange, FileHeader }
 import ./store { File, Index }
@@ -128,13 +129,13 @@ fn download(_: SignedIn<Text>, id: Uuid) -> http.Response {
     fail error.new_with_cause(500, "the file is damaged", :damaged, code: "damaged")
   }
 
-  http.bytes(200, "application/octet-stream", error.found(content))
+  http.bytes(200, "application/octet-stream", content else fail not_found(id))
 }
 
 fn show_info(_: SignedIn<Text>, id: Uuid) -> FileInfo {
   claim before Index.locate(asked, now) { asked == id and last Clock.now returned now }
 
-  slot = error.found(Index.locate(id, Clock.now())).slot
+  slot = Index.locate(id, Clock.now())?.slot else fail not_found(id)
   FileInfo { id, size: slot.size, expires_at: slot.expires_at.map(time.format) }
 }
 
@@ -147,10 +148,16 @@ fn change_expiry(_: SignedIn<Text>, id: Uuid, body: NewExpiry) -> FileInfo {
 
   expires_at = error.check_field("expires_at", body.expires_at, "is needed")
   refuse_past_expiry(expires_at)
-  :expiry_set(size) =
-    ask(:change(ExpiryChange { id, expires_at })) else panic("a change has the file's size")
+  :expiry_set(size) = ask(:change(ExpiryChange { id, expires_at })) else fail not_found(id)
   FileInfo { id, size, expires_at: expires_at.map(time.format) }
 }
+
+// A 404 has to be final, so it isn't given for a file that a restart might find alive.
+fn not_found(id: Uuid) -> error.Error {
+  if Doubts.may_keep_alive(id, Clock.now()) { disk_failed() } else { error.not_found() }
+}
+
+fn disk_failed() -> error.Error { error.new(500, "the disk failed", code: "disk_failed") }
 
 // This succeeds for a file that's already gone, so a client can safely retry.
 fn delete(_: SignedIn<Text>, id: Uuid) {
@@ -184,7 +191,7 @@ fn compact(_: Staff<Text>, grant: Grant) -> Report {
 // Has the writer carry out a request, and fails if it couldn't. A change is durable by then.
 fn ask(take request: writer.Request) -> writer.Reply {
   claim if succeeds {
-    result is not :failed(_) and result is not :already_compacting and result is not :no_such_file
+    result is not :failed(_) and result is not :already_compacting
   }
 
   claim if succeeds {
@@ -196,11 +203,10 @@ fn ask(take request: writer.Request) -> writer.Reply {
   is_read_only = request is :list_volumes
   reply = mailbox.call(Requests, request, is_read_only)
   match reply {
-    :done | :expiry_set(_) | :listed(_) | :compacted(_) => reply
-    :no_such_file => fail error.not_found()
+    :done | :expiry_set(_) | :no_such_file | :listed(_) | :compacted(_) => reply
     :already_compacting => fail error.conflict("a compaction is running", code: "compacting")
     :failed(:disk_full) => fail error.new(507, "the disk is full", code: "disk_full")
     :failed(:index_full) => fail error.new(507, "the index has filled memory", code: "index_full")
-    :failed(:disk_failed) => fail error.new(500, "the disk failed", code: "disk_failed")
+    :failed(:disk_failed) => fail disk_failed()
   }
 }

@@ -7,7 +7,8 @@ import runtime
 import tasks
 import uuid { Uuid }
 import ./catalog { Catalog, Location, Summary, VolumeNumber }
-import ./disk { VolumeFolder }
+import ./disk { InDoubt, VolumeFolder }
+import ./doubts { Doubts }
 import ./grouping
 import ./health { Health }
 import ./layout { ExpiryChange, FileHeader, Group, Record }
@@ -226,6 +227,7 @@ fn settle_volume(folder: VolumeFolder, number: VolumeNumber) -> io.Error? {
   claim if result is none { VolumeFolder.settle(number: number) returned _ }
 
   folder.settle(number, Index.size_of(number)) catch e { return e }
+  Doubts.resolve(number)
   none
 }
 
@@ -578,7 +580,16 @@ fn append(folder: VolumeFolder, number: VolumeNumber, new: Append) -> Failure? {
   claim Index.apply.calls.map(call => (call.args.number, call.args.record))
     == if result is none { new.records.map(record => (number, record)) } else { [] }
 
-  folder.append(number, Index.size_of(number), new.bytes) catch e { return report(e) }
+  folder.append(number, Index.size_of(number), new.bytes) catch e {
+    match e {
+      io.Error(problem) => return report(problem)
+      InDoubt { cause } => {
+        Doubts.add(number, new.records)
+        return report(cause)
+      }
+    }
+  }
+
   for record in new.records { Index.apply(number, record) }
   none
 }
