@@ -4,8 +4,8 @@ import json
 import random
 import server/scenarios { kill, main_host, move_clock, power_loss, start }
 import ./helpers {
-  client, compact, delete, download, flip_byte, server_time, try_compact, upload, volume_path,
-  volumes,
+  client, compact, delete, download, expiry_in, flip_byte, info, server_time, try_change,
+  try_compact, upload, volume_path, volumes,
 }
 import ./main
 import ./model_volumes { ModelDisk, ModelReport }
@@ -28,6 +28,7 @@ table Budget | bytes: Int {
 type Action =
   | add(size: u8, lifetime: Lifetime)
   | remove(which: u8)
+  | change(which: u8, lifetime: Lifetime)
   | damage(which: u8)
   | pass_an_hour
   | tidy(Budget)
@@ -57,6 +58,19 @@ fn add_file(edit model: List<ModelFile>, edit disk: ModelDisk, size: u8, lifetim
   model.push(ModelFile { id, content, expires_at })
 }
 
+fn change_file(edit file: ModelFile, edit disk: ModelDisk, lifetime: Lifetime) {
+  expires_at = lifetime.span.map(span => server_time() + span)
+  reply = try_change(file.id, expires_at)
+  if not file.is_there(server_time()) {
+    expect reply.status() == 404
+    return
+  }
+
+  expect expiry_in(reply) == expires_at and reply.int_at("size") == file.content.size
+  if expires_at != file.expires_at { disk.change(file.id, expires_at) }
+  file.expires_at = expires_at
+}
+
 fn compare_with_models(actions: [Action]) {
   scenarios.run(main.main, settings: helpers.usual_settings, () => {
     var model = List<ModelFile>(), disk = ModelDisk.new()
@@ -73,6 +87,8 @@ fn compare_with_models(actions: [Action]) {
           disk.delete(model[at].id)
           model[at].is_deleted = true
         }
+        :change(which, lifetime) =>
+          change_file(edit model[Int(which) % model.size], edit disk, lifetime)
         :damage(which) => {
           at = Int(which) % model.size
           if disk.damage(model[at].id, server_time()) is some((volume, offset)) {
@@ -117,6 +133,12 @@ fn compare_with_models(actions: [Action]) {
     }
 
     for file in model {
+      if file.is_there(server_time()) {
+        expect expiry_in(info(file.id)) == file.expires_at
+      } else {
+        expect info(file.id).status() == 404
+      }
+
       if file.is_damaged and file.is_there(server_time()) {
         expect client().get("/files/{file.id}").text_at("error") == "damaged"
       } else {
@@ -164,4 +186,28 @@ test "it agrees with them where some of the volumes that compete have to stay" (
   }
 
   compare_with_models(actions)
+}
+
+test "it agrees with them where expiries change, even those of files with several copies" (
+  seed: u8,
+) {
+  set_time_limit(120s)
+  var rng = random.new(seed), actions = List<Action>()
+  for _ in 0..4 {
+    for _ in 0..3 {
+      actions.push(:add(u8(rng.below(100)), Lifetime.all[rng.below(3)]))
+    }
+
+    actions.push(:damage(u8(rng.below(256))))
+    for _ in 0..7 {
+      actions.push(:change(u8(rng.below(256)), Lifetime.all[rng.below(3)]))
+    }
+
+    actions.push(:remove(u8(rng.below(256))))
+    actions.push(:pass_an_hour)
+    actions.push([Action.pass_an_hour, :crash, :cut_power][rng.below(3)])
+    actions.push(:tidy(Budget.all[rng.below(4)]))
+  }
+
+  compare_with_models(actions + [:cut_power])
 }

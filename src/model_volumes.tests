@@ -18,8 +18,9 @@ data Stored {
 
 data ModelVolume {
   number: Int,
-  expires_by: Moment?,
+  group_end: Moment?,
   files: List<Stored> = [],
+  changes: Int = 0,
   is_open: Bool = true,
 }
 
@@ -43,7 +44,7 @@ fn ModelVolume.survivors(self, now: Moment) -> List<Stored> {
 }
 
 fn ModelVolume.bookkeeping(self) -> Int {
-  32 + 37 * @files.size + 37 * @files.count(file => file.is_deleted)
+  32 + 37 * @files.size + 37 * @files.count(file => file.is_deleted) + 37 * @changes
 }
 
 fn ModelVolume.size(self) -> Int { @bookkeeping() + @files.sum(file => file.size) }
@@ -53,18 +54,28 @@ fn ModelVolume.cost(self, now: Moment) -> Int { @survivors(now).sum(file => 37 +
 // How much smaller the volume would be if it had only its survivors, or were gone if it has none.
 fn ModelVolume.gain(self, now: Moment) -> Int {
   survivors = @survivors(now)
-  @size() - if survivors.is_empty() { 0 } else { ModelVolume { ..self, files: survivors }.size() }
+  @size()
+    - if survivors.is_empty() {
+      0
+    } else {
+      ModelVolume { ..self, files: survivors, changes: 0 }.size()
+    }
 }
 
 // The numbers here are small enough for a float to rank them exactly.
 fn ModelVolume.cost_per_byte(self, now: Moment) -> F64 { F64(@cost(now)) / F64(@gain(now)) }
+
+fn ModelVolume.expires_by(self, now: Moment) -> Moment? {
+  ends = @survivors(now).map(file => file.expires_at) + [@group_end]
+  if ends.any(end => end is none) { none } else { ends.filter_map(end => end).max() }
+}
 
 pub fn ModelDisk.listing(self, now: Moment) -> List<Listed> {
   @volumes.map(volume => {
     live_bytes = volume.survivors(now).sum(file => file.size)
     Listed {
       number: volume.number,
-      expires_by: volume.expires_by,
+      expires_by: volume.expires_by(now),
       size: volume.size(),
       live_files: volume.survivors(now).size,
       live_bytes,
@@ -74,28 +85,43 @@ pub fn ModelDisk.listing(self, now: Moment) -> List<Listed> {
   })
 }
 
-// A file that lives for under eight hours is grouped by the hour in which it expires.
-pub fn ModelDisk.add(edit self, id: Str, size: Int, expires_at: Moment?) {
-  expires_by = expires_at.map(end => Moment.from_ms(end.ms().round_up(3_600_000)))
+// A file that lives for under eight hours is grouped by the hour in which it expires. So a
+// survivor's group can be worked out afresh, whether or not its expiry was changed.
+pub fn ModelDisk.add(edit self, id: Str, size: Int, expires_at: Moment?, newer_than: Int = 0) {
+  group_end = expires_at.map(end => Moment.from_ms(end.ms().round_up(3_600_000)))
   file = Stored { id, size, expires_at }
-  if edit @volumes.last_where(volume => volume.expires_by == expires_by) is some(newest)
+  if edit @volumes.last_where(volume => volume.group_end == group_end) is some(newest)
       and newest.is_open
+      and newest.number > newer_than
       and newest.size() < volume_size {
     return newest.files.push(Stored { ..file, content_at: newest.size() + 37 })
   }
 
   for edit volume in @volumes {
-    if volume.expires_by == expires_by { volume.is_open = false }
+    if volume.group_end == group_end { volume.is_open = false }
   }
 
   @last_number += 1
-  @volumes.push(ModelVolume { number: @last_number, expires_by, files: [file] })
+  @volumes.push(ModelVolume { number: @last_number, group_end, files: [file] })
 }
 
 pub fn ModelDisk.delete(edit self, id: Str) {
   for edit volume in @volumes {
     for edit file in volume.files {
       if file.id == id { file.is_deleted = true }
+    }
+  }
+}
+
+// Gives a live file an expiry that it doesn't have.
+pub fn ModelDisk.change(edit self, id: Str, expires_at: Moment?) {
+  for edit volume in @volumes {
+    edit file = volume.files.first_where(stored => stored.id == id) else continue
+    if file.has_moved {
+      file.is_deleted = true
+    } else {
+      file.expires_at = expires_at
+      volume.changes += 1
     }
   }
 }
@@ -123,8 +149,8 @@ pub fn ModelDisk.full_volumes_in_use(self, now: Moment) -> List<Int> {
 
 pub fn ModelDisk.restart(edit self) {
   @last_number = @volumes.last()?.number else 0
-  newest = Map.of(@volumes, volume => (volume.expires_by, volume.number))
-  for edit volume in @volumes { volume.is_open = newest[volume.expires_by] == volume.number }
+  newest = Map.of(@volumes, volume => (volume.group_end, volume.number))
+  for edit volume in @volumes { volume.is_open = newest[volume.group_end] == volume.number }
 }
 
 // Returns the best of the volumes that haven't been tried, as far as the budget goes.
@@ -157,7 +183,7 @@ fn ModelDisk.empty_volume(edit self, number: Int, now: Moment, edit report: Mode
       if stored.id == file.id { stored.has_moved = true }
     }
 
-    @add(file.id, file.size, file.expires_at)
+    @add(file.id, file.size, file.expires_at, newer_than: number)
     report.files_moved += 1
     report.bytes_moved += 37 + file.size
   }
