@@ -1,11 +1,12 @@
 // Crashes, power cuts, disk faults and races, at every write that the server makes.
 import tasks
 import server/scenarios {
-  kill, power_loss, read_file_bytes, send_sigterm, set_disk_fault, start, wait, wait_for,
+  kill, move_clock, power_loss, read_file_bytes, send_sigterm, set_disk_fault, start, wait,
+  wait_for,
 }
 import ./helpers {
-  client, compact, delete, download, flip_byte, operator, total_size, try_compact, try_upload,
-  upload, volume_path, volumes,
+  change, client, compact, delete, download, expiry_in, flip_byte, info, operator, server_time,
+  total_size, try_change, try_compact, try_upload, upload, volume_path, volumes,
 }
 import ./main
 
@@ -216,5 +217,82 @@ test "a shutdown doesn't wait for a long compaction, and no file changes" {
     expect_files(ids, [0, 4])
     _ = compact(600)
     expect volumes().all(volume => volume.dead_bytes == 0)
+  })
+}
+
+test "whatever fails, a file with two copies has the old expiry or the new, and then stays gone" {
+  set_time_limit(120s)
+  with_server(() => {
+    // The damaged file pins volume 1, with the other's older copy in it.
+    (damaged, id) = (upload("damaged", 30m), upload("tea", 30m))
+    change(damaged, none)
+    flip_byte(1, 32 + 37)
+    expect compact(1000).int_at("files_moved") == 1
+
+    (old_expiry, new_expiry) = (expiry_in(info(id)), server_time() + each(20m, 5h))
+    reply = simulate(() => try_change(id, new_expiry))
+    _ = volumes()
+    expiry = expiry_in(info(id)) else panic("it expires either way")
+    expect expiry == new_expiry or (expiry == old_expiry and reply.end is not :status(200))
+
+    move_clock(expiry - server_time() - 1m)
+    restart_after_power_loss()
+    expect download(id) == "tea" and expiry_in(info(id)) == expiry
+
+    move_clock(1m)
+    expect compact(0).json_at("volumes_removed") == "[2]"
+    restart_after_power_loss()
+    expect download(id) is none
+  })
+}
+
+test "whatever fails, a compaction loses no change that's made while it runs" {
+  set_time_limit(120s)
+  with_server(() => {
+    ids = upload_with_holes()
+    (expiry, changed) = (server_time() + 1h, [1, 3, 6])
+    (_, replies) = simulate(
+      () => tasks.all(
+        () => try_compact(600),
+        () => changed.map(number => try_change(ids[number], expiry)),
+      )
+    )
+
+    wait(10s)
+    _ = compact(1000)
+    restart_after_power_loss()
+    expect_files(ids, [0, 4])
+    for at, number in changed {
+      found = expiry_in(info(ids[number]))
+      expect found == expiry or (found is none and replies[at].end is not :status(200))
+    }
+  })
+}
+
+test "a change that races a deletion and a compaction doesn't bring the file back" {
+  set_time_limit(120s)
+  with_server(() => {
+    ids = upload_with_holes()
+    set_disk_fault(:slow(10ms))
+    (expiry, delay) = (server_time() + 1h, 30ms * each(0..5))
+    (_, reply, _) = simulate(
+      only: [],
+      () => tasks.all(
+        () => try_compact(600),
+        () => {
+          wait(delay)
+          try_change(ids[1], expiry)
+        },
+        () => {
+          wait(delay)
+          delete(ids[1])
+        },
+      ),
+    )
+
+    expect reply.status() is 200 | 404
+    expect_files(ids, [0, 1, 4])
+    restart_after_power_loss()
+    expect_files(ids, [0, 1, 4])
   })
 }

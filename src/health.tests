@@ -4,8 +4,8 @@ import server/scenarios {
   anonymous, becomes_true, consistently, kill, main_host, set_disk_fault, start, wait, write_file,
 }
 import ./helpers {
-  client, delete, download, flip_byte, hundred_bytes, move_out, small_store, try_compact,
-  try_upload, upload, volume_path,
+  client, delete, download, flip_byte, hundred_bytes, move_out, server_time, small_store,
+  try_change, try_compact, try_upload, upload, volume_path,
 }
 import ./main
 
@@ -93,7 +93,7 @@ type Fault =
   | little_room
   | file_damaged
 
-type Attempt = upload | upload_to_new_volume | deletion | compaction | restart
+type Attempt = upload | upload_to_new_volume | deletion | change | compaction | restart
 
 // Any fault in a single volume is in volume 1.
 fn with_fault(fault: Fault, scene: fn()) {
@@ -137,6 +137,7 @@ test "whatever meets a bad disk, the health check says whether all changes are r
         :upload => _ = try_upload("tea")
         :upload_to_new_volume => _ = try_upload("tea", 1h)
         :deletion => _ = client().delete("/files/{ids[0]}")
+        :change => _ = try_change(ids[0], server_time() + 1h)
         :compaction => _ = try_compact(137)
         :restart => {
           kill()
@@ -151,9 +152,9 @@ test "whatever meets a bad disk, the health check says whether all changes are r
 
       expected = if upload_works or deletion_works { 200 } else { 503 }
 
-      // An upload that's refused for lack of room writes nothing, so it leaves nothing to put
-      // right.
-      wrote_nothing = fault is :disk_full and attempt is :upload | :upload_to_new_volume
+      // An upload or a change that's refused for lack of room writes nothing, so it leaves nothing
+      // to put right.
+      wrote_nothing = fault is :disk_full and attempt is :upload | :upload_to_new_volume | :change
       expect status == if wrote_nothing { 200 } else { expected }
       wait(1s)
       expect health() == expected and download(ids[5]) == hundred_bytes(5)

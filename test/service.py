@@ -58,8 +58,9 @@ def in_parallel(function, items):
         return list(pool.map(function, items))
 
 
-def upload(content):
-    status, body = call("POST", "/files", content)
+def upload(content, expires_at=None):
+    query = f"?expires_at={expires_at}" if expires_at else ""
+    status, body = call("POST", f"/files{query}", content)
     assert status == 201, (status, body)
     return json.loads(body)["id"]
 
