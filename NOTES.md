@@ -1,7 +1,8 @@
 # Notes
 
 ## Open questions
-None.
+- **Is 500 the right answer for a file whose fate a bad disk has left open?** If a later expiry fails as it's committed, and can't be undone, a restart may find either. Between the two, the file gets 500 until the disk is well, since a 404 could break rule 10.
+- **Should a start on a disk that can't sync also hold back its 404s?** It doesn't. If a kill left an earlier expiry unacknowledged and unsynced, that start obeys it. A power cut before the disk is well may then restore the old expiry, and so the file. An unacknowledged deletion is the same.
 
 ## Rules that must always hold
 1. Once my upload is acknowledged, its id gives me the same bytes until I delete it or it expires, through any compaction, crash or power cut.

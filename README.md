@@ -51,7 +51,7 @@ After a failed write, and at each start, the volumes concerned are cut to their 
 
 ## On the disk
 
-The volumes are all that's saved, and each start rebuilds the index by scanning them. src/layout.stet has their format. An unfinished write is cut off then. A commit mark that has one wrong byte, or that a power cut left half old and half new, is mended and logged. Worse damage to a mark, a damaged label or record header, or a volume that's shorter than its mark says, stops the start with exit code 4, and the message names the volume. Restore that volume, or move it out of the folder to go on without its files. Moving it out revives nothing, since a deletion is written in every volume that has the file. But a volume that's restored or put back revives the files that were deleted meanwhile, and if it was the highest, a new volume may have its name by then, so never write over one that isn't damaged. A second server on the same folder exits with 3.
+The volumes are all that's saved, and each start rebuilds the index by scanning them. src/layout.stet has their format. An unfinished write is cut off then. A commit mark that has one wrong byte, or that a power cut left half old and half new, is mended and logged. Worse damage to a mark, a damaged label or record header, or a volume that's shorter than its mark says, stops the start with exit code 4, and the message names the volume. Restore that volume, or move it out of the folder to go on without its files. Moving it out revives nothing, since a deletion is written in every volume that has the file. But a volume that's restored or put back revives the files that were deleted meanwhile, and may bring back their earlier expiries, and if it was the highest, a new volume may have its name by then, so never write over one that isn't damaged. A second server on the same folder exits with 3.
 
 ## What's proved, and what's tested
 
@@ -68,24 +68,28 @@ Uploads and downloads:
 - The index never finds a file that has expired, and a download asks it at the clock's time. A record never affects another file.
 
 Deletions and rebuilds:
-- A deletion only succeeds once the index lists no volume with a copy of the file. The copies are deleted oldest first, and no other file's are. That list has exactly the volumes whose last record about the file isn't a deletion.
+- A deletion only succeeds once the index lists no volume with a copy of the file. The copies are deleted oldest first, and no other file's are. That list has exactly the volumes that have a copy with no deletion after it.
 - Once it's empty, no index that's built from those records finds the file, whichever volumes are missing.
 - A start puts each file in the highest volume that it was written to, unless it was deleted there. Two indexes that do that, with the same records, find the same files in the same places.
 - Each change to the index keeps that true, provided that a copy never goes to a lower volume than an earlier one, and that copies are deleted oldest first. The store is proved to ask for that order in moves and deletions. That the two proofs fit together over a whole run is only tested, and a new file's random id is assumed to be unused.
 - That leaves out one case. If an expired file's newer copy is removed before its older one, a rebuild knows the older one. That it's still expired, and can be deleted, is only tested.
 - A record's header and a commit mark read back as they were written. That a scan finds the records that were appended, and that a file's own bytes follow its header, are only tested.
 
+Changes of expiry:
+- Once the index has a change in a file's volume, it finds the file in the same place until the new expiry, and no longer. No change brings back a deleted copy.
+
 Compactions:
 - A volume's file is only removed once the index has found no live file in it, and everything in the index has been synced by then, or if the store failed to make it. Removing a volume from the index loses no live file.
-- A compaction only copies files that the index has just found live, as they were read and checked, and to a higher volume than their own.
+- A compaction only copies files that the index has just found live, as they were read and checked but with the index's expiry, and to a higher volume than their own.
 - A volume's cost is its live files with their headers, and its gain is how much smaller it would be with only those. The chosen volumes cost no more than the budget, and come best ratio first, each once. One with anything to gain is only left out if those at least as good left no room for it, so one with nothing alive never is. That the older wins a tie is only tested.
-- A compaction takes the chosen volumes in that order, and they take no more files. If one can't be read, or still has a live file at the end, it chooses again, with exactly the budget less the bytes moved, at the time of its start, and without the volumes that it has taken. It only fails if a write or a removal does. That it considers all the other volumes again, empties the sound ones, and lists nothing twice, is only tested.
+- A compaction takes the chosen volumes in that order, and they take no more files. If one can't be read, is spared because the clock went back, or still has a live file at the end, it chooses again, with exactly the budget less the bytes moved, at the time of its start, and without the volumes that it has taken. It only fails if a write or a removal does. That it considers all the other volumes again, empties the sound ones, and lists nothing twice, is only tested.
 - The report is charged for each copy and each new volume's header, and credited with a volume's size once its file is removed. That the total is what the files shrank by is only tested.
 
 Accounts, groups and callers:
 - In the index, a volume's live, dead and bookkeeping bytes add up to its size, and that is 32 bytes and the sizes of its records. An append writes just as many bytes as its records say, where the index says that the volume ends. That the file then has that size is only tested.
+- No live file outlasts its volume's `expires_by`, which is the group's end or else the later expiry of a live file.
 - A file's group ends less than an hour, or a quarter of its lifetime, after it expires. One that never expires isn't grouped with any that do. That it's put in a volume of that group is only tested.
-- Every route but the health check needs a token, and all but the three for files are for operators. Telling the tokens apart is only tested.
+- Every route but the health check needs a token, and all but the five for files are for operators. Telling the tokens apart is only tested.
 
 ### Checked at run time
 
@@ -95,6 +99,7 @@ Accounts, groups and callers:
 ### Only tested
 
 - Valid requests succeed, and files keep their ids and bytes, and deleted ones stay deleted, through compactions, crashes and rebuilds. The tests simulate kills, shutdowns, power cuts, disk faults and races, and kill the built program during compactions.
+- An acknowledged change of expiry lasts through all of those, and an expired file stays gone. A refused or repeated change writes nothing, and a changed survivor goes to its new group.
 - Every listing and report agrees with a plain model, down to the volumes chosen, the bytes moved, the gain and the size of each file, even with damaged files and unreadable volumes.
 - After every change, an index that's rebuilt from the volumes' bytes agrees with the running one, wherever compactions stop.
 - An upload with an unknown query parameter or a bad expiry gets 400, and stores nothing.
@@ -104,4 +109,4 @@ Accounts, groups and callers:
 
 ### Assumed
 
-All of it assumes that the disk keeps what it has synced, and that an interrupted write harms no bytes outside its own range. If one leaves garbage in a commit mark, no file is lost or revived, but the start stops until you deal with that volume. A volume that's put back from an older backup can't be told from a current one, so it revives what was deleted since.
+All of it assumes that the disk keeps what it has synced, and that an interrupted write harms no bytes outside its own range. If one leaves garbage in a commit mark, no file is lost or revived, but the start stops until you deal with that volume. A volume that's put back from an older backup can't be told from a current one, so it revives what was deleted since, and undoes changes of expiry.
