@@ -1,8 +1,7 @@
 # Notes
 
 ## Open questions
-- **Is 500 the right answer for a file whose fate a bad disk has left open?** If a later expiry fails as it's committed, and can't be undone, a restart may find either. Between the two, the file gets 500 until the disk is well, since a 404 could break rule 10.
-- **Should a start on a disk that can't sync also hold back its 404s?** It doesn't. If a kill left an earlier expiry unacknowledged and unsynced, that start obeys it. A power cut before the disk is well may then restore the old expiry, and so the file. An unacknowledged deletion is the same.
+- **What should `skip_expiring_by` do with a volume where only some live files expire by then?** The ticket says that those add nothing to its cost, as if the volume could go without them. But they can't be copied (rule 11) or dropped early (rule 1), so it has to stay, and copying the rest would spend the budget and recover nothing (rule 5). So it's passed over too, and one such file holds back its whole volume. The other choice is to copy the rest with any budget that's left, at a loss, so that the volume is free once that time has passed.
 
 ## Rules that must always hold
 1. Once my upload is acknowledged, its id gives me the same bytes until I delete it or it expires, through any compaction, crash or power cut.
@@ -12,9 +11,11 @@
 5. A compaction never copies more than the budget that I granted, and spends it first on the volumes that recover the most per byte moved. A volume that has to stay costs me only what was copied from it.
 6. The gain that a compaction reports is the space that it really gave back.
 7. The health check doesn't go on saying 200 while every change is refused because a volume can't be put right, or 503 once the disk is well.
-8. An upload that gets 400, or a change of expiry that gets 400 or 404, leaves the volumes as they were.
+8. An upload or a compaction that gets 400, or a change of expiry that gets 400 or 404, leaves the volumes as they were.
 9. Once a change of expiry is acknowledged, my file keeps its id and bytes until that expiry, and no longer, unless I change it again or delete it. That holds through any compaction, crash, power cut or rebuild.
-10. While the clock goes forward, neither an earlier setting nor an unfinished change brings back a file that has expired, and no change brings back one that I deleted.
+10. While the clock goes forward, neither an earlier setting nor an unfinished change brings back a file that has expired, and no change brings back one that I deleted. The one exception is a power cut after a start on a disk that can't sync, as README.md says.
+11. A compaction never copies a file that expires at or before the time that I gave it, even if the expiry is changed while it runs.
+12. If I give a compaction no time, `skip_expiring_by` makes no difference to its answers or its speed.
 
 ## Other rules
 - Files belong to the application as a whole, so any client that knows a file's id may read or delete it.
@@ -27,10 +28,11 @@
 - A path whose id isn't a UUID gets 404, whatever the body is.
 - A reply shows any time after the year 9999 as a time in the last millisecond of that year.
 - A compaction judges expiry at the time that it starts. If the clock goes back meanwhile, and a new upload expires before that time, it leaves that upload's volume alone, to keep rule 1. So it does with a file's volume if the file's expiry is changed from or to such a time, and it then chooses again.
+- If a file in a chosen volume is changed to expire by `skip_expiring_by` before it's copied, the compaction copies no more from that volume, and chooses again. A volume that was passed over is only looked at afresh if the compaction chooses again.
 - A chosen volume takes no more uploads, even if the compaction then chooses again without it.
 - A survivor counts as changed even if its expiry was changed back. If its new group's volume is older than the one that it leaves, it starts a new volume, which then takes that group's uploads.
 - Of two volumes with the same ratio, the older is compacted first. A volume with no holes and no changes of expiry is left alone, however small it is.
-- A volume that has a damaged file or can't be read is still chosen by each compaction, at its usual cost.
+- A volume that has a damaged file or can't be read is still chosen by each compaction, at its usual cost, unless `skip_expiring_by` passes it over. The report then doesn't mention it.
 - When a compaction chooses again, it may take a volume that it has just copied files into. Those files then move twice, and count twice.
 - While a failed write can't be undone, all changes are refused, and downloads go on. What it left in a volume counts as bookkeeping. The server tries again every half second, and doesn't log those tries.
 - Meanwhile a change of an unknown file still gets 404. Asking for the expiry that a file already has gets 200, or 500 if its own volume is one that can't be put right.

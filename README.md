@@ -47,7 +47,7 @@ A compaction takes volumes by space recovered per byte moved, and passes over th
 
 Uploads get 507 when the index is near the memory limit, or when they'd leave the disk with less than 37 bytes for each file, 8 MiB, and twice `VOLUME_BYTES` or twice the largest volume, whichever is more. That room is kept for deletions and compactions, so a change of expiry that would use it gets 507 too. A change that gets a 5xx or no reply may still have been made, and a change of expiry that's under way as the file expires may still succeed. Deletions, changes of expiry and compactions are safe to repeat, and a repeated upload may leave a second file.
 
-After a failed write, and at each start, the volumes concerned are cut to their committed size and synced. While that fails, all changes are refused and the health check says 503, but downloads go on. The server keeps trying, and recovers by itself once the disk works. Until then, if a change of expiry failed just as it was being committed, a restart might find either expiry. So a file that's past the old one and not the new gets 500 `disk_failed`, and not 404. A lack of room for uploads and changes of expiry, or a damaged file, leaves the check at 200. It doesn't probe the disk, so it only knows of a fault that a change or a start has met. If something else fills the disk, every change may get 507 while the check says 200. Recovery after a start takes as long as syncing every volume does, which was 1.3 to 4.4 s for 20,000 volumes.
+After a failed write, and at each start, the volumes concerned are cut to their committed size and synced. While that fails, all changes are refused and the health check says 503, but downloads go on. The server keeps trying, and recovers by itself once the disk works. Until then, if a change of expiry failed just as it was being committed, a restart might find either expiry. So a file that's past the old one and not the new gets 500 `disk_failed`, and not 404. A start on a disk that can't sync doesn't hold back its 404s, though. It obeys what it reads, so a power cut before the disk is well may undo a change of expiry or a deletion that was never acknowledged, and bring back a file that got 404. A lack of room for uploads and changes of expiry, or a damaged file, leaves the check at 200. It doesn't probe the disk, so it only knows of a fault that a change or a start has met. If something else fills the disk, every change may get 507 while the check says 200. Recovery after a start takes as long as syncing every volume does, which was 1.3 to 4.4 s for 20,000 volumes.
 
 ## On the disk
 
