@@ -161,6 +161,17 @@ pub fn Catalog.survivors(self, number: VolumeNumber, now: Moment) -> List<Uuid> 
   found.map(((_, id)) => id)
 }
 
+// Whether a volume is the home of a live file that expires by `limit`. With no limit, it visits no
+// file.
+pub fn Catalog.has_expiring_file(self, number: VolumeNumber, limit: Moment?, now: Moment) -> Bool {
+  limit is not none
+    and @volumes[number].files.any((_, slot) => slot.is_live(now) and slot.expires_by(limit))
+}
+
+pub fn Catalog.with_expiring_files(self, limit: Moment?, now: Moment) -> Set<VolumeNumber> {
+  Set.of(@volumes.keys().filter(number => @has_expiring_file(number, limit, now)))
+}
+
 pub fn Catalog.add_volume(edit self, number: VolumeNumber, group: Group) {
   claim every other: VolumeNumber {
     @has_volume(other) == (other == number or (old self).has_volume(other))

@@ -85,3 +85,14 @@ test "a change doesn't bring back a deleted file" {
   for record in [file(noon), :deletion(id), change(none)] { catalog.apply(1, record) }
   expect catalog.locate(id, noon - 1s) is none and catalog.holders(id).is_empty()
 }
+
+test "a volume has an expiring file from the instant of that file's own expiry, while it's live" {
+  var catalog = two_volumes()
+  for record in [file(), change(noon)] { catalog.apply(1, record) }
+  expect catalog.with_expiring_files(noon, noon - 1h) == Set.of([1])
+  expect catalog.with_expiring_files(each(some(noon - 1us), none), noon - 1h).is_empty()
+  expect catalog.with_expiring_files(noon + 1h, noon).is_empty()
+
+  catalog.apply(2, file(noon))
+  expect catalog.with_expiring_files(noon, noon - 1h) == Set.of([2])
+}

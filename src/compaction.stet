@@ -37,6 +37,8 @@ pub type Compaction {
   // volume cost more than was planned.
   now: Moment,
   pub readonly budget: Size,
+  // It copies no file that expires at or before this time.
+  skip_expiring_by: Moment?,
   waiting: Deque<Candidate> = Deque(),
   // The volumes that it has tried, or has to spare. It won't choose them from now on.
   ruled_out: Set<VolumeNumber> = Set(),
@@ -53,7 +55,12 @@ pub type Compaction {
     every number in old @ruled_out { @ruled_out.has(number) }
   }
 
-pub fn Compaction.start(edit store: Store, budget: Size, now: Moment) -> Compaction {
+pub fn Compaction.start(
+  edit store: Store,
+  budget: Size,
+  now: Moment,
+  skip_expiring_by: Moment? = none,
+) -> Compaction {
   claim result.budget == budget and result.now == now and result.report == Report {}
   claim before plan.choose(volumes, granted) {
     granted == budget and last Index.summaries(now) returned listed and listed == volumes
@@ -63,7 +70,7 @@ pub fn Compaction.start(edit store: Store, budget: Size, now: Moment) -> Compact
 
   claim every pick in result.waiting.items() { not store.is_open(pick.number) }
 
-  var compaction = Compaction { now, budget }
+  var compaction = Compaction { now, budget, skip_expiring_by }
   compaction.plan_the_rest(edit store)
   compaction
 }
@@ -84,7 +91,13 @@ fn Compaction.plan_the_rest(edit self, edit store: Store) {
     not store.is_open(pick.number) and not @ruled_out.has(pick.number)
   }
 
-  volumes = Index.summaries(@now).filter(volume => not @ruled_out.has(volume.number))
+  // A live file that isn't to be copied can't be dropped either. So its volume has to stay, and
+  // copying the others from it would recover nothing.
+  passed_over = Index.with_expiring_files(@skip_expiring_by, @now)
+  volumes = Index.summaries(@now).filter(volume => {
+    not @ruled_out.has(volume.number) and not passed_over.has(volume.number)
+  })
+
   picks = plan.choose(volumes, @budget - @report.bytes_moved)
 
   // A file that entered a chosen volume from now on would have to be moved outside the budget.
@@ -214,6 +227,7 @@ fn Compaction.read_next(edit self, volumes: Store, edit source: Source) -> List<
     // It may have been deleted since the list was made, and a new copy would revive it.
     found = Index.locate(id, @now) else continue
     if found.volume != source.number { panic("only a compaction moves a file") }
+    if found.slot.expires_by(@skip_expiring_by) { continue }
     bytes += found.slot.record_size()
     (header, content) = reader.read_file(id, found.slot) catch problem {
       Log.line("can't move the file {id}: {problem}")

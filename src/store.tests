@@ -65,6 +65,21 @@ fn changes_of(file: File, expiries: [Moment?]) -> List<ExpiryChange> {
   expiries.map(expires_at => ExpiryChange { id: file.header.id, expires_at })
 }
 
+test "a compaction passes over a volume with a file to skip, and takes the next" {
+  var (store, index) = open(VolumeFolder { path: "data" }, 100)
+  with Index = take index {
+    (files, now) = (List.filled_by(4, empty_file), Moment.epoch())
+    expect store.upload(files, now).is_empty()
+    expect store.delete_files(Set.of([files[2].header.id])).is_empty()
+    expect store.change_expiries(changes_of(files[0], [now + 1h]), now) == [:expiry_set(0)]
+
+    var job = Compaction.start(edit store, 1000, now, skip_expiring_by: now + 1h)
+    while not job.is_finished() { job.step(edit store) }
+    expect job.report.volumes_removed == [2] and job.report.files_moved == 1
+    for file in files[..2] { expect Index.holders(file.header.id) == [1] }
+  }
+}
+
 test "a batch's changes to one file are made in order, and its repeats aren't written" {
   var (store, index) = open(VolumeFolder { path: "data" }, 100)
   with Index = take index {

@@ -52,6 +52,9 @@ pub fn Slot.is_live(self, now: Moment) -> Bool {
   if @expires_at is some(expiry) { now < expiry } else { true }
 }
 
+// Nothing expires by a `limit` of none.
+pub fn Slot.expires_by(self, limit: Moment?) -> Bool { limit is some(time) and not @is_live(time) }
+
 pub fn Slot.record_size(self) -> Size { record_header_size + @size }
 
 pub fn Volume.new(group: Group) -> Volume { Volume { group } }
