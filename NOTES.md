@@ -27,6 +27,7 @@
 - A change of expiry first cancels each older copy of the file, which adds 37 bytes to that copy's volume, once.
 - A path whose id isn't a UUID gets 404, whatever the body is.
 - A reply shows any time after the year 9999 as a time in the last millisecond of that year.
+- `skip_expiring_by` takes the forms of time that an upload takes, so a year like `+020000` is accepted, although RFC 3339 has none.
 - A compaction judges expiry at the time that it starts. If the clock goes back meanwhile, and a new upload expires before that time, it leaves that upload's volume alone, to keep rule 1. So it does with a file's volume if the file's expiry is changed from or to such a time, and it then chooses again.
 - If a file in a chosen volume is changed to expire by `skip_expiring_by` before it's copied, the compaction copies no more from that volume, and chooses again. A volume that was passed over is only looked at afresh if the compaction chooses again.
 - A chosen volume takes no more uploads, even if the compaction then chooses again without it.

@@ -38,12 +38,14 @@ Once it has printed `ready`:
 | `PATCH /files/ID` with `{"expires_at": T}`, where T is a future time, or null for never | client | The same, with the new expiry, once that's on the disk. The expiry that the file already has gets 200, and writes nothing. A missing `expires_at`, any other field, or a time that an upload would refuse gets 400. Otherwise, 404 if it's unknown, deleted or expired |
 | `DELETE /files/ID` | client | 204 once it's gone for good, even if it was gone already |
 | `GET /volumes` | operator | `volumes`, each with `number`, `expires_by`, `size`, `live_files`, `live_bytes`, `dead_bytes` and `bookkeeping_bytes` |
-| `POST /compactions` with `{"budget_bytes": N}` | operator | `volumes_removed`, `files_moved`, `bytes_moved`, `bytes_recovered`, `damaged_files` and `unreadable_volumes`, when it's done. 409 if one is running |
+| `POST /compactions` with `{"budget_bytes": N}`, and optionally `"skip_expiring_by": T`, a time in RFC 3339 | operator | `volumes_removed`, `files_moved`, `bytes_moved`, `bytes_recovered`, `damaged_files` and `unreadable_volumes`, when it's done. 409 if one is running. A T that's null or in the past is the same as none, and anything else that isn't a time gets 400, with `skip_expiring_by` in `field` |
 | `GET /healthz` | anyone | 200, or 503 while all changes are refused because a volume can't be put right |
 
 Live bytes are the content of files that can be downloaded. Dead bytes are that of files that were deleted, have expired or have moved. Bookkeeping is 32 bytes for the volume, and 37 for each upload, deletion and change of expiry. `expires_by` is the later of the end of the volume's group and the latest expiry of its live files, where null is latest of all.
 
 A compaction takes volumes by space recovered per byte moved, and passes over those that don't fit what's left of the budget. Moving a file costs its size and its 37 bytes, and the bytes of its changes are recovered. A survivor whose expiry has been changed since it was uploaded or last moved goes to the group that an upload with that expiry would get at the compaction's start. Others stay in their group. A budget of 0 removes just the volumes with nothing alive. Other requests go on meanwhile, and so does the compaction if its caller hangs up. `bytes_recovered` is the net gain. A volume with a damaged file stays until you delete that file, so the gain can then be negative. If the disk gives an error in reading a volume, it stays too: the compaction lists it as unreadable, and the log names any file that it was reading. A volume that stays costs only what was copied from it. The compaction then chooses afresh from the volumes that it hasn't tried, with the budget less the bytes that it has moved.
+
+With `skip_expiring_by`, that one compaction copies no file whose own expiry, with any changes, is at or before T. Such a file can still be downloaded until it expires, so its volume can't be removed yet, and is passed over even if it also has files that last longer. That volume costs nothing and goes on taking uploads, and the budget goes to the others. A volume with nothing alive is removed as usual.
 
 Uploads get 507 when the index is near the memory limit, or when they'd leave the disk with less than 37 bytes for each file, 8 MiB, and twice `VOLUME_BYTES` or twice the largest volume, whichever is more. That room is kept for deletions and compactions, so a change of expiry that would use it gets 507 too. A change that gets a 5xx or no reply may still have been made, and a change of expiry that's under way as the file expires may still succeed. Deletions, changes of expiry and compactions are safe to repeat, and a repeated upload may leave a second file.
 

@@ -17,6 +17,8 @@ import ./volume { Slot }
 
 const max_step_bytes = 1 << 20
 
+pub data Grant is Json { budget_bytes: Size, skip_expiring_by: Moment? }
+
 pub data Report is Json {
   volumes_removed: List<Int> = [],
   files_moved: Size = 0,

@@ -95,14 +95,16 @@ pub fn volumes() -> List<Listed> {
 
 pub fn total_size() -> Int { volumes().sum(volume => volume.size) }
 
-pub fn try_compact(budget: Int) -> Reply {
-  operator().post("/compactions", json.object().put("budget_bytes", budget).finish())
+data Grant is Json { budget_bytes: Int, skip_expiring_by: Moment? }
+
+pub fn try_compact(budget: Int, skip_expiring_by: Moment? = none) -> Reply {
+  operator().post("/compactions", json.encode(Grant { budget_bytes: budget, skip_expiring_by }))
 }
 
 // Returns the report, once it's been checked against the budget and the disk.
-pub fn compact(budget: Int) -> Reply {
+pub fn compact(budget: Int, skip_expiring_by: Moment? = none) -> Reply {
   (before, size_before) = (volumes(), total_size())
-  report = try_compact(budget)
+  report = try_compact(budget, skip_expiring_by)
   expect report.status() == 200
   expect report.int_at("bytes_moved") <= budget
   expect report.int_at("bytes_recovered") == size_before - total_size()

@@ -10,7 +10,7 @@ import server/http { Created, SignedIn, Staff }
 import server/mailbox
 import server/verbs { Verbs }
 import ./catalog { Summary }
-import ./compaction { Report }
+import ./compaction { Grant, Report }
 import ./disk { Damaged, VolumeFolder }
 import ./doubts { Doubts }
 import ./health { Health }
@@ -42,8 +42,6 @@ data VolumeView {
 VolumeView is Json { writes_null = true }
 
 data VolumeList is Json { volumes: List<VolumeView> }
-
-data Grant is Json { budget_bytes: Size }
 
 pub fn add_routes(edit router: http.Router<Text>) {
   // Only the health check is open to strangers, and only files are open to clients.
@@ -184,7 +182,7 @@ fn view_of(summary: Summary) -> VolumeView {
 }
 
 fn compact(_: Staff<Text>, grant: Grant) -> Report {
-  :compacted(report) = ask(:compact(grant.budget_bytes)) else panic("a compaction has a report")
+  :compacted(report) = ask(:compact(grant)) else panic("a compaction has a report")
   report
 }
 

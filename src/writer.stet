@@ -5,7 +5,7 @@ import tasks
 import uuid { Uuid }
 import server/mailbox { Ticket }
 import ./catalog { Summary }
-import ./compaction { Compaction, Report }
+import ./compaction { Compaction, Grant, Report }
 import ./layout { ExpiryChange }
 import ./store { Failure, Failures, File, Store, report }
 
@@ -17,7 +17,7 @@ pub type Request =
   | delete(Uuid)
   | change(ExpiryChange)
   | list_volumes
-  | compact(budget: Size)
+  | compact(Grant)
 
 pub type Reply =
   | done
@@ -37,7 +37,7 @@ type Batch {
   deletions: List<(Ticket, Uuid)> = [],
   changes: List<(Ticket, ExpiryChange)> = [],
   listings: List<Ticket> = [],
-  budgets: List<(Ticket, Size)> = [],
+  grants: List<(Ticket, Grant)> = [],
 }
   claim @uploads.size == @files.size
   claim every at, (_, id) in @uploads { at < @files.size and id == @files[at].header.id }
@@ -70,9 +70,11 @@ pub fn run(edit store: Store) {
     change_expiries(edit store, batch.changes, now)
     for caller in batch.listings { Requests.reply(caller, list_volumes(edit store)) }
 
-    for (caller, budget) in batch.budgets {
+    for (caller, grant) in batch.grants {
       if running is none {
-        running = Running { caller, compaction: Compaction.start(edit store, budget, Clock.now()) }
+        compaction =
+          Compaction.start(edit store, grant.budget_bytes, Clock.now(), grant.skip_expiring_by)
+        running = Running { caller, compaction }
       } else {
         Requests.reply(caller, :already_compacting)
       }
@@ -119,7 +121,7 @@ fn Batch.add(edit self, take call: (Ticket, Request)) {
     :delete(id) => @deletions.push((ticket, id))
     :change(change) => @changes.push((ticket, change))
     :list_volumes => @listings.push(ticket)
-    :compact(budget) => @budgets.push((ticket, budget))
+    :compact(grant) => @grants.push((ticket, grant))
   }
 }
 

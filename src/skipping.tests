@@ -1,0 +1,159 @@
+// Compactions that are told to skip the files that expire by some time.
+import server/scenarios { Reply, move_clock, power_loss, start }
+import ./helpers {
+  change, compact, delete, download, figures, hundred_bytes, operator, server_time, upload, volumes,
+}
+import ./main
+
+with scenarios
+
+fn with_server(scene: fn()) {
+  settings = helpers.usual_settings.filter(setting => not setting.starts_with("VOLUME_BYTES"))
+  scenarios.run(main.main, settings: settings, scene)
+}
+
+const year_2030 = Moment.from_seconds(1_893_456_000)
+const year_2035 = Moment.from_seconds(2_051_222_400)
+
+fn upload_until(number: Int, expires_at: Moment?) -> Text {
+  upload(hundred_bytes(number), expires_at.map(end => end - server_time()))
+}
+
+fn sizes() -> List<(Int, Int)> { volumes().map(volume => (volume.number, volume.size)) }
+
+// Leaves file 0 in volume 1, to expire in 2035, and files 4 and 5 in volume 2, with no expiry.
+fn two_volumes() -> List<Text> {
+  ids = List.filled_by(8, number => upload_until(number, if number < 4 { year_2035 } else { none }))
+  for number in [1, 2, 3, 6, 7] { delete(ids[number]) }
+  expect sizes() == [(1, 691), (2, 654)]
+  ids
+}
+
+fn post_grant(fields: Str) -> Reply { operator().post("/compactions", "\{{fields}}") }
+
+test "no time, a past time and a time just before the expiry all skip nothing" {
+  with_server(() => {
+    _ = two_volumes()
+    time = each(
+      "",
+      `, "skip_expiring_by": null`,
+      `, "skip_expiring_by": "2001-01-01T00:00:00Z"`,
+      `, "skip_expiring_by": "2034-12-31T23:59:59.999Z"`,
+      `, "skip_expiring_by": "2035-01-01T00:59:59.999999999+01:00"`,
+    )
+
+    expect figures(post_grant(`"budget_bytes": 274` + time)) == ("[1]", 1, 137, 522)
+  })
+}
+
+test "a volume whose files expire by the time is passed over, in that compaction alone" {
+  with_server(() => {
+    _ = two_volumes()
+    expect volumes()[0].expires_by is some(end) and end > year_2035
+    expect post_grant(`"budget_bytes": 274, "skip_expiring_by": "2035-01-01T00:00:00Z"`).body
+      == `{"volumes_removed":[2],"files_moved":2,"bytes_moved":274,"bytes_recovered":348,"damaged_files":[],"unreadable_volumes":[]}`
+    expect sizes() == [(1, 691), (3, 306)]
+    expect figures(compact(1000, year_2035)) == ("[]", 0, 0, 0)
+    expect figures(compact(1000)) == ("[1]", 1, 137, 522)
+  })
+}
+
+test "a file that was changed to last longer is copied" {
+  with_server(() => {
+    ids = two_volumes()
+    change(ids[0], none)
+    expect figures(compact(137, year_2035)) == ("[1]", 1, 137, 591)
+    expect sizes() == [(2, 791)] and download(ids[0]) == hundred_bytes(0)
+  })
+}
+
+test "files that were changed to expire sooner are skipped, even after a restart" {
+  with_server(() => {
+    ids = two_volumes()
+    for id in ids[4..6] { change(id, year_2030) }
+    power_loss()
+    start([])
+    expect figures(compact(1000, year_2035)) == ("[]", 0, 0, 0)
+    expect figures(compact(1000, year_2030)) == ("[1]", 1, 137, 522)
+  })
+}
+
+test "a volume with nothing alive is still removed" {
+  with_server(() => {
+    delete(two_volumes()[0])
+    expect figures(compact(0, year_2035)) == ("[1]", 0, 0, 728)
+  })
+}
+
+test "a volume that's passed over goes on taking uploads, and is free once they've expired" {
+  with_server(() => {
+    soon = server_time() + 2s
+    _ = upload_until(0, soon)
+    delete(upload_until(1, soon))
+    expect figures(compact(1000, year_2035)) == ("[]", 0, 0, 0)
+
+    _ = upload_until(2, soon)
+    expect sizes() == [(1, 480)]
+    move_clock(3s)
+    expect figures(compact(1000, year_2035)) == ("[1]", 0, 0, 480)
+  })
+}
+
+test "anything that isn't a time gets 400, as does a time with no budget, and nothing is compacted" {
+  with_server(() => {
+    _ = two_volumes()
+    before = volumes()
+    values = [
+      `""`,
+      `"tomorrow"`,
+      `"2035-01-01"`,
+      `86400`,
+      `"2035-01-01T00:00:00"`,
+      `"2035-02-30T00:00:00Z"`,
+      `"null"`,
+      `false`,
+      `[]`,
+      `{}`,
+    ]
+
+    for value in values {
+      refusal = post_grant(`"budget_bytes": 1000, "skip_expiring_by": ` + value)
+      expect refusal.status() == 400 and refusal.text_at("field") == "skip_expiring_by"
+    }
+
+    expect post_grant(`"skip_expiring_by": "2035-01-01T00:00:00Z"`).status() == 400
+    expect volumes() == before
+  })
+}
+
+test "a skipped file keeps its volume, so no budget goes on the others there until it has expired" {
+  with_server(() => {
+    ids = two_volumes()
+    lasting = upload_until(8, year_2035)
+    change(lasting, none)
+
+    // Without its skipped file, volume 1 would have the better ratio.
+    expect figures(compact(each(274, 1000), year_2035)) == ("[2]", 2, 274, 348)
+    _ = upload_until(9, year_2035)
+    expect sizes() == [(1, 1002), (3, 306)]
+    power_loss()
+    start([])
+    expect download(ids[0]) == hundred_bytes(0) and download(lasting) == hundred_bytes(8)
+
+    move_clock(year_2035 - server_time())
+    expect figures(compact(137, year_2035)) == ("[1]", 1, 137, 865)
+  })
+}
+
+test "an expired file doesn't hold back its volume, and no time skips a file with no expiry" {
+  with_server(() => {
+    ids = two_volumes()
+    change(ids[4], server_time() + 2s)
+    move_clock(3s)
+
+    // An upload takes these times too.
+    time = each(`"9999-12-31T23:59:59-05:00"`, `"+020000-01-01T00:00:00Z"`)
+    report = post_grant(`"budget_bytes": 1000, "skip_expiring_by": ` + time)
+    expect figures(report) == ("[2]", 1, 137, 522)
+  })
+}
