@@ -131,7 +131,10 @@ pub fn Compaction.spare_changes(edit self, changes: [ExpiryChange], now: Moment)
   }
 }
 
-fn Compaction.has_to_spare(self, number: VolumeNumber) -> Bool { @spared.has(number) }
+// A change of expiry may have given a volume a file to skip since it was chosen.
+fn Compaction.has_to_spare(self, number: VolumeNumber) -> Bool {
+  @spared.has(number) or Index.has_expiring_file(number, @skip_expiring_by, @now)
+}
 
 pub fn Compaction.is_finished(self) -> Bool { @source is none and @waiting.is_empty() }
 

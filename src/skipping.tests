@@ -1,7 +1,9 @@
 // Compactions that are told to skip the files that expire by some time.
-import server/scenarios { Reply, move_clock, power_loss, start }
+import tasks
+import server/scenarios { Reply, move_clock, power_loss, set_disk_fault, start, wait }
 import ./helpers {
-  change, compact, delete, download, figures, hundred_bytes, operator, server_time, upload, volumes,
+  change, compact, delete, download, figures, hundred_bytes, operator, server_time, try_compact,
+  upload, volumes,
 }
 import ./main
 
@@ -155,5 +157,67 @@ test "an expired file doesn't hold back its volume, and no time skips a file wit
     time = each(`"9999-12-31T23:59:59-05:00"`, `"+020000-01-01T00:00:00Z"`)
     report = post_grant(`"budget_bytes": 1000, "skip_expiring_by": ` + time)
     expect figures(report) == ("[2]", 1, 137, 522)
+  })
+}
+
+// Three volumes with three live files each. A compaction moves one file at each step.
+fn three_volumes() -> List<Text> {
+  start(["VOLUME_BYTES=500"])
+  ids = List.filled_by(12, number => upload_until(number, none))
+  for number in [0, 4, 8] { delete(ids[number]) }
+  ids
+}
+
+test "the time holds for a file that's changed while the compaction runs, and a 409 doesn't alter it" {
+  set_time_limit(120s)
+  with_server(() => {
+    ids = three_volumes()
+    set_disk_fault(:slow(1s))
+
+    // It's in the volume that's being emptied, or in one that's waiting.
+    changed = each(3, 7)
+    (report, _, _) = tasks.all(
+      () => try_compact(6 * 137, year_2035),
+      () => {
+        wait(500ms)
+        change(ids[changed], year_2035)
+      },
+      () => {
+        wait(500ms)
+        expect try_compact(1000).status() == 409
+      },
+    )
+
+    set_disk_fault(:ok)
+    if changed == 3 {
+      expect figures(report) == ("[2]", 4, 548, 37)
+      expect volumes()[0].live_files == 2
+    } else {
+      expect figures(report) == ("[1,3]", 6, 822, 348)
+      expect volumes()[0].live_files == 3
+    }
+
+    power_loss()
+    start([])
+    for number, id in ids {
+      expect download(id) == if number % 4 == 0 { none } else { hundred_bytes(number) }
+    }
+  })
+}
+
+test "a change that's undone before its volume's turn doesn't hold that volume back" {
+  with_server(() => {
+    ids = three_volumes()
+    set_disk_fault(:slow(1s))
+    (report, _) = tasks.all(
+      () => try_compact(9 * 137, year_2035),
+      () => {
+        wait(500ms)
+        change(ids[11], year_2035)
+        change(ids[11], none)
+      },
+    )
+
+    expect report.json_at("volumes_removed") == "[1,2,3]"
   })
 }

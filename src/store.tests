@@ -80,6 +80,24 @@ test "a compaction passes over a volume with a file to skip, and takes the next"
   }
 }
 
+test "once a chosen volume has a file to skip, the rest of its budget goes to another" {
+  var (store, index) = open(VolumeFolder { path: "data" }, 32 + 4 * 37)
+  with Index = take index {
+    // Each volume costs 111, and a step moves two files.
+    (files, now) = (List.filled_by(8, empty_file), Moment.epoch())
+    expect store.upload(files, now).is_empty()
+    expect store.delete_files(Set.of([files[0].header.id, files[4].header.id])).is_empty()
+    var job = Compaction.start(edit store, 111, now, skip_expiring_by: now + 1h)
+
+    // The file is either the first that would be copied, or the last.
+    skipped = files[each(1, 3)]
+    expect store.change_expiries(changes_of(skipped, [now + 1h]), now) == [:expiry_set(0)]
+    while not job.is_finished() { job.step(edit store) }
+    expect job.report.volumes_removed == [2] and job.report.bytes_moved == 111
+    for file in files[1..4] { expect Index.holders(file.header.id) == [1] }
+  }
+}
+
 test "a batch's changes to one file are made in order, and its repeats aren't written" {
   var (store, index) = open(VolumeFolder { path: "data" }, 100)
   with Index = take index {
