@@ -33,9 +33,9 @@ fn expect_files(ids: [Text], deleted: [Int]) {
   }
 }
 
-fn compact_with_faults(budget: Int) {
+fn compact_with_faults(budget: Int, skip_expiring_by: Moment? = none) {
   size_before = total_size()
-  report = simulate(() => try_compact(budget))
+  report = simulate(() => try_compact(budget, skip_expiring_by))
   wait(10s)  // If only the operator's connection was lost, the compaction is still running.
   if report.end is :status(200) {
     expect report.int_at("bytes_moved") <= budget
@@ -294,5 +294,19 @@ test "a change that races a deletion and a compaction doesn't bring the file bac
     expect_files(ids, [0, 1, 4])
     restart_after_power_loss()
     expect_files(ids, [0, 1, 4])
+  })
+}
+
+test "whatever fails, a compaction leaves the volume of a file that it skips as it was" {
+  set_time_limit(120s)
+  with_server(() => {
+    (ids, expiry) = (upload_with_holes(), server_time() + 1h)
+    change(ids[2], expiry)
+    before = volumes()[0]
+    compact_with_faults(600, skip_expiring_by: expiry)
+
+    restart_after_power_loss()
+    expect volumes()[0] == before
+    expect_files(ids, [0, 4])
   })
 }

@@ -32,6 +32,7 @@ type Action =
   | damage(which: u8)
   | pass_an_hour
   | tidy(Budget)
+  | tidy_skipping(budget: Budget, by_expiry_of: u8)
   | tidy_with_unreadable_volumes(budget: Budget, which: u8)
   | crash
   | cut_power
@@ -103,6 +104,11 @@ fn compare_with_models(actions: [Action]) {
           if budget is :ample {
             expect volumes().count(volume => volume.dead_bytes > 0) <= expected.damaged_files.size
           }
+        }
+        :tidy_skipping(budget, which) => {
+          time = model[Int(which) % model.size].expires_at
+          expected = disk.compact(budget.bytes, server_time(), skip_by: time)
+          expect json.decode_strict<ModelReport>(compact(budget.bytes, time).body) == expected
         }
         :tidy_with_unreadable_volumes(budget, which) => {
           unreadable =
@@ -210,4 +216,28 @@ test "it agrees with them where expiries change, even those of files with severa
   }
 
   compare_with_models(actions + [:cut_power])
+}
+
+test "it agrees with them where compactions skip files, even when they choose again" (seed: u8) {
+  set_time_limit(120s)
+  var rng = random.new(seed), actions = List<Action>()
+  for _ in 0..3 {
+    for _ in 0..7 {
+      actions.push(:add(u8(rng.below(100)), Lifetime.all[rng.below(3)]))
+    }
+
+    for _ in 0..4 { actions.push(:remove(u8(rng.below(256)))) }
+    for _ in 0..3 {
+      actions.push(:change(u8(rng.below(256)), Lifetime.all[rng.below(3)]))
+    }
+
+    actions.push(:damage(u8(rng.below(256))))
+    for budget in [Budget.middling, :ample] {
+      actions.push(:tidy_skipping(budget, u8(rng.below(256))))
+    }
+
+    actions.push([Action.pass_an_hour, :crash, :cut_power][rng.below(3)])
+  }
+
+  compare_with_models(actions)
 }

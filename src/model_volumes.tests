@@ -43,6 +43,12 @@ fn ModelVolume.survivors(self, now: Moment) -> List<Stored> {
   })
 }
 
+// A file that's skipped is neither copied nor lost, so its volume can't be given back.
+fn ModelVolume.can_go(self, skip_by: Moment?, now: Moment) -> Bool {
+  time = skip_by else return true
+  @survivors(now).filter_map(file => file.expires_at).all(end => end > time)
+}
+
 fn ModelVolume.bookkeeping(self) -> Int {
   32 + 37 * @files.size + 37 * @files.count(file => file.is_deleted) + 37 * @changes
 }
@@ -154,8 +160,17 @@ pub fn ModelDisk.restart(edit self) {
 }
 
 // Returns the best of the volumes that haven't been tried, as far as the budget goes.
-fn ModelDisk.choose(edit self, budget: Int, tried: [Int], now: Moment) -> List<Int> {
-  candidates = @volumes.filter(volume => volume.gain(now) > 0 and not tried.has(volume.number))
+fn ModelDisk.choose(
+  edit self,
+  budget: Int,
+  tried: [Int],
+  skip_by: Moment?,
+  now: Moment,
+) -> List<Int> {
+  candidates = @volumes.filter(volume => {
+    volume.can_go(skip_by, now) and volume.gain(now) > 0 and not tried.has(volume.number)
+  })
+
   var chosen = List<Int>(), left = budget
   for volume in candidates.sorted_by(volume => (volume.cost_per_byte(now), volume.number)) {
     if volume.cost(now) > left { continue }
@@ -199,10 +214,11 @@ pub fn ModelDisk.compact(
   budget: Int,
   now: Moment,
   unreadable: [Int] = [],
+  skip_by: Moment? = none,
 ) -> ModelReport {
   size_before = @volumes.sum(volume => volume.size())
   var report = ModelReport {}, tried = List<Int>()
-  var chosen = @choose(budget, tried, now)
+  var chosen = @choose(budget, tried, skip_by, now)
   while not chosen.is_empty() {
     number = chosen.remove(0)
     tried.push(number)
@@ -213,7 +229,7 @@ pub fn ModelDisk.compact(
     }
 
     if not report.volumes_removed.has(number) {
-      chosen = @choose(budget - report.bytes_moved, tried, now)
+      chosen = @choose(budget - report.bytes_moved, tried, skip_by, now)
     }
   }
 

@@ -110,6 +110,45 @@ test "a rebuild gives the running index, wherever compactions stop" (seed: u16) 
   }
 }
 
+// Where each file that expires by `time` is found.
+fn World.homes_of_expiring(self, time: Moment) -> List<Int?> {
+  @known
+    .filter(known => known.file.header.expires_at is some(expiry) and expiry <= time)
+    .map(known => Index.locate(known.file.header.id, @now).map(found => Int(found.volume)))
+}
+
+test "no step moves or loses a file that's to be skipped, whatever happens between steps" (
+  seed: u16,
+) {
+  set_time_limit(120s)
+  folder = VolumeFolder { path: "data" }
+  var world = World {}, rng = random.new(seed), (volumes, index) = store.open(folder, volume_size)
+  with Index = take index {
+    for _ in 0..20 {
+      world.upload(edit volumes, 30, if rng.below(3) == 0 { 50m } else { none })
+    }
+
+    for _ in 0..7 { world.delete(edit volumes, rng.below(20)) }
+
+    time = world.now + 30m
+    var job = Compaction.start(edit volumes, [300, 10_000][rng.below(2)], world.now, time)
+    while not job.is_finished() {
+      (at, lifetime) = (rng.below(world.known.size), [some(30m), some(31m), none][rng.below(3)])
+      match rng.below(4) {
+        0 => world.upload(edit volumes, 30, lifetime)
+        1 => world.delete(edit volumes, at)
+        else => world.set_lifetime(edit volumes, at, lifetime)
+      }
+
+      homes = world.homes_of_expiring(time)
+      job.step(edit volumes)
+      expect world.homes_of_expiring(time) == homes
+    }
+
+    world.check(folder)
+  }
+}
+
 // This is the case that `Catalog.remove_volume`'s claim about rebuilds leaves out.
 test "an expired file whose newer copy is removed first stays gone, and can still be deleted" {
   folder = VolumeFolder { path: "data" }
