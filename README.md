@@ -83,8 +83,10 @@ Changes of expiry:
 Compactions:
 - A volume's file is only removed once the index has found no live file in it, and everything in the index has been synced by then, or if the store failed to make it. Removing a volume from the index loses no live file.
 - A compaction only copies files that the index has just found live, as they were read and checked but with the index's expiry, and to a higher volume than their own.
+- A compaction never copies a file whose expiry in the index is at or before its `skip_expiring_by`, which stays the same throughout. Each step that copies has first found no such live file in that volume. That the time is the one that the operator sent is only tested.
+- The volumes that are passed over for that time are exactly those with a live file that expires by then. So none is if there's no time or it has passed, and nor is one with nothing alive. The choice is made among the others.
 - A volume's cost is its live files with their headers, and its gain is how much smaller it would be with only those. The chosen volumes cost no more than the budget, and come best ratio first, each once. One with anything to gain is only left out if those at least as good left no room for it, so one with nothing alive never is. That the older wins a tie is only tested.
-- A compaction takes the chosen volumes in that order, and they take no more files. If one can't be read, is spared because the clock went back, or still has a live file at the end, it chooses again, with exactly the budget less the bytes moved, at the time of its start, and without the volumes that it has taken. It only fails if a write or a removal does. That it considers all the other volumes again, empties the sound ones, and lists nothing twice, is only tested.
+- A compaction takes the chosen volumes in that order, and they take no more files. If one can't be read, is spared because the clock went back, has come to have a file to skip, or still has a live file at the end, it chooses again, with exactly the budget less the bytes moved, at the time of its start, and without the volumes that it has taken. It only fails if a write or a removal does. That it considers all the other volumes again, empties the sound ones, and lists nothing twice, is only tested.
 - The report is charged for each copy and each new volume's header, and credited with a volume's size once its file is removed. That the total is what the files shrank by is only tested.
 
 Accounts, groups and callers:
@@ -102,9 +104,10 @@ Accounts, groups and callers:
 
 - Valid requests succeed, and files keep their ids and bytes, and deleted ones stay deleted, through compactions, crashes and rebuilds. The tests simulate kills, shutdowns, power cuts, disk faults and races, and kill the built program during compactions.
 - An acknowledged change of expiry lasts through all of those, and an expired file stays gone. A refused or repeated change writes nothing, and a changed survivor goes to its new group.
-- Every listing and report agrees with a plain model, down to the volumes chosen, the bytes moved, the gain and the size of each file, even with damaged files and unreadable volumes.
+- Every listing and report agrees with a plain model, down to the volumes chosen, the bytes moved, the gain and the size of each file, even with damaged files, unreadable volumes and skipped files.
 - After every change, an index that's rebuilt from the volumes' bytes agrees with the running one, wherever compactions stop.
-- An upload with an unknown query parameter or a bad expiry gets 400, and stores nothing.
+- An upload with an unknown query parameter or a bad expiry gets 400, and stores nothing. A compaction with a bad `skip_expiring_by` gets 400, and compacts nothing.
+- A volume that's passed over goes on taking uploads, and no later compaction remembers the time.
 - Damaged labels, marks and records are noticed, and a mark is mended where that's safe.
 - That deletions and compactions succeed on a disk that uploads have filled.
 - The room that's kept in memory. The built program is filled to limits of 64 to 128 MB, and then has to delete, compact and restart. Larger limits were only tried by hand.

@@ -164,11 +164,25 @@ pub fn Catalog.survivors(self, number: VolumeNumber, now: Moment) -> List<Uuid> 
 // Whether a volume is the home of a live file that expires by `limit`. With no limit, it visits no
 // file.
 pub fn Catalog.has_expiring_file(self, number: VolumeNumber, limit: Moment?, now: Moment) -> Bool {
+  claim result == (limit is not none and @volumes[number].has_expiry_between(now, limit))
+
   limit is not none
     and @volumes[number].files.any((_, slot) => slot.is_live(now) and slot.expires_by(limit))
 }
 
 pub fn Catalog.with_expiring_files(self, limit: Moment?, now: Moment) -> Set<VolumeNumber> {
+  claim every number: VolumeNumber {
+    result.has(number) == (@volumes.has(number) and @volumes[number].has_expiry_between(now, limit))
+  }
+
+  // With no time, or one that has passed, no volume is held back.
+  claim if not (limit is some(time) and now < time) { result.is_empty() }
+
+  // Nor is one with nothing alive.
+  claim every number in result {
+    any _, slot in @volumes[number].files { slot.is_live(now) }
+  }
+
   Set.of(@volumes.keys().filter(number => @has_expiring_file(number, limit, now)))
 }
 

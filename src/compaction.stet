@@ -53,6 +53,7 @@ pub type Compaction {
 }
   claim @report.bytes_moved + @allowance + @waiting.items().sum(pick => pick.cost) <= @budget
   claim every method { @budget == old @budget and @now == old @now }
+  claim every method { @skip_expiring_by == old @skip_expiring_by }
   claim every method {
     every number in old @ruled_out { @ruled_out.has(number) }
   }
@@ -64,8 +65,12 @@ pub fn Compaction.start(
   skip_expiring_by: Moment? = none,
 ) -> Compaction {
   claim result.budget == budget and result.now == now and result.report == Report {}
+  claim result.skip_expiring_by == skip_expiring_by
   claim before plan.choose(volumes, granted) {
-    granted == budget and last Index.summaries(now) returned listed and listed == volumes
+    granted == budget
+      and last Index.summaries(now) returned listed
+      and last Index.with_expiring_files(skip_expiring_by, now) returned expiring
+      and volumes == listed.filter(volume => not expiring.has(volume.number))
   }
 
   claim last plan.choose returned picks and result.waiting.items() == picks
@@ -82,7 +87,10 @@ fn Compaction.plan_the_rest(edit self, edit store: Store) {
   claim before plan.choose(volumes, granted) {
     granted == old @budget - old @report.bytes_moved
       and last Index.summaries(old @now) returned listed
-      and volumes == listed.filter(volume => not (old @ruled_out).has(volume.number))
+      and last Index.with_expiring_files(old @skip_expiring_by, old @now) returned expiring
+      and volumes == listed.filter(volume => {
+        not (old @ruled_out).has(volume.number) and not expiring.has(volume.number)
+      })
   }
 
   claim last plan.choose(_, granted) returned picks
@@ -133,6 +141,10 @@ pub fn Compaction.spare_changes(edit self, changes: [ExpiryChange], now: Moment)
 
 // A change of expiry may have given a volume a file to skip since it was chosen.
 fn Compaction.has_to_spare(self, number: VolumeNumber) -> Bool {
+  claim result
+    == (@spared.has(number)
+      or Index.has_expiring_file(number, @skip_expiring_by, @now) returned true)
+
   @spared.has(number) or Index.has_expiring_file(number, @skip_expiring_by, @now)
 }
 
@@ -155,6 +167,12 @@ pub fn Compaction.step(edit self, edit volumes: Store) fails store.Failure {
   // It copies only live files, and to a newer volume than their own.
   claim before Store.add_files(_, files, newer_than, _) {
     every file in files { is_survivor(file, newer_than) }
+  }
+
+  // It copies no file that the operator said to skip, and spends nothing on a volume that has one.
+  claim before Store.add_files(_, files, source, _) {
+    Index.has_expiring_file(source, old @skip_expiring_by, old @now) returned false
+      and every file in files { is_worth_copying(file, old @skip_expiring_by) }
   }
 
   claim before Store.remove_volume(_, _, now) { now == old @now }
@@ -215,7 +233,9 @@ pub fn Compaction.step(edit self, edit volumes: Store) fails store.Failure {
 fn Compaction.read_next(edit self, volumes: Store, edit source: Source) -> List<File> {
   // Only a file that's still live in this volume is copied, and only as it was checked.
   claim if succeeds {
-    every file in result { is_survivor(file, source.number) }
+    every file in result {
+      is_survivor(file, source.number) and is_worth_copying(file, @skip_expiring_by)
+    }
   }
 
   claim source.number == old source.number and @allowance == old @allowance
@@ -225,6 +245,7 @@ fn Compaction.read_next(edit self, volumes: Store, edit source: Source) -> List<
   var files = List<File>(), bytes = 0
   while bytes < min(max_step_bytes, volumes.volume_size / 4) {
     invariant every file in files { is_survivor(file, source.number) }
+    invariant every file in files { is_worth_copying(file, @skip_expiring_by) }
 
     id = source.survivors.get(source.done) else break
     source.done += 1
@@ -312,6 +333,10 @@ fn Compaction.remove_volume(edit self, edit volumes: Store, number: VolumeNumber
 }
 
 spec fn bytes_in(files: [File]) -> Int { files.sum(file => 37 + file.content.size) }
+
+spec fn is_worth_copying(file: File, skip_expiring_by: Moment?) -> Bool {
+  not (skip_expiring_by is some(time) and file.header.expires_at is some(expiry) and expiry <= time)
+}
 
 spec fn volume_has_to_stay() -> Bool {
   Compaction.read_next failed _

@@ -62,6 +62,11 @@ pub fn Volume.new(group: Group) -> Volume { Volume { group } }
 // Whether a rebuild would find a copy of the file here.
 pub spec fn Volume.holds(self, id: Uuid) -> Bool { @files.has(id) or @moved.has(id) }
 
+pub spec fn Volume.has_expiry_between(self, now: Moment, limit: Moment?) -> Bool {
+  limit is some(time)
+    and any _, slot in @files { slot.expires_at is some(expiry) and now < expiry <= time }
+}
+
 // Notes that a file's record was appended.
 pub fn Volume.add_file(edit self, header: FileHeader) {
   claim @size == old @size + record_header_size + header.size
