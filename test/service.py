@@ -69,8 +69,8 @@ def delete(id):
     assert call("DELETE", f"/files/{id}")[0] == 204
 
 
-def compact(budget):
-    grant = json.dumps({"budget_bytes": budget})
+def compact(budget, **options):
+    grant = json.dumps({"budget_bytes": budget, **options})
     status, body = call("POST", "/compactions", grant, OPERATOR, "application/json")
     assert status == 200, (status, body)
     return json.loads(body)
