@@ -57,48 +57,64 @@ The volumes are all that's saved, and each start rebuilds the index by scanning 
 
 ## What's proved, and what's tested
 
-Each proof is about one part: the index, the plan, or what a function of the store asks of the disk and the index. No proof covers a crash, what a file holds, or a whole request. Those are tested.
+Each proof is about one part of the server, such as the choice of volumes, or the index, which is its list in memory of where each file is. No proof covers a crash or a whole request. So for every rule below, these are only tested:
+- that a request's id, bytes, times and budget reach that part unchanged, and that the right caller gets its answer
+- that a start reads every volume, and finds the records that were written there
+- that the files on the disk have the contents and sizes that the index says
+
+A record is one upload, deletion or change of expiry in a volume. A file has copies in several volumes while it's being moved, or if a compaction left its old volume in place.
 
 ### Proved, for every input
 
 Uploads and downloads:
-- The store only reports an upload as stored once an append with its record has succeeded. An append only succeeds once its bytes, and then the mark that commits them, have been synced. Only then does the index take in its records, all of them and in order.
-- When the writer answers a batch of uploads and deletions, it only says that one is done if the store has reported that for the same id. Those routes only succeed if the writer reports no failure. That a request reaches the store unchanged, and that its reply gets back to the right caller, are only tested.
-- After a start or a failed write, no record is written and no volume is removed until the volumes concerned have been cut to what the index says, and synced.
-- Every try at that records whether it failed, and nothing else changes that record. That the health check reports it, and that the tries go on with no requests, are only tested.
-- If the disk says how much is free, an upload is only accepted if that leaves room for one deletion of every file, and for a copy of any one volume. This counts records' bytes, and not the disk's blocks or the headers of new volumes.
-- The index never finds a file that has expired, and a download asks it at the clock's time. A record never affects another file.
+- An upload only succeeds once its record has been synced, and then the mark that commits it. The index takes in records only after that, all of them and in order.
+- An upload is only accepted if it leaves room to delete every file and to copy any one volume, provided that the disk says how much is free. That leaves out the disk's blocks and the headers of new volumes. Counting the files is only tested.
+- A download never finds a file that has expired by the server's clock.
+- One file's record never affects another file.
+- A record's header and a commit mark read back as they were written.
 
-Deletions and rebuilds:
-- A deletion only succeeds once the index lists no volume with a copy of the file. The copies are deleted oldest first, and no other file's are. That list has exactly the volumes that have a copy with no deletion after it.
-- Once it's empty, no index that's built from those records finds the file, whichever volumes are missing.
-- A start puts each file in the highest volume that it was written to, unless it was deleted there. Two indexes that do that, with the same records, find the same files in the same places.
-- Each change to the index keeps that true, provided that a copy never goes to a lower volume than an earlier one, and that copies are deleted oldest first. The store is proved to ask for that order in moves and deletions. That the two proofs fit together over a whole run is only tested, and a new file's random id is assumed to be unused.
-- That leaves out one case. If an expired file's newer copy is removed before its older one, a rebuild knows the older one. That it's still expired, and can be deleted, is only tested.
-- A record's header and a commit mark read back as they were written. That a scan finds the records that were appended, and that a file's own bytes follow its header, are only tested.
+Disk faults:
+- After a start or a failed write, no record is written and no volume is removed until the volumes concerned have been cut to what the index says, and synced.
+- The server always knows whether its last try at that failed. That it keeps trying, and that the health check reports it, are only tested.
+
+Deletions and restarts:
+- A deletion only succeeds once every copy of the file has been deleted, oldest first. It deletes no other file.
+- No index that's rebuilt from those records finds the file again, whichever volumes are missing.
+- A start puts each file in the highest volume that it was written to, unless it was deleted there.
+- The running index agrees with a rebuilt one after each record, provided that files only move to higher volumes and lose their oldest copies first. Moves and deletions are proved to keep that order, but that the two proofs fit together over a whole run is only tested. A new file's random id is assumed to be unused.
+- The two can differ if an expired file's newer copy is removed before its older one. That the file then stays expired, and can be deleted, is only tested.
 
 Changes of expiry:
-- Once the index has a change in a file's volume, it finds the file in the same place until the new expiry, and no longer. No change brings back a deleted copy.
+- Once the index has a change, it finds the file in the same place until the new expiry, and no longer. No change brings back a deleted copy.
+- All the rest is only tested: that a change is on the disk before its 200, goes to the right volume, cancels the older copies, and leaves the room that's kept.
 
-Compactions:
-- A volume's file is only removed once the index has found no live file in it, and everything in the index has been synced by then, or if the store failed to make it. Removing a volume from the index loses no live file.
-- A compaction only copies files that the index has just found live, as they were read and checked but with the index's expiry, and to a higher volume than their own.
-- A compaction never copies a file whose expiry in the index is at or before its `skip_expiring_by`, which stays the same throughout. Each step that copies has first found no such live file in that volume. That the time is the one that the operator sent is only tested.
-- The volumes that are passed over for that time are exactly those with a live file that expires by then. So none is if there's no time or it has passed, and nor is one with nothing alive. The choice is made among the others.
-- A volume's cost is its live files with their headers, and its gain is how much smaller it would be with only those. The chosen volumes cost no more than the budget, and come best ratio first, each once. One with anything to gain is only left out if those at least as good left no room for it, so one with nothing alive never is. That the older wins a tie is only tested.
-- A compaction takes the chosen volumes in that order, and they take no more files. If one can't be read, is spared because the clock went back, has come to have a file to skip, or still has a live file at the end, it chooses again, with exactly the budget less the bytes moved, at the time of its start, and without the volumes that it has taken. It only fails if a write or a removal does. That it considers all the other volumes again, empties the sound ones, and lists nothing twice, is only tested.
-- The report is charged for each copy and each new volume's header, and credited with a volume's size once its file is removed. That the total is what the files shrank by is only tested.
+Choosing volumes to compact:
+- A volume's cost is its live files with their headers, and its gain is how much smaller it would be with only those.
+- The chosen volumes fit the budget, and come best gain per byte first, each once. That the older wins a tie is only tested.
+- With `skip_expiring_by`, exactly the volumes with a live file that expires by then are passed over. So none is if there's no time, or it has passed.
+- Any other volume with something to gain is only left out of the first choice if those at least as good left no room for it. So one with nothing alive is always chosen.
+
+Carrying out a compaction:
+- It takes the chosen volumes in order, and they take no more files.
+- It copies only live files, with the bytes that it read and checked and with their present expiry, and always to a higher volume.
+- It never copies a file that expires at or before `skip_expiring_by`, and copies nothing from a volume while that has such a live file.
+- A volume is only removed once it has no live file and all copies have been synced, or if making it failed.
+- If a volume has to stay, the compaction chooses again, with exactly the budget less the bytes moved, and without the volumes that it has tried. That it considers all the others, empties the sound ones and lists nothing twice is only tested.
+- It only fails if a write or a removal does.
+- Its report is charged for each copy and each new volume's header, and credited with a volume's size once that's removed.
+
+A compaction judges what's live at the time that it starts. If the clock then goes back, a file that's uploaded or changed meanwhile may be live and yet look expired to it. That it keeps such a file is only tested.
 
 Accounts, groups and callers:
-- In the index, a volume's live, dead and bookkeeping bytes add up to its size, and that is 32 bytes and the sizes of its records. An append writes just as many bytes as its records say, where the index says that the volume ends. That the file then has that size is only tested.
-- No live file outlasts its volume's `expires_by`, which is the group's end or else the later expiry of a live file.
-- A file's group ends less than an hour, or a quarter of its lifetime, after it expires. One that never expires isn't grouped with any that do. That it's put in a volume of that group is only tested.
+- A volume's live, dead and bookkeeping bytes add up to its size, which is 32 bytes and its records. Each write adds just its records' bytes, at that end.
+- No live file outlasts its volume's `expires_by`, which is the end of its group or the later expiry of a live file.
+- The group that's picked for an expiry ends soon after it: within an hour, or a quarter of the file's lifetime if that's longer. Files with no expiry get a group of their own. That a file goes to a volume of its group is only tested, and a change of expiry leaves it in its old group until it's moved.
 - Every route but the health check needs a token, and all but the five for files are for operators. Telling the tokens apart is only tested.
 
 ### Checked at run time
 
 - On every download and every move: the file's id and checksums.
-- On every step of a compaction: that its copies fit what's left of that volume's planned cost. Given that check, it's proved that a compaction never copies more than its budget. If it failed, the server would stop before it copied. That it never fails, and that the budget is the one that the operator sent, are only tested.
+- On every step of a compaction: that its copies fit what's left of that volume's planned cost. Given that check, it's proved that a compaction never copies more than its budget. If it failed, the server would stop before it copied. That it never fails is only tested.
 
 ### Only tested
 
@@ -110,7 +126,7 @@ Accounts, groups and callers:
 - A volume that's passed over goes on taking uploads, and no later compaction remembers the time.
 - Damaged labels, marks and records are noticed, and a mark is mended where that's safe.
 - That deletions and compactions succeed on a disk that uploads have filled.
-- The room that's kept in memory. The built program is filled to limits of 64 to 128 MB, and then has to delete, compact and restart. Larger limits were only tried by hand.
+- That uploads leave enough memory for deletions and compactions. The built program is filled to limits of 64 to 128 MB, and then has to delete, compact and restart. Larger limits were only tried by hand.
 
 ### Assumed
 
