@@ -1,7 +1,8 @@
 // Fills the disk with uploads until they're refused, and then gets the space back.
-import system { FakeDisk }
+import random
+import system { FakeDisk, OpenFile }
 import uuid { Uuid }
-import ./compaction { Compaction }
+import ./compaction { Compaction, Report }
 import ./disk { VolumeFolder }
 import ./layout { FileHeader }
 import ./store { File, Index, Store }
@@ -12,15 +13,16 @@ const now = Moment.epoch()
 
 fn id_of(number: Size) -> Uuid { Uuid { high: 0, low: u64(number) } }
 
+fn file_of(number: Size, size: Size) -> File {
+  content = List.filled(size, u8(7))
+  File { header: FileHeader.of(id_of(number), none, content), content }
+}
+
 // Returns how many files the store has once it refuses a batch. They're numbered from 0.
 fn fill_disk(edit volumes: Store, batch_size: Size, file_size: Size) -> Size {
-  content = List.filled(file_size, u8(7))
   loop {
     count = Index.file_count()
-    files = List.filled_by(batch_size, at => {
-      File { header: FileHeader.of(id_of(count + at), none, content), content }
-    })
-
+    files = List.filled_by(batch_size, at => file_of(count + at, file_size))
     if volumes.upload(files, now).values().first() is some(failure) {
       expect failure is :disk_full
       return count
@@ -28,9 +30,35 @@ fn fill_disk(edit volumes: Store, batch_size: Size, file_size: Size) -> Size {
   }
 }
 
+// No record that ends with this byte can be read by a compaction.
+const bad_sector: u8 = 0xbd
+
+type BadSectors {}
+
+BadSectors is Disk {
+  forward open, open_like, open_to_change, open_above, save_target, draft, draft_in_turn, draft_like
+  forward create_to_replace, publish, copy_range, read_at, write_at, sync, sync_yielding, resize
+  forward reserve, truncate_and_reopen, size, stat_file, lock, is_locked, sync_parent, unlink
+  forward keep_open, free_space, close, real_path
+
+  fn read_at_yielding(self, file: OpenFile, at: Int, edit into: [u8]) -> Disk.read_at_yielding {
+    answer = Disk.read_at(file, at, edit into)
+    :ok(size) = answer else return :failed(:other)
+    if into[..size].last() == bad_sector { :failed(:other) } else { :ok(size) }
+  }
+}
+
+fn compact(edit volumes: Store, budget: Size = 1 << 40) -> Report {
+  var job = Compaction.start(edit volumes, budget, now)
+  with Disk = BadSectors {} {
+    while not job.is_finished() { job.step(edit volumes) }
+  }
+
+  job.report
+}
+
 fn compact_everything(edit volumes: Store) {
-  var job = Compaction.start(edit volumes, 1 << 40, now)
-  while not job.is_finished() { job.step(edit volumes) }
+  _ = compact(edit volumes)
   expect Index.summaries(now).all(volume => volume.usage.dead_bytes == 0)
 }
 
@@ -69,5 +97,68 @@ test "a full disk has room to compact a volume from when they were larger" {
     expect volumes.delete_files(Set.of([id_of(0)])).is_empty()
     compact_everything(edit volumes)
     expect Index.file_count() == count - 1
+  }
+}
+
+type Harm = damage | bad_sector
+
+// Changes the last byte of a file's content.
+fn spoil(id: Uuid, harm: Harm) {
+  found = Index.locate(id, now) else panic("it's live")
+  end = found.slot.at + found.slot.record_size()
+  Fs.files["data/{found.volume.zero_pad(8)}.vol"][end - 1] = if harm is :damage {
+    0
+  } else {
+    bad_sector
+  }
+}
+
+fn delete_all(edit volumes: Store, ids: [Uuid]) {
+  for batch in ids.chunks(500) { expect volumes.delete_files(Set.of(batch)).is_empty() }
+}
+
+// Fills a disk of 200 MB with files of 10,000 bytes, deletes every 20th, and returns the others.
+fn fill_with_holes(edit volumes: Store) -> List<Uuid> {
+  Disk.free_bytes = 200_000_000
+  ids = List.filled_by(fill_disk(edit volumes, batch_size: 100, file_size: 10_000), id_of)
+  delete_all(edit volumes, ids.filter(id => id.low % 20 == 0))
+  ids.filter(id => id.low % 20 != 0)
+}
+
+test "two damaged files on a full disk don't keep the space from being got back" {
+  set_time_limit(120s)
+  var (volumes, index) = store.open(VolumeFolder { path: "data" }, (256 << 20) / 10)
+  with Index = take index {
+    ids = fill_with_holes(edit volumes)
+    damaged = [1, 2].map(number => Index.survivors(number, now)[0])
+    for id in damaged { spoil(id, :damage) }
+    expect compact(edit volumes).damaged_files.any(id => damaged.has(id))
+
+    var others = ids.filter(id => not damaged.has(id)), rng = random.new(1)
+    rng.shuffle(edit others)
+    kept = others.split_off(others.size * 9 / 10)
+    delete_all(edit volumes, others + damaged)
+    compact_everything(edit volumes)
+    expect volumes.upload([file_of(1 << 20, 10_000)], now).is_empty()
+    for id in kept {
+      expect store.read(volumes.folder, id, now) == List.filled(10_000, u8(7))
+    }
+  }
+}
+
+test "every file on a full disk can be deleted, even if every volume has had to stay" {
+  set_time_limit(120s)
+  var (volumes, index) = store.open(VolumeFolder { path: "data" }, 20_000_000)
+  with Index = take index {
+    (ids, harm) = (fill_with_holes(edit volumes), each(Harm.all))
+    for number in volumes.folder.list() {
+      live = Index.survivors(number, now)
+      spoil(live[if harm is :damage { 0 } else { live.size - 1 }], harm)
+    }
+
+    for _ in 0..3 { _ = compact(edit volumes) }
+    delete_all(edit volumes, ids)
+    _ = compact(edit volumes, budget: 0)
+    expect volumes.folder.list().is_empty()
   }
 }
