@@ -162,3 +162,54 @@ test "every file on a full disk can be deleted, even if every volume has had to 
     expect volumes.folder.list().is_empty()
   }
 }
+
+// Spoils a live file in about half of the volumes, and deletes another so that they're chosen.
+fn spoil_some(edit volumes: Store, edit rng: random.Rng) {
+  for number in volumes.folder.list() {
+    live = Index.survivors(number, now)
+    if live.size < 2 { continue }
+    if rng.below(2) == 0 { spoil(live[rng.below(live.size)], Harm.all[rng.below(2)]) }
+    delete_all(edit volumes, [live[rng.below(live.size)]])
+  }
+}
+
+test "if there's room to delete every file, no run of compactions takes it" (seed: u16) {
+  set_time_limit(120s)
+  var rng = random.new(seed)
+  (largest_file, volume_size) = ([1, 100, 5000][rng.below(3)], [2000, 30_000][rng.below(2)])
+  var (volumes, index) = store.open(VolumeFolder { path: "data" }, volume_size)
+  with Index = take index {
+    files = List.filled_by(200, number => file_of(number, 1 + rng.below(largest_file)))
+    expect volumes.upload(files, now).is_empty()
+    Disk.free_bytes = 37 * files.size + rng.below(1 << (10 + rng.below(12)))
+
+    for _ in 0..6 {
+      spoil_some(edit volumes, edit rng)
+      var interrupted = Compaction.start(edit volumes, 1 << 40, now)
+      for _ in 0..rng.below(4) { interrupted.step(edit volumes) }
+      _ = compact(edit volumes, [20_000, 1 << 40][rng.below(2)])
+      expect Disk.free_bytes >= 37 * files.sum(file => Index.holders(file.header.id).size)
+    }
+
+    delete_all(edit volumes, files.map(file => file.header.id))
+    _ = compact(edit volumes, budget: 0)
+    expect volumes.folder.list().is_empty()
+  }
+}
+
+test "uploads leave room to delete all the copies in volumes that have had to stay" {
+  set_time_limit(120s)
+  var (volumes, index) = store.open(VolumeFolder { path: "data" }, 400_000)
+  with Index = take index {
+    files = List.filled_by(10_000, number => file_of(number, 1))
+    expect volumes.upload(files, now).is_empty()
+    for home in 1..=30 {
+      expect volumes.add_files(files, newer_than: home, _ => none).is_empty()
+    }
+
+    Disk.free_bytes = 25 << 20
+    count = fill_disk(edit volumes, batch_size: 1, file_size: 100_000)
+    expect count > files.size
+    delete_all(edit volumes, List.filled_by(count, id_of))
+  }
+}
