@@ -45,9 +45,11 @@ Live bytes are the content of files that can be downloaded. Dead bytes are that 
 
 A compaction takes volumes by space recovered per byte moved, and passes over those that don't fit what's left of the budget. Moving a file costs its size and its 37 bytes, and the bytes of its changes are recovered. A survivor whose expiry has been changed since it was uploaded or last moved goes to the group that an upload with that expiry would get at the compaction's start. Others stay in their group. A budget of 0 removes just the volumes with nothing alive. Other requests go on meanwhile, and so does the compaction if its caller hangs up. `bytes_recovered` is the net gain. A volume with a damaged file stays until you delete that file, so the gain can then be negative. If the disk gives an error in reading a volume, it stays too: the compaction lists it as unreadable, and the log names any file that it was reading. A volume that stays costs only what was copied from it. The compaction then chooses afresh from the volumes that it hasn't tried, with the budget less the bytes that it has moved.
 
+A compaction only copies from a volume while there's room for the rest of its survivors, and then to delete every copy of every file, with up to 2 MiB more for the disk's blocks. Otherwise it passes the volume over, says so in the log, and gives its share of the budget to the others. It still answers 200 with its report, and still removes the volumes with nothing alive. Uploads leave room for any one volume, so this happens once damaged or unreadable ones have had to stay, or something else has used the disk. Delete the bad files, and compact again.
+
 With `skip_expiring_by`, that one compaction copies no file whose own expiry, with any changes, is at or before T. Such a file can still be downloaded until it expires, so its volume can't be removed yet, and is passed over even if it also has files that last longer. That volume costs nothing and goes on taking uploads, and the budget goes to the others. A volume with nothing alive is removed as usual.
 
-Uploads get 507 when the index is near the memory limit, or when they'd leave the disk with less than 37 bytes for each file, 8 MiB, and twice `VOLUME_BYTES` or twice the largest volume, whichever is more. That room is kept for deletions and compactions, so a change of expiry that would use it gets 507 too. A change that gets a 5xx or no reply may still have been made, and a change of expiry that's under way as the file expires may still succeed. Deletions, changes of expiry and compactions are safe to repeat, and a repeated upload may leave a second file.
+Uploads get 507 when the index is near the memory limit, or when they'd leave the disk with less than 37 bytes for each copy of each file, 8 MiB, and twice `VOLUME_BYTES` or twice the largest volume, whichever is more. That room is kept for deletions and compactions, so a change of expiry that would use it gets 507 too. A change that gets a 5xx or no reply may still have been made, and a change of expiry that's under way as the file expires may still succeed. Deletions, changes of expiry and compactions are safe to repeat, and a repeated upload may leave a second file.
 
 After a failed write, and at each start, the volumes concerned are cut to their committed size and synced. While that fails, all changes are refused and the health check says 503, but downloads go on. The server keeps trying, and recovers by itself once the disk works. Until then, if a change of expiry failed just as it was being committed, a restart might find either expiry. So a file that's past the old one and not the new gets 500 `disk_failed`, and not 404. A start on a disk that can't sync doesn't hold back its 404s, though. It obeys what it reads, so a power cut before the disk is well may undo a change of expiry or a deletion that was never acknowledged, and bring back a file that got 404. A lack of room for uploads and changes of expiry, or a damaged file, leaves the check at 200. It doesn't probe the disk, so it only knows of a fault that a change or a start has met. If something else fills the disk, every change may get 507 while the check says 200. Recovery after a start takes as long as syncing every volume does, which was 1.3 to 4.4 s for 20,000 volumes.
 
@@ -68,7 +70,7 @@ A record is one upload, deletion or change of expiry in a volume. A file has cop
 
 Uploads and downloads:
 - An upload only succeeds once its record has been synced, and then the mark that commits it. The index takes in records only after that, all of them and in order.
-- An upload is only accepted if it leaves room to delete every file and to copy any one volume, provided that the disk says how much is free. That leaves out the disk's blocks and the headers of new volumes. Counting the files is only tested.
+- An upload is only accepted if it leaves room to delete every copy of every file and to copy any one volume, provided that the disk says how much is free. That leaves out the disk's blocks and the headers of new volumes. Counting the copies is only tested.
 - A download never finds a file that has expired by the server's clock.
 - One file's record never affects another file.
 - A record's header and a commit mark read back as they were written.
@@ -98,6 +100,7 @@ Carrying out a compaction:
 - It takes the chosen volumes in order, and they take no more files.
 - It copies only live files, with the bytes that it read and checked and with their present expiry, and always to a higher volume.
 - It never copies a file that expires at or before `skip_expiring_by`, and copies nothing from a volume while that has such a live file.
+- It only copies files if that leaves room to delete every copy of every file, provided that the disk says how much is free. That leaves out the disk's blocks and the headers of new volumes. Counting the copies is only tested, and so is that it doesn't pass over a volume needlessly.
 - A volume is only removed once it has no live file and all copies have been synced, or if making it failed.
 - If a volume has to stay, the compaction chooses again, with exactly the budget less the bytes moved, and without the volumes that it has tried. That it considers all the others, empties the sound ones and lists nothing twice is only tested.
 - It only fails if a write or a removal does.
@@ -125,7 +128,7 @@ Accounts, groups and callers:
 - An upload with an unknown query parameter or a bad expiry gets 400, and stores nothing. A compaction with a bad `skip_expiring_by` gets 400, and compacts nothing.
 - A volume that's passed over goes on taking uploads, and no later compaction remembers the time.
 - Damaged labels, marks and records are noticed, and a mark is mended where that's safe.
-- That deletions and compactions succeed on a disk that uploads have filled.
+- That deletions and compactions succeed on a disk that uploads have filled, however many volumes have to stay.
 - That uploads leave enough memory for deletions and compactions. The built program is filled to limits of 64 to 128 MB, and then has to delete, compact and restart. Larger limits were only tried by hand.
 
 ### Assumed

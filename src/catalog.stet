@@ -16,7 +16,9 @@ pub port type Catalog {
   volumes: Map<VolumeNumber, Volume> = Map(),
   // The volume that has each file's newest copy.
   homes: Map<Uuid, VolumeNumber> = Map(),
+  older_copies: Size = 0,
 }
+  claim @older_copies == @volumes.values().sum(volume => volume.moved.size)
   claim every id, number in @homes { @volumes.has(number) and @volumes[number].files.has(id) }
   claim every number, volume in @volumes {
     every id, _ in volume.files { @homes.get(id) == number }
@@ -89,6 +91,13 @@ pub fn Catalog.holders(self, id: Uuid) -> List<VolumeNumber> {
 // This includes the files that have expired, until their volumes are removed.
 pub fn Catalog.file_count(self) -> Size { @homes.size }
 
+// How many records it would take to delete every file, which is one for each of its copies.
+pub fn Catalog.copy_count(self) -> Size {
+  claim result == @homes.size + @volumes.values().sum(volume => volume.moved.size)
+
+  @homes.size + @older_copies
+}
+
 pub fn Catalog.files_in(self, number: VolumeNumber) -> Size { @volumes[number].files.size }
 
 pub fn Catalog.size_of(self, number: VolumeNumber) -> Size {
@@ -106,6 +115,8 @@ pub fn Catalog.largest_size(self) -> Size {
   for _, volume in @volumes { largest = max(largest, volume.size) }
   largest
 }
+
+pub fn Catalog.volume_count(self) -> Size { @volumes.size }
 
 pub fn Catalog.group_of(self, number: VolumeNumber) -> Group { @volumes[number].group }
 
@@ -229,6 +240,7 @@ pub fn Catalog.remove_volume(edit self, number: VolumeNumber, now: Moment) -> Bo
     @homes.swap_remove(id)
   }
 
+  @older_copies -= @volumes[number].moved.size
   @volumes.swap_remove(number)
   prove every id: Uuid {
     @homes.get(id) == if (old @volumes)[number].files.has(id) { none } else { (old @homes).get(id) }
@@ -325,12 +337,17 @@ pub fn Catalog.apply(edit self, number: VolumeNumber, record: Record) {
 }
 
 fn Catalog.add_file(edit self, number: VolumeNumber, header: FileHeader) {
-  if @homes.get(header.id) is some(previous) { @volumes[previous].mark_moved(header.id) }
+  if @homes.get(header.id) is some(previous) {
+    if not @volumes[previous].moved.has(header.id) { @older_copies += 1 }
+    @volumes[previous].mark_moved(header.id)
+  }
+
   @volumes[number].add_file(header)
   @homes[header.id] = number
 }
 
 fn Catalog.add_deletion(edit self, number: VolumeNumber, id: Uuid) {
+  if @volumes[number].moved.has(id) { @older_copies -= 1 }
   @volumes[number].add_deletion(id)
   if @homes.get(id) == number { @homes.swap_remove(id) }
 }

@@ -7,7 +7,7 @@
 import io
 import json { Json }
 import uuid { Uuid }
-import ./catalog { VolumeNumber }
+import ./catalog { Summary, VolumeNumber }
 import ./disk
 import ./grouping
 import ./layout { ExpiryChange, FileHeader, Group, Record, volume_header_size }
@@ -101,19 +101,40 @@ fn Compaction.plan_the_rest(edit self, edit store: Store) {
     not store.is_open(pick.number) and not @ruled_out.has(pick.number)
   }
 
-  // A live file that isn't to be copied can't be dropped either. So its volume has to stay, and
-  // copying the others from it would recover nothing.
-  passed_over = Index.with_expiring_files(@skip_expiring_by, @now)
-  volumes = Index.summaries(@now).filter(volume => {
-    not @ruled_out.has(volume.number) and not passed_over.has(volume.number)
-  })
-
-  picks = plan.choose(volumes, @budget - @report.bytes_moved)
+  picks = plan.choose(@eligible_volumes(), @budget - @report.bytes_moved)
 
   // A file that entered a chosen volume from now on would have to be moved outside the budget.
   store.close_volumes(Set.of(picks.map(pick => pick.number)))
   @allowance = 0
   @waiting = Deque.of(picks)
+}
+
+fn Compaction.eligible_volumes(self) -> List<Summary> {
+  // A live file that isn't to be copied can't be dropped either. So its volume has to stay, and
+  // copying the others from it would recover nothing.
+  passed_over = Index.with_expiring_files(@skip_expiring_by, @now)
+  Index.summaries(@now).filter(volume => {
+    not @ruled_out.has(volume.number) and not passed_over.has(volume.number)
+  })
+}
+
+// Whether it's safe to copy these files from a volume. If it isn't, the log says why.
+fn can_copy(store: Store, number: VolumeNumber, bytes: Size, file_count: Size) -> Bool {
+  if store.has_room_to_copy(bytes, file_count) { return true }
+  Log.line("passing over volume {number}: the disk has too little room to compact it")
+  false
+}
+
+// Rules out the volumes that would come next, up to the first that can be copied. A shortage may
+// hold back thousands, and choosing again after each would visit every file each time.
+fn Compaction.pass_over_others(edit self, store: Store) {
+  volumes = @eligible_volumes()
+  live_files = Map.of(volumes, volume => (volume.number, volume.usage.live_files))
+  for next in plan.choose(volumes, volumes.sum(volume => volume.size)) {
+    if next.cost > @budget - @report.bytes_moved { continue }
+    if next.cost == 0 or can_copy(store, next.number, next.cost, live_files[next.number]) { break }
+    @ruled_out.add(next.number)
+  }
 }
 
 // If the clock has gone back since the start, a new upload may already look expired to this
@@ -156,6 +177,9 @@ pub fn Compaction.step(edit self, edit volumes: Store) fails store.Failure {
   claim before Store.add_files(_, files, _, _) {
     old @report.bytes_moved + bytes_in(files) <= old @budget
   }
+
+  // Nor is one that would leave too little room to delete every file, should the volume stay.
+  claim before Store.add_files(_, files, _, _) { leaves_room_to_delete(files) }
 
   claim Store.add_files.calls.size <= 1
   claim every Store.add_files(_, files, _, _) returned failures {
@@ -213,6 +237,12 @@ pub fn Compaction.step(edit self, edit volumes: Store) fails store.Failure {
 
   if @has_to_spare(source.number) { return @plan_the_rest(edit volumes) }
   if source.done < source.survivors.size {
+    // Damage only shows as it's read, so any volume may have to stay after it's been copied.
+    if not can_copy(volumes, source.number, @allowance, source.survivors.size - source.done) {
+      @pass_over_others(volumes)
+      return @plan_the_rest(edit volumes)
+    }
+
     files = @read_next(volumes, edit source) catch problem {
       Log.line("can't compact volume {source.number}: {problem}")
       @report.unreadable_volumes.push(source.number)
@@ -238,6 +268,7 @@ fn Compaction.read_next(edit self, volumes: Store, edit source: Source) -> List<
     }
   }
 
+  claim if succeeds { result.size <= source.done - old source.done }
   claim source.number == old source.number and @allowance == old @allowance
   claim @report == Report { ..old @report, damaged_files: @report.damaged_files }
 
@@ -334,6 +365,17 @@ fn Compaction.remove_volume(edit self, edit volumes: Store, number: VolumeNumber
 
 spec fn bytes_in(files: [File]) -> Int { files.sum(file => 37 + file.content.size) }
 
+spec fn leaves_room_to_delete(files: [File]) -> Bool {
+  Disk.free_space called
+    and every Disk.free_space(_) returned answer {
+      if answer is :ok(free) {
+        any Index.copy_count() returned count {
+          free - bytes_in(files) >= 37 * (count + files.size)
+        }
+      }
+    }
+}
+
 spec fn is_worth_copying(file: File, skip_expiring_by: Moment?) -> Bool {
   not (skip_expiring_by is some(time) and file.header.expires_at is some(expiry) and expiry <= time)
 }
@@ -342,6 +384,7 @@ spec fn volume_has_to_stay() -> Bool {
   Compaction.read_next failed _
     or Store.remove_volume returned false
     or Compaction.has_to_spare returned true
+    or can_copy returned false
 }
 
 spec fn is_survivor(file: File, source: VolumeNumber) -> Bool {

@@ -1,6 +1,6 @@
 import tasks
 import server/scenarios {
-  Reply, kill, main_host, move_clock, power_loss, set_disk_fault, start, wait,
+  Reply, checkpoint, kill, main_host, move_clock, power_loss, set_disk_fault, start, wait,
 }
 import ./helpers {
   client, compact, delete, download, figures, flip_byte, hundred_bytes, move_out, operator,
@@ -169,6 +169,32 @@ test "a volume that took a damaged one's survivor is judged by what it costs by 
     // Volume 2 cost 200 at the start, but costs 300 when 299 are left.
     expect figures(compact(399)) == ("[]", 1, 100, -100)
     for number in [1, 4, 5] { expect download(ids[number]) == content(number) }
+  })
+}
+
+test "a volume that there's no room to copy is passed over and logged, and its share passes on" {
+  with_server(() => {
+    // Volumes 1 and 2 recover more per byte than volume 3, but cost far more. Volume 4 is empty.
+    start(["VOLUME_BYTES=100000"])
+    kept = [40_000, 45_000, 100].map(size => {
+      id = upload("x".repeat(size))
+      delete(upload("x".repeat(if size == 100 { 10 } else { 90_000 })))
+      id
+    })
+
+    delete(upload("brief", 30m))
+    before = volumes()
+    main_host().edit_disk(disk => disk.free_bytes = 30_000)
+    since = checkpoint()
+    expect figures(compact(each(45_037, 1_000_000))) == ("[4,3]", 1, 137, 32 + 5 + 74 + 10 + 74)
+    expect volumes()[..2] == before[..2]
+    for number in [1, 2] {
+      expect since.was_logged("passing over volume {number}: the disk")
+    }
+
+    main_host().edit_disk(disk => disk.free_bytes = 100_000)
+    expect compact(1_000_000).json_at("volumes_removed") == "[1,2]"
+    expect kept.map(id => download(id)?.size) == [40_000, 45_000, 100]
   })
 }
 

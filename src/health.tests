@@ -152,9 +152,9 @@ test "whatever meets a bad disk, the health check says whether all changes are r
 
       expected = if upload_works or deletion_works { 200 } else { 503 }
 
-      // An upload or a change that's refused for lack of room writes nothing, so it leaves nothing
-      // to put right.
-      wrote_nothing = fault is :disk_full and attempt is :upload | :upload_to_new_volume | :change
+      // An upload, a change or a compaction that lacks room writes nothing, so it leaves nothing to
+      // put right.
+      wrote_nothing = fault is :disk_full and attempt is not :deletion | :restart
       expect status == if wrote_nothing { 200 } else { expected }
       wait(1s)
       expect health() == expected and download(ids[5]) == hundred_bytes(5)

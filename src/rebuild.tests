@@ -82,6 +82,7 @@ fn World.check(self, folder: VolumeFolder) {
   expect summaries.map(volume => (volume.number, volume.size))
     == folder.list().map(number => (number, folder.size_of(number)))
 
+  expect Index.copy_count() == @known.sum(known => Index.holders(known.file.header.id).size)
   for known in @known {
     FileHeader { id, expires_at, .. } = known.file.header
     expect rebuilt.locate(id, @now) == Index.locate(id, @now)

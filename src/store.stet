@@ -21,6 +21,11 @@ const max_files_per_volume = 250_000
 const index_growth_per_file = 64
 const compaction_memory_per_file = 256
 
+// A disk gives out its space in blocks. A compaction allows for that, but with no more than uploads
+// leave to spare, so that it can always copy a volume on a disk that they've filled.
+const block_size = 4096
+const max_block_allowance = 2 << 20
+
 const max_parallel_writes = 16
 
 pub shared port Index = Catalog
@@ -268,27 +273,34 @@ pub fn Store.upload(edit self, files: [File], now: Moment) -> Failures {
       }
   }
 
-  file_count = Index.file_count() + files.size
-  if not @has_room_for(files.sum(file => Record.file(file.header).size()), file_count) {
+  bytes = files.sum(file => Record.file(file.header).size())
+  if not @has_room_for(bytes + @room_to_compact(), files.size) {
     return fail_all(files, :disk_full)
   }
 
+  file_count = Index.file_count() + files.size
   _memory = runtime.reserve(reserved_memory(file_count)) else return fail_all(files, :index_full)
   @add_files(files, newer_than: 0, file => grouping.group_for(file.header.expires_at, now))
 }
 
-fn Store.has_room_for(self, bytes: Size, file_count: Size) -> Bool {
-  needed = bytes + @reserved_space(file_count)
+// Whether these files could be copied, and every file still be deleted if their volume then had to
+// stay. Each volume's deletions may start a block, and so may each copy, in a new volume.
+pub fn Store.has_room_to_copy(self, bytes: Size, file_count: Size) -> Bool {
+  block_allowance = min((Index.volume_count() + file_count) * block_size, max_block_allowance)
+  @has_room_for(bytes + block_allowance, file_count)
+}
+
+// Whether the disk has `bytes` free, and besides that a deletion for each copy of each file.
+fn Store.has_room_for(self, bytes: Size, new_copies: Size) -> Bool {
+  needed = bytes + (Index.copy_count() + new_copies) * layout.record_header_size
 
   // A disk that can't say how much is free is written until it's full.
   not (Disk.free_space(@lock.file) is :ok(free) and free < needed)
 }
 
-// There's a deletion for each file, and a volume's worth for its survivors. Another volume's worth
-// is for the second copies that an interrupted compaction leaves, and their deletions.
-fn Store.reserved_space(self, file_count: Size) -> Size {
-  largest_volume = max(@volume_size, Index.largest_size()) + layout.max_content_size
-  file_count * layout.record_header_size + 2 * largest_volume
+// There's a volume's worth for the copies of its survivors, and another for their deletions.
+fn Store.room_to_compact(self) -> Size {
+  2 * (max(@volume_size, Index.largest_size()) + layout.max_content_size)
 }
 
 fn reserved_memory(file_count: Size) -> Size {
@@ -429,7 +441,7 @@ fn without_repeats(
 // the old expiry, and so could bring the file back when its home had expired and been removed.
 fn Store.add_changes(edit self, changes: [(VolumeNumber, ExpiryChange)]) -> Failures {
   ids = Set.of(changes.map(((_, change)) => change.id))
-  if not @has_room_for(changes.size * layout.record_header_size, Index.file_count()) {
+  if not @has_room_for(changes.size * layout.record_header_size + @room_to_compact(), 0) {
     return Map.of(ids.keys(), id => (id, Failure.disk_full))
   }
 
@@ -604,7 +616,7 @@ spec fn is_stored(file: File) -> Bool { is_committed(:file(file.header)) }
 // copy any one volume. That includes a volume which the largest file has just filled.
 spec fn leaves_room(files: [File], free: Int, volume_size: Size) -> Bool {
   left = free - files.sum(file => 37 + file.content.size)
-  any Index.file_count() returned count {
+  any Index.copy_count() returned count {
     any Index.largest_size() returned largest {
       left - 37 * (count + files.size) >= max(largest, volume_size + 37 + (4 << 20))
     }
