@@ -1,10 +1,11 @@
 // A volume that's cut short, or replaced by an older copy, while the server runs.
 import server/scenarios {
-  anonymous, becomes_true, checkpoint, kill, read_file_bytes, start, wait, write_file,
+  anonymous, becomes_true, checkpoint, kill, read_file_bytes, set_disk_fault, start, wait,
+  write_file,
 }
 import ./helpers {
-  client, delete, download, hundred_bytes, move_out, try_change, try_compact, try_upload, upload,
-  volume_path,
+  client, delete, download, hundred_bytes, move_out, server_time, try_change, try_compact,
+  try_upload, upload, volume_path,
 }
 import ./main
 
@@ -81,5 +82,49 @@ test "a compaction moves no file into a volume that's been cut short" {
     _ = move_out(2)
     start([])
     expect download(ids[0]) == hundred_bytes(0)
+  })
+}
+
+// The last is the server's own try at putting right a write that failed before the cut.
+type Write = upload | deletion | change | compaction | recovery
+
+test "wherever a volume is cut, and whatever would write to it, it's left alone and named" {
+  set_time_limit(120s)
+  with_server(() => {
+    // Volume 2 is open, and volume 1 has a survivor to move there.
+    ids = List.filled_by(4, number => upload(hundred_bytes(number)))
+    for id in ids[1..3] { delete(id) }
+    (whole, write) = (bytes_of(2), each(Write.all))
+    if write is :recovery {
+      set_disk_fault(:error)
+      expect try_upload("tea").status() == 500
+    }
+
+    cut = whole[..each(0, 25, 32, 100, whole.size - 1)]
+    write_file(volume_path(2), cut)
+    set_disk_fault(:ok)
+    since = checkpoint()
+    reply = match write {
+      :upload => try_upload("tea")
+      :deletion => client().delete("/files/{ids[3]}")
+      :change => try_change(ids[3], server_time() + 1h)
+      :compaction => try_compact(1000)
+      :recovery => {
+        wait(2s)
+        try_upload("tea")
+      }
+    }
+
+    expect reply.status() == 500 and since.was_logged("00000002.vol")
+    wait(2s)
+    expect client().delete("/files/{ids[0]}").status() == 500
+    expect health() == 503 and bytes_of(2) == cut and download(ids[0]) == hundred_bytes(0)
+
+    write_file(volume_path(2), whole)
+    expect becomes_true(5s, () => health() == 200)
+    later = upload("later")
+    restart()
+    for number in [0, 3] { expect download(ids[number]) == hundred_bytes(number) }
+    expect download(later) == "later"
   })
 }

@@ -55,6 +55,7 @@ pub fn VolumeFolder.create(self, number: VolumeNumber, group: Group) {
 // Durably adds records to a volume that has `size` committed bytes. After a failure they may or may
 // not be committed, so `settle` the volume before anything else is written.
 pub fn VolumeFolder.append(self, number: VolumeNumber, size: Size, records: [u8]) {
+  claim before io.File.write_at(written, _, _) { is_whole(written, size) }
   claim before io.File.sync(_) { io.File.write_at(_, size, records) returned _ }
   claim before commit(_, _) { io.File.sync returned _ }
   claim if succeeds { commit(committed: size + records.size) returned _ }
@@ -69,6 +70,8 @@ pub fn VolumeFolder.append(self, number: VolumeNumber, size: Size, records: [u8]
 // earlier run has left. The mark is written even if it reads back right, because so does one whose
 // sync failed.
 pub fn VolumeFolder.settle(self, number: VolumeNumber, size: Size) {
+  claim before io.File.write_at(written, _, _) { is_whole(written, size) }
+
   // The mark never points past the end.
   claim before io.File.resize(_, new_size) {
     new_size == size and commit(committed: size) returned _
@@ -83,6 +86,11 @@ pub fn VolumeFolder.settle(self, number: VolumeNumber, size: Size) {
   commit(file, size)
   file.resize(size)
   file.sync()
+}
+
+// Whether the file has been seen to have all the bytes that the server left in it.
+spec fn is_whole(file: io.File, size: Size) -> Bool {
+  any io.File.size(measured) returned found { measured.name == file.name and found >= size }
 }
 
 fn commit(file: io.File, committed: Size) {
