@@ -17,12 +17,13 @@
 11. A compaction never copies a file that expires at or before the time that I gave it, even if the expiry is changed while it runs.
 12. If I give a compaction no time, `skip_expiring_by` makes no difference to its answers or its speed.
 13. No compaction, whatever damage it meets, takes the disk that I need to delete my files.
+14. No change is acknowledged, and no file is moved, by writing to a volume that was already cut short.
 
 ## Other rules
 - Files belong to the application as a whole, so any client that knows a file's id may read or delete it.
 - No volume is removed for its space until the operator asks.
 - A sector that can't be read stops the start, if the scan meets it, since it might hide a deletion.
-- A missing or out-of-date volume isn't noticed. A start without a volume answers 404 for its files and 204 for their deletion, and they return if it's put back.
+- A start doesn't notice a missing or out-of-date volume. A start without a volume answers 404 for its files and 204 for their deletion, and they return if it's put back.
 - A file's expiry is judged by the server's clock. If that goes back, an expired file returns, unless it was deleted or every copy of it was compacted away. An older copy that an unfinished compaction left may only bring it back after a restart.
 - An upload with several unknown query parameters is told of the first, even if its `expires_at` is wrong too.
 - A change of expiry first cancels each older copy of the file, which adds 37 bytes to that copy's volume, once.
@@ -39,6 +40,7 @@
 - When a compaction chooses again, it may take a volume that it has just copied files into. Those files then move twice, and count twice.
 - While a failed write can't be undone, all changes are refused, and downloads go on. What it left in a volume counts as bookkeeping. The server tries again every half second, and doesn't log those tries.
 - Meanwhile a change of an unknown file still gets 404. Asking for the expiry that a file already has gets 200, or 500 if its own volume is one that can't be put right.
+- The list of volumes gets 500 while one that can't be put right is missing or cut short, since its bytes wouldn't add up.
 - A start on a disk that can't sync exits if the folder has no volumes yet.
 - A volume's number may be used again after a restart, if it was the highest and has been removed.
 - Files in the data folder that aren't named like volumes are ignored.

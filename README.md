@@ -53,6 +53,8 @@ Uploads get 507 when the index is near the memory limit, or when they'd leave th
 
 After a failed write, and at each start, the volumes concerned are cut to their committed size and synced. While that fails, all changes are refused and the health check says 503, but downloads go on. The server keeps trying, and recovers by itself once the disk works. Until then, if a change of expiry failed just as it was being committed, a restart might find either expiry. So a file that's past the old one and not the new gets 500 `disk_failed`, and not 404. A start on a disk that can't sync doesn't hold back its 404s, though. It obeys what it reads, so a power cut before the disk is well may undo a change of expiry or a deletion that was never acknowledged, and bring back a file that got 404. A lack of room for uploads and changes of expiry, or a damaged file, leaves the check at 200. It doesn't probe the disk, so it only knows of a fault that a change or a start has met. If something else fills the disk, every change may get 507 while the check says 200. Recovery after a start takes as long as syncing every volume does, which was 1.3 to 4.4 s for 20,000 volumes.
 
+A volume that's about to be written, and is shorter than the server left it, is left untouched, and counts as one that can't be put right. So changes get 500, the health check says 503, and the log names the volume, until the whole of it is back. The server doesn't notice that a volume has been cut short any sooner than that, and doesn't notice a replacement that's no shorter.
+
 ## On the disk
 
 The volumes are all that's saved, and each start rebuilds the index by scanning them. src/layout.stet has their format. An unfinished write is cut off then. A commit mark that has one wrong byte, or that a power cut left half old and half new, is mended and logged. Worse damage to a mark, a damaged label or record header, or a volume that's shorter than its mark says, stops the start with exit code 4, and the message names the volume. Restore that volume, or move it out of the folder to go on without its files. Moving it out revives nothing, since a deletion is written in every volume that has the file. But a volume that's restored or put back revives the files that were deleted meanwhile, and may bring back their earlier expiries, and if it was the highest, a new volume may have its name by then, so never write over one that isn't damaged. A second server on the same folder exits with 3.
@@ -77,6 +79,7 @@ Uploads and downloads:
 
 Disk faults:
 - After a start or a failed write, no record is written and no volume is removed until the volumes concerned have been cut to what the index says, and synced.
+- A volume is only written or cut once its file has been seen to be at least as long as the index says. A cut that comes between that look and the write isn't noticed.
 - The server always knows whether its last try at that failed. That it keeps trying, and that the health check reports it, are only tested.
 
 Deletions and restarts:
@@ -127,6 +130,7 @@ Accounts, groups and callers:
 - After every change, an index that's rebuilt from the volumes' bytes agrees with the running one, wherever compactions stop.
 - An upload with an unknown query parameter or a bad expiry gets 400, and stores nothing. A compaction with a bad `skip_expiring_by` gets 400, and compacts nothing.
 - A volume that's passed over goes on taking uploads, and no later compaction remembers the time.
+- A volume that's been cut short is named in the log, and the server recovers once it's back.
 - Damaged labels, marks and records are noticed, and a mark is mended where that's safe.
 - That deletions and compactions succeed on a disk that uploads have filled, however many volumes have to stay.
 - That uploads leave enough memory for deletions and compactions. The built program is filled to limits of 64 to 128 MB, and then has to delete, compact and restart. Larger limits were only tried by hand.

@@ -1,4 +1,5 @@
 // A volume that's cut short, or replaced by an older copy, while the server runs.
+import tasks
 import server/scenarios {
   anonymous, becomes_true, checkpoint, kill, read_file_bytes, set_disk_fault, start, wait,
   write_file,
@@ -126,5 +127,28 @@ test "wherever a volume is cut, and whatever would write to it, it's left alone 
     restart()
     for number in [0, 3] { expect download(ids[number]) == hundred_bytes(number) }
     expect download(later) == "later"
+  })
+}
+
+test "a volume that's cut while an upload waits for the disk fails it, and gets no new mark" {
+  with_server(() => {
+    id = upload(hundred_bytes(0))
+    older = bytes_of(1)
+    set_disk_fault(:slow(1s))
+    (reply, _) = tasks.all(
+      () => try_upload("tea"),
+      () => {
+        wait(500ms)
+        write_file(volume_path(1), older[..each(100, 169)])
+      },
+    )
+
+    expect reply.status() == 500
+    set_disk_fault(:ok)
+    expect older.starts_with(bytes_of(1))
+
+    write_file(volume_path(1), older)
+    restart()
+    expect download(id) == hundred_bytes(0)
   })
 }

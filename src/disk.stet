@@ -61,8 +61,10 @@ pub fn VolumeFolder.append(self, number: VolumeNumber, size: Size, records: [u8]
   claim if succeeds { commit(committed: size + records.size) returned _ }
 
   file = io.open_to_write(@path_of(number), create: false)
+  check_whole(file, number, size)
   file.write_at(size, records)
   file.sync()
+  check_whole(file, number, size + records.size)
   commit(file, size + records.size) catch cause { fail InDoubt { cause } }
 }
 
@@ -83,9 +85,21 @@ pub fn VolumeFolder.settle(self, number: VolumeNumber, size: Size) {
   }
 
   file = io.open_to_write(@path_of(number), create: false)
+  check_whole(file, number, size)
   commit(file, size)
+  check_whole(file, number, size)
   file.resize(size)
   file.sync()
+}
+
+// Fails if a volume has fewer than the `size` bytes that the server left in it. A write would fill
+// the gap with zeros, and no start could then read past them. A sync takes long enough for a volume
+// to be cut meanwhile, so check again after each.
+fn check_whole(file: io.File, number: VolumeNumber, size: Size) {
+  found = file.size()
+  if found >= size { return }
+  note = "volume {number} has been cut short, from {size} bytes to {found}"
+  fail io.Error { path: "{file.name} ({note})", reason: :changed }
 }
 
 // Whether the file has been seen to have all the bytes that the server left in it.
