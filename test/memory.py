@@ -1,44 +1,8 @@
 #!/usr/bin/env python3
 """Fills the index up to a memory limit, and then deletes, compacts and restarts at that limit."""
-import json
-import os
 import shutil
-import socket
 
-from service import CLIENT, call, compact, delete, in_parallel, running, volumes
-
-CONNECTIONS = 64  # fewer than the requests that the server runs at once, so that it sheds none
-UPLOAD = (
-    f"POST /files HTTP/1.1\r\nHost: 127.0.0.1\r\nAuthorization: Bearer {CLIENT}\r\n"
-    "Content-Length: 3\r\n\r\ntea"
-).encode()
-
-
-def read_reply(stream):
-    status = int(stream.readline().split()[1])
-    headers = dict(line.lower().split(b":", 1) for line in iter(stream.readline, b"\r\n"))
-    return status, json.loads(stream.read(int(headers[b"content-length"])))
-
-
-def upload_until_refused():
-    """Returns the new ids. It uses plain sockets, since http.client would take minutes."""
-    address = ("127.0.0.1", int(os.environ["PORT"]))
-    connections = [socket.create_connection(address, timeout=60) for _ in range(CONNECTIONS)]
-    streams = [connection.makefile("rb") for connection in connections]
-    ids, is_refused = [], False
-    while not is_refused:
-        assert len(ids) < 3_000_000, "the limit was never reached"
-        for connection in connections:
-            connection.sendall(UPLOAD)
-        for status, body in map(read_reply, streams):
-            if status == 201:
-                ids.append(body["id"])
-            else:
-                assert (status, body["error"]) == (507, "index_full"), (status, body)
-                is_refused = True
-    for connection in connections:
-        connection.close()
-    return ids
+from service import call, compact, delete, in_parallel, running, upload_until_refused, volumes
 
 
 def delete_and_compact(doomed):
@@ -63,6 +27,7 @@ for limit_mb in (64, 80, 128):
     deleted = set()
     with running(STET_MEMORY=f"{limit_mb}M"):
         ids = upload_until_refused()
+        assert len(ids) < 3_000_000, "the limit was never reached"
 
         # README.md says to allow 250 bytes for each file, and 100 MB besides.
         assert len(ids) > max(limit_mb - 100, 0) * 2**20 // 250, len(ids)

@@ -1,15 +1,19 @@
 """Starts and calls the built program, for the scripts beside this file."""
 import contextlib
 import http.client
+import itertools
 import json
 import os
+import socket
 import subprocess
 import threading
 import time
+import uuid
 from concurrent.futures import ThreadPoolExecutor
 
 CLIENT = "client-token-0123456789"
 OPERATOR = "operator-token-0123456789"
+CONNECTIONS = 64  # fewer than the requests that the server runs at once, so that it sheds none
 local = threading.local()
 
 
@@ -67,6 +71,64 @@ def upload(content, expires_at=None):
 
 def delete(id):
     assert call("DELETE", f"/files/{id}")[0] == 204
+
+
+def read_reply(stream):
+    status = int(stream.readline().split()[1])
+    headers = dict(line.lower().split(b":", 1) for line in iter(stream.readline, b"\r\n"))
+    return status, stream.read(int(headers.get(b"content-length", 0)))
+
+
+def call_in_rounds(requests):
+    """Yields the replies to each round of (method and path, body) pairs.
+
+    It uses plain sockets, since http.client would take minutes.
+    """
+    address = ("127.0.0.1", int(os.environ["PORT"]))
+    with contextlib.ExitStack() as stack:
+        connections = [
+            stack.enter_context(socket.create_connection(address, timeout=60))
+            for _ in range(CONNECTIONS)
+        ]
+        streams = [stack.enter_context(connection.makefile("rb")) for connection in connections]
+        requests = iter(requests)
+        while batch := list(itertools.islice(requests, CONNECTIONS)):
+            for connection, (target, body) in zip(connections, batch):
+                connection.sendall(
+                    f"{target} HTTP/1.1\r\nHost: 127.0.0.1\r\nAuthorization: Bearer {CLIENT}\r\n"
+                    f"Content-Length: {len(body)}\r\n\r\n{body}".encode()
+                )
+            yield [read_reply(stream) for stream in streams[: len(batch)]]
+
+
+def upload_until_refused(most=5_000_000, expires_at=None):
+    """Uploads files of 3 bytes until the index is full, or there are `most`. Returns their ids."""
+    query = f"?expires_at={expires_at}" if expires_at else ""
+    ids = []
+    for replies in call_in_rounds(itertools.repeat((f"POST /files{query}", "tea"), most)):
+        ids += [json.loads(body)["id"] for status, body in replies if status == 201]
+        refusals = {(status, json.loads(body)["error"]) for status, body in replies if status != 201}
+        if refusals:
+            assert refusals == {(507, "index_full")}, refusals
+            break
+    return ids
+
+
+def delete_many(ids):
+    for replies in call_in_rounds((f"DELETE /files/{id}", "") for id in ids):
+        assert all(status == 204 for status, _ in replies), replies
+
+
+def damage_first_live_file(number, is_live):
+    """Changes a byte of the first file in a volume that `is_live` accepts, and returns its id."""
+    with open(f"data/{number:08}.vol", "r+b") as volume:
+        volume.seek(32)
+        while header := volume.read(37):
+            id, size = str(uuid.UUID(bytes=header[1:17])), int.from_bytes(header[25:29], "big")
+            if header.startswith(b"F") and is_live(id):
+                volume.write(b"\0")
+                return id
+            volume.seek(size, os.SEEK_CUR)
 
 
 def compact(budget, **options):
