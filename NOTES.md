@@ -16,7 +16,7 @@
 10. While the clock goes forward, neither an earlier setting nor an unfinished change brings back a file that has expired, and no change brings back one that I deleted. The one exception is a power cut after a start on a disk that can't sync, as README.md says.
 11. A compaction never copies a file that expires at or before the time that I gave it, even if the expiry is changed while it runs.
 12. If I give a compaction no time, `skip_expiring_by` makes no difference to its answers or its speed.
-13. No compaction, whatever damage it meets, takes the disk that I need to delete my files.
+13. No compaction, whatever damage it meets, takes the disk or memory that I need to download and delete my files.
 14. No change is acknowledged, and no file is moved, by writing to a volume that was already cut short.
 
 ## Other rules
@@ -36,7 +36,7 @@
 - A survivor counts as changed even if its expiry was changed back. If its new group's volume is older than the one that it leaves, it starts a new volume, which then takes that group's uploads.
 - Of two volumes with the same ratio, the older is compacted first. A volume with no holes and no changes of expiry is left alone, however small it is.
 - A volume that has a damaged file or can't be read is still chosen by each compaction, at its usual cost, unless `skip_expiring_by` passes it over. The report then doesn't mention it.
-- A compaction doesn't go back to a volume that it lacked the room for, even if it then frees enough. If the room runs short partway through a volume, it leaves the rest, and what it copied still counts. The report doesn't name such a volume.
+- A compaction doesn't go back to a volume that it lacked the room or the memory for, even if it then frees enough. If either runs short partway through a volume, it leaves the rest, and what it copied still counts. The report doesn't name such a volume.
 - When a compaction chooses again, it may take a volume that it has just copied files into. Those files then move twice, and count twice.
 - While a failed write can't be undone, all changes are refused, and downloads go on. What it left in a volume counts as bookkeeping. The server tries again every half second, and doesn't log those tries.
 - Meanwhile a change of an unknown file still gets 404. Asking for the expiry that a file already has gets 200, or 500 if its own volume is one that can't be put right.

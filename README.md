@@ -45,7 +45,7 @@ Live bytes are the content of files that can be downloaded. Dead bytes are that 
 
 A compaction takes volumes by space recovered per byte moved, and passes over those that don't fit what's left of the budget. Moving a file costs its size and its 37 bytes, and the bytes of its changes are recovered. A survivor whose expiry has been changed since it was uploaded or last moved goes to the group that an upload with that expiry would get at the compaction's start. Others stay in their group. A budget of 0 removes just the volumes with nothing alive. Other requests go on meanwhile, and so does the compaction if its caller hangs up. `bytes_recovered` is the net gain. A volume with a damaged file stays until you delete that file, so the gain can then be negative. If the disk gives an error in reading a volume, it stays too: the compaction lists it as unreadable, and the log names any file that it was reading. A volume that stays costs only what was copied from it. The compaction then chooses afresh from the volumes that it hasn't tried, with the budget less the bytes that it has moved.
 
-A compaction only copies from a volume while there's room for the rest of its survivors, and then to delete every copy of every file, with up to 2 MiB more for the disk's blocks. Otherwise it passes the volume over, says so in the log, and gives its share of the budget to the others. It still answers 200 with its report, and still removes the volumes with nothing alive. Uploads leave room for any one volume, so this happens once damaged or unreadable ones have had to stay, or something else has used the disk. Delete the bad files, and compact again.
+A compaction only copies from a volume while there's room for the rest of its survivors, and then to delete every copy of every file, with up to 2 MiB more for the disk's blocks. It also needs the memory to index the copies and still serve the largest download, which is up to about 45 MB below three quarters of `STET_MEMORY`. Otherwise it passes the volume over, says so in the log, and gives its share of the budget to the others. It still answers 200 with its report, and still removes the volumes with nothing alive. Uploads leave enough for any one volume, so this happens once damaged or unreadable ones have had to stay, or if something else has used the disk, or the memory limit has been lowered or is under 64 MB. Delete the bad files, and compact again.
 
 With `skip_expiring_by`, that one compaction copies no file whose own expiry, with any changes, is at or before T. Such a file can still be downloaded until it expires, so its volume can't be removed yet, and is passed over even if it also has files that last longer. That volume costs nothing and goes on taking uploads, and the budget goes to the others. A volume with nothing alive is removed as usual.
 
@@ -134,6 +134,7 @@ Accounts, groups and callers:
 - Damaged labels, marks and records are noticed, and a mark is mended where that's safe.
 - That deletions and compactions succeed on a disk that uploads have filled, however many volumes have to stay.
 - That uploads leave enough memory for deletions and compactions. The built program is filled to limits of 64 to 128 MB, and then has to delete, compact and restart. Larger limits were only tried by hand.
+- That the memory which a compaction checks for is enough. At limits of 64 to 300 MB, the built program has every volume of a full index stay, and then has to serve the largest file, restart and delete.
 
 ### Assumed
 

@@ -116,6 +116,8 @@ pub fn Catalog.largest_size(self) -> Size {
   largest
 }
 
+pub fn Catalog.largest_file_in(self, number: VolumeNumber) -> Size { @volumes[number].largest_file }
+
 pub fn Catalog.volume_count(self) -> Size { @volumes.size }
 
 pub fn Catalog.group_of(self, number: VolumeNumber) -> Group { @volumes[number].group }
@@ -252,6 +254,15 @@ pub fn Catalog.remove_volume(edit self, number: VolumeNumber, now: Moment) -> Bo
   }
 
   true
+}
+
+// Frees the room that its tables have to spare.
+pub fn Catalog.shrink_to_fit(edit self) {
+  claim every number: VolumeNumber { @has_volume(number) == (old self).has_volume(number) }
+  claim every id: Uuid { @matches_rebuild(id) == (old self).matches_rebuild(id) }
+
+  for _, edit volume in @volumes { volume.shrink_to_fit() }
+  @homes.shrink_to_fit()
 }
 
 // Takes in a record that's been committed at the end of a volume.

@@ -1,3 +1,4 @@
+import runtime
 import tasks
 import server/scenarios {
   Reply, checkpoint, kill, main_host, move_clock, power_loss, set_disk_fault, start, wait,
@@ -195,6 +196,20 @@ test "a volume that there's no room to copy is passed over and logged, and its s
     main_host().edit_disk(disk => disk.free_bytes = 100_000)
     expect compact(1_000_000).json_at("volumes_removed") == "[1,2]"
     expect kept.map(id => download(id)?.size) == [40_000, 45_000, 100]
+  })
+}
+
+test "a compaction that lacks memory passes volumes over too, and removes those with nothing alive" {
+  with_server(() => {
+    ids = small_store(deleted: [0, 1, 2, 3, 6, 7])
+    since = checkpoint()
+    runtime.simulate_memory_shortage(true)
+    expect figures(compact(1000)) == ("[1]", 0, 0, 728)
+    expect since.was_logged("passing over volume 2: there's too little memory")
+
+    runtime.simulate_memory_shortage(false)
+    expect figures(compact(1000)) == ("[2]", 2, 274, 348)
+    for number in [4, 5] { expect download(ids[number]) == hundred_bytes(number) }
   })
 }
 

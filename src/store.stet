@@ -12,6 +12,7 @@ import ./doubts { Doubts }
 import ./grouping
 import ./health { Health }
 import ./layout { ExpiryChange, FileHeader, Group, Record }
+import ./memory
 
 // A volume's survivors are in the index twice while it's compacted, so this bounds that memory.
 const max_files_per_volume = 250_000
@@ -160,6 +161,8 @@ pub fn open(folder: VolumeFolder, volume_size: Size) -> (Store, Catalog) {
     store.unsettled.add(number)
   }
 
+  // The last run's tables may have been tighter, and what it could download has to fit again.
+  if memory.is_half_full() { index.shrink_to_fit() }
   (store, index)
 }
 

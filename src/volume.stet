@@ -3,6 +3,7 @@
 import uuid { Uuid }
 import ./history { copy_in, size_with }
 import ./layout { ExpiryChange, FileHeader, Group, Record, record_header_size, volume_header_size }
+import ./memory { Peak }
 
 // A file's record in a volume. `at` is the offset of the record's header. If `is_changed`, the
 // expiry has been changed since that was written, so the one in the header no longer counts.
@@ -28,6 +29,9 @@ pub type Volume {
   pub readonly files: Map<Uuid, Slot> = Map(),
   // The files that have a newer copy elsewhere, and whose copy here no deletion has canceled.
   pub readonly moved: Set<Uuid> = Set(),
+  // The size of the largest file that it's ever had.
+  pub readonly largest_file: Size = 0,
+  files_peak: Peak = Peak {},
   hole_bytes: Size = 0,
   bookkeeping_bytes: Size = volume_header_size,
   // Every record that it has taken in, in order. This takes no memory.
@@ -73,6 +77,7 @@ pub fn Volume.add_file(edit self, header: FileHeader) {
 
   @hole_bytes += @files.get(header.id)?.size else 0
   @files[header.id] = Slot { at: @size, size: u32(header.size), expires_at: header.expires_at }
+  @largest_file = max(@largest_file, header.size)
   @bookkeeping_bytes += record_header_size
   @size += record_header_size + header.size
   @records = proof_only(@records + [:file(header)])
@@ -110,6 +115,12 @@ pub fn Volume.mark_moved(edit self, id: Uuid) {
   slot = @files.swap_remove(id) else return
   @hole_bytes += slot.size
   @moved.add(id)
+  if @files_peak.should_shrink(@files.size) { @files.shrink_to_fit() }
+}
+
+pub fn Volume.shrink_to_fit(edit self) {
+  @files.shrink_to_fit()
+  @moved.shrink_to_fit()
 }
 
 pub fn Volume.usage(self, now: Moment) -> Usage {
