@@ -62,6 +62,10 @@ def in_parallel(function, items):
         return list(pool.map(function, items))
 
 
+def in_days(days):
+    return time.strftime("%Y-%m-%dT%H:%M:%SZ", time.gmtime(time.time() + days * 86400))
+
+
 def upload(content, expires_at=None):
     query = f"?expires_at={expires_at}" if expires_at else ""
     status, body = call("POST", f"/files{query}", content)
