@@ -18,6 +18,7 @@
 12. If I give a compaction no time, `skip_expiring_by` makes no difference to its answers or its speed.
 13. No compaction, whatever damage it meets, takes the disk or memory that I need to download and delete my files.
 14. No change is acknowledged, and no file is moved, by writing to a volume that was already cut short.
+15. Files that I've deleted don't stop me from uploading for lack of memory.
 
 ## Other rules
 - Files belong to the application as a whole, so any client that knows a file's id may read or delete it.

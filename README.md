@@ -26,7 +26,7 @@ Once it has printed `ready`:
 | `HOST`, `PORT` | 127.0.0.1, 8080 | Where it listens |
 | `DATA` | data | The folder for the volumes |
 | `VOLUME_BYTES` | 268435456 | A volume takes no more files once it's this large, or holds 250,000 |
-| `STET_MEMORY` | all there is | The memory limit. Allow about 250 bytes for each file, and 100 MB besides |
+| `STET_MEMORY` | all there is | The memory limit. Allow about 250 bytes for each file, and 100 MB besides. Deleted files don't count, but expired ones do until their volume is removed. A volume that has had to stay adds about 50 bytes for each file that was copied from it |
 
 ## The API
 
@@ -134,7 +134,10 @@ Accounts, groups and callers:
 - Damaged labels, marks and records are noticed, and a mark is mended where that's safe.
 - That deletions and compactions succeed on a disk that uploads have filled, however many volumes have to stay.
 - That uploads leave enough memory for deletions and compactions. The built program is filled to limits of 64 to 128 MB, and then has to delete, compact and restart. Larger limits were only tried by hand.
+- That deleted files give their memory back, with no compaction or restart.
 - That the memory which a compaction checks for is enough. At limits of 64 to 300 MB, the built program has every volume of a full index stay, and then has to serve the largest file, restart and delete.
+
+The scripts in slow/ take minutes, so `stet test --scripts` doesn't run them. Run each in an empty folder, with the built program's path in `PROGRAM` and a free port in `PORT`.
 
 ### Assumed
 

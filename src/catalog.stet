@@ -4,6 +4,7 @@
 import uuid { Uuid }
 import ./history { was_written }
 import ./layout { FileHeader, Group, Record }
+import ./memory { Peak }
 import ./volume { Slot, Usage, Volume, outlasts }
 
 pub type VolumeNumber = Int where it >= 1
@@ -16,6 +17,7 @@ pub port type Catalog {
   volumes: Map<VolumeNumber, Volume> = Map(),
   // The volume that has each file's newest copy.
   homes: Map<Uuid, VolumeNumber> = Map(),
+  homes_peak: Peak = Peak {},
   older_copies: Size = 0,
 }
   claim @older_copies == @volumes.values().sum(volume => volume.moved.size)
@@ -239,7 +241,7 @@ pub fn Catalog.remove_volume(edit self, number: VolumeNumber, now: Moment) -> Bo
         == if expired.has(other) and not _rest.has(other) { none } else { (old @homes).get(other) }
     }
 
-    @homes.swap_remove(id)
+    forget_home(edit @homes, edit @homes_peak, id)
   }
 
   @older_copies -= @volumes[number].moved.size
@@ -360,7 +362,16 @@ fn Catalog.add_file(edit self, number: VolumeNumber, header: FileHeader) {
 fn Catalog.add_deletion(edit self, number: VolumeNumber, id: Uuid) {
   if @volumes[number].moved.has(id) { @older_copies -= 1 }
   @volumes[number].add_deletion(id)
-  if @homes.get(id) == number { @homes.swap_remove(id) }
+  if @homes.get(id) == number { forget_home(edit @homes, edit @homes_peak, id) }
+}
+
+fn forget_home(edit homes: Map<Uuid, VolumeNumber>, edit peak: Peak, id: Uuid) {
+  claim every other: Uuid {
+    homes.get(other) == if other == id { none } else { (old homes).get(other) }
+  }
+
+  homes.swap_remove(id)
+  if peak.should_shrink(homes.size) { homes.shrink_to_fit() }
 }
 
 // Whether each of this index's volumes is in `other` too, with the same records.

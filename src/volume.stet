@@ -32,6 +32,7 @@ pub type Volume {
   // The size of the largest file that it's ever had.
   pub readonly largest_file: Size = 0,
   files_peak: Peak = Peak {},
+  moved_peak: Peak = Peak {},
   hole_bytes: Size = 0,
   bookkeeping_bytes: Size = volume_header_size,
   // Every record that it has taken in, in order. This takes no memory.
@@ -87,8 +88,12 @@ pub fn Volume.add_file(edit self, header: FileHeader) {
 pub fn Volume.add_deletion(edit self, id: Uuid) {
   claim @size == old @size + record_header_size
 
-  if @files.swap_remove(id) is some(slot) { @hole_bytes += slot.size }
-  @moved.swap_remove(id)
+  if @files.swap_remove(id) is some(slot) {
+    @hole_bytes += slot.size
+    if @files_peak.should_shrink(@files.size) { @files.shrink_to_fit() }
+  }
+
+  if @moved.swap_remove(id) and @moved_peak.should_shrink(@moved.size) { @moved.shrink_to_fit() }
   @bookkeeping_bytes += record_header_size
   @size += record_header_size
   @records = proof_only(@records + [:deletion(id)])
