@@ -5,7 +5,8 @@ import server/scenarios {
   set_disk_fault, start, write_file,
 }
 import ./helpers {
-  client, compact, delete, download, operator, try_upload, upload, flip_byte, volume_path, volumes,
+  client, compact, delete, download, figures, hundred_bytes, operator, try_upload, upload,
+  flip_byte, volume_path, volumes,
 }
 
 with scenarios
@@ -171,6 +172,34 @@ test "an upload's query is obeyed in full, or else refused with nothing stored" 
     }
 
     expect upload_with_query("?={expiry}").status() == 400
+  })
+}
+
+test "a compaction, a change or a deletion with a query is refused, and changes nothing" {
+  with_server(() => {
+    (in_2035, budget) = ("2035-01-01T00:00:00Z", `{"budget_bytes":1000}`)
+    start(["VOLUME_BYTES=100000"])
+    ids = List.filled_by(4, number => {
+      path = "/files?expires_at={in_2035}"
+      client().call_with_bytes("POST", path, hundred_bytes(number)).text_at("id")
+    })
+
+    for id in ids[1..] { delete(id) }
+    before = volumes()
+    refusals = [
+      (operator().post("/compactions?dry_run=true", budget), "dry_run"),
+      (operator().post("/compactions?skip_expiring_by={in_2035}", budget), "skip_expiring_by"),
+      (client().patch("/files/{ids[0]}?expires_at={in_2035}", `{"expires_at":null}`), "expires_at"),
+      (client().delete("/files/{ids[0]}?dry_run=true"), "dry_run"),
+    ]
+
+    for (reply, name) in refusals {
+      expect reply.status() == 400 and reply.text_at("error") == "unknown_parameter"
+      expect reply.text_at("field") == name
+    }
+
+    expect volumes() == before and client().get("/files/{ids[0]}?v=2").body == hundred_bytes(0)
+    expect figures(operator().post("/compactions?", budget)) == ("[1]", 1, 137, 522)
   })
 }
 
