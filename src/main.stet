@@ -43,6 +43,11 @@ claim never uses files except [
   VolumeFolder.remove,
 ]
 
+// No route, even one that's added later, asks for a change before its query has been checked.
+claim before routes.ask(request) inside http.run_route {
+  request is :list_volumes or routes.refuse_unknown_params returned _
+}
+
 data Tokens { clients: config.Tokens, operators: config.Tokens }
 
 fn sign_in(tokens: Tokens, request: http.SignInRequest) -> auth.SignIn<Text> {

@@ -203,15 +203,49 @@ test "a compaction, a change or a deletion with a query is refused, and changes 
   })
 }
 
-test "the other routes ignore their queries" {
+type Change = compaction | expiry | deletion
+
+test "whatever is in a change's query or its body, it's told of the first parameter" {
+  with_server(() => {
+    (id, change) = (helpers.small_store()[0], each(Change.all))
+    before = volumes()
+    for name in Spelling.all {
+      for rest in ["", "=", "=true&budget_bytes=1"] {
+        for is_body_valid in [true, false] {
+          reply = send_change(change, id, "?{name.sent}{rest}", is_body_valid)
+          expect reply.status() == 400 and reply.text_at("error") == "unknown_parameter"
+          expect reply.text_at("field") == name.meant
+        }
+      }
+    }
+
+    expect send_change(change, id, "?=true").status() == 400 and volumes() == before
+    expect send_change(change, id, "?").status() == if change is :deletion { 204 } else { 200 }
+    expect volumes() != before
+  })
+}
+
+fn send_change(change: Change, id: Str, query: Str, is_body_valid: Bool = true) -> scenarios.Reply {
+  valid = if change is :expiry {
+    `{"expires_at":"2035-01-01T00:00:00Z"}`
+  } else {
+    `{"budget_bytes":999}`
+  }
+
+  body = if is_body_valid { valid } else { "[" }
+  match change {
+    :compaction => operator().post("/compactions{query}", body)
+    :expiry => client().patch("/files/{id}{query}", body)
+    :deletion => client().delete("/files/{id}{query}")
+  }
+}
+
+test "requests that only read ignore their queries" {
   with_server(() => {
     id = upload("tea")
     for path in ["/files/{id}", "/files/{id}/info", "/volumes", "/healthz"] {
       expect operator().get("{path}?ttl=60").status() == 200
     }
-
-    expect client().delete("/files/{id}?ttl=60").status() == 204
-    expect operator().post("/compactions?ttl=60", `{"budget_bytes":0}`).status() == 200
   })
 }
 
