@@ -11,7 +11,7 @@
 5. A compaction never copies more than the budget that I granted, and spends it first on the volumes that recover the most per byte moved. A volume that has to stay costs me only what was copied from it.
 6. The gain that a compaction reports is the space that it really gave back.
 7. The health check doesn't go on saying 200 while every change is refused because a volume can't be put right, or 503 once the disk is well.
-8. An upload or a compaction that gets 400, or a change of expiry that gets 400 or 404, leaves the volumes as they were.
+8. An upload, a deletion or a compaction that gets 400, or a change of expiry that gets 400 or 404, leaves the volumes as they were.
 9. Once a change of expiry is acknowledged, my file keeps its id and bytes until that expiry, and no longer, unless I change it again or delete it. That holds through any compaction, crash, power cut or rebuild.
 10. While the clock goes forward, neither an earlier setting nor an unfinished change brings back a file that has expired, and no change brings back one that I deleted. The one exception is a power cut after a start on a disk that can't sync, as README.md says.
 11. A compaction never copies a file that expires at or before the time that I gave it, even if the expiry is changed while it runs.
@@ -26,9 +26,9 @@
 - A sector that can't be read stops the start, if the scan meets it, since it might hide a deletion.
 - A start doesn't notice a missing or out-of-date volume. A start without a volume answers 404 for its files and 204 for their deletion, and they return if it's put back.
 - A file's expiry is judged by the server's clock. If that goes back, an expired file returns, unless it was deleted or every copy of it was compacted away. An older copy that an unfinished compaction left may only bring it back after a restart.
-- An upload with several unknown query parameters is told of the first, even if its `expires_at` is wrong too.
+- A request with several unknown query parameters is told of the first, even if its `expires_at` or its JSON is wrong too.
 - A change of expiry first cancels each older copy of the file, which adds 37 bytes to that copy's volume, once.
-- A path whose id isn't a UUID gets 404, whatever the body is.
+- A path whose id isn't a UUID gets 404, whatever the query or the body is.
 - A reply shows any time after the year 9999 as a time in the last millisecond of that year.
 - `skip_expiring_by` takes the forms of time that an upload takes, so a year like `+020000` is accepted, although RFC 3339 has none.
 - A compaction judges expiry at the time that it starts. If the clock goes back meanwhile, and a new upload expires before that time, it leaves that upload's volume alone, to keep rule 1. So it does with a file's volume if the file's expiry is changed from or to such a time, and it then chooses again.

@@ -41,6 +41,8 @@ Once it has printed `ready`:
 | `POST /compactions` with `{"budget_bytes": N}`, and optionally `"skip_expiring_by": T`, a time in RFC 3339 | operator | `volumes_removed`, `files_moved`, `bytes_moved`, `bytes_recovered`, `damaged_files` and `unreadable_volumes`, when it's done. 409 if one is running. A T that's null or in the past is the same as none, and anything else that isn't a time gets 400, with `skip_expiring_by` in `field` |
 | `GET /healthz` | anyone | 200, or 503 while all changes are refused because a volume can't be put right |
 
+A compaction, a change of expiry or a deletion with any query parameter gets 400 `unknown_parameter`, with the first one's name in `field`, and changes nothing. A bare `?` is accepted, and requests that only read ignore their query.
+
 Live bytes are the content of files that can be downloaded. Dead bytes are that of files that were deleted, have expired or have moved. Bookkeeping is 32 bytes for the volume, and 37 for each upload, deletion and change of expiry. `expires_by` is the later of the end of the volume's group and the latest expiry of its live files, where null is latest of all.
 
 A compaction takes volumes by space recovered per byte moved, and passes over those that don't fit what's left of the budget. Moving a file costs its size and its 37 bytes, and the bytes of its changes are recovered. A survivor whose expiry has been changed since it was uploaded or last moved goes to the group that an upload with that expiry would get at the compaction's start. Others stay in their group. A budget of 0 removes just the volumes with nothing alive. Other requests go on meanwhile, and so does the compaction if its caller hangs up. `bytes_recovered` is the net gain. A volume with a damaged file stays until you delete that file, so the gain can then be negative. If the disk gives an error in reading a volume, it stays too: the compaction lists it as unreadable, and the log names any file that it was reading. A volume that stays costs only what was copied from it. The compaction then chooses afresh from the volumes that it hasn't tried, with the budget less the bytes that it has moved.
@@ -116,6 +118,7 @@ Accounts, groups and callers:
 - No live file outlasts its volume's `expires_by`, which is the end of its group or the later expiry of a live file.
 - The group that's picked for an expiry ends soon after it: within an hour, or a quarter of the file's lifetime if that's longer. Files with no expiry get a group of their own. That a file goes to a volume of its group is only tested, and a change of expiry leaves it in its old group until it's moved.
 - Every route but the health check needs a token, and all but the five for files are for operators. Telling the tokens apart is only tested.
+- No route asks for a change until its query has passed the check for unknown parameters. What that check refuses is only tested.
 
 ### Checked at run time
 
@@ -128,7 +131,7 @@ Accounts, groups and callers:
 - An acknowledged change of expiry lasts through all of those, and an expired file stays gone. A refused or repeated change writes nothing, and a changed survivor goes to its new group.
 - Every listing and report agrees with a plain model, down to the volumes chosen, the bytes moved, the gain and the size of each file, even with damaged files, unreadable volumes and skipped files.
 - After every change, an index that's rebuilt from the volumes' bytes agrees with the running one, wherever compactions stop.
-- An upload with an unknown query parameter or a bad expiry gets 400, and stores nothing. A compaction with a bad `skip_expiring_by` gets 400, and compacts nothing.
+- Any change with an unknown query parameter gets 400, as does an upload with a bad expiry, and nothing is written. A compaction with a bad `skip_expiring_by` gets 400, and compacts nothing.
 - A volume that's passed over goes on taking uploads, and no later compaction remembers the time.
 - A volume that's been cut short is named in the log, and the server recovers once it's back.
 - Damaged labels, marks and records are noticed, and a mark is mended where that's safe.

@@ -87,7 +87,7 @@ fn upload(
     }
   }
 
-  refuse_unknown_params(request)
+  refuse_unknown_params(request, "an upload", known: ["expires_at"])
   options = query.read()
   refuse_past_expiry(options.expires_at)
 
@@ -106,12 +106,13 @@ fn refuse_past_expiry(expires_at: Moment?) {
   }
 }
 
-// The library would skip them, so a misspelled expiry would keep its file for good.
-fn refuse_unknown_params(request: http.Request) {
+// The library would skip them, so a misspelled expiry would keep its file for good, and a dry run
+// would be a real one.
+fn refuse_unknown_params(request: http.Request, action: Literal, known: [Str] = []) {
   query = request.target().cut('?').1 else return
-  unknown = url.parse_query(query).first_where(param => param.name != "expires_at") else return
+  unknown = url.parse_query(query).first_where(param => not known.has(param.name)) else return
   fail error.with_field(
-    error.bad_request("isn't a parameter of an upload", code: "unknown_parameter"),
+    error.bad_request("isn't a parameter of {action}", code: "unknown_parameter"),
     unknown.name,
   )
 }
@@ -137,14 +138,24 @@ fn show_info(_: SignedIn<Text>, id: Uuid) -> FileInfo {
   FileInfo { id, size: slot.size, expires_at: slot.expires_at.map(time.format) }
 }
 
-fn change_expiry(_: SignedIn<Text>, id: Uuid, body: NewExpiry) -> FileInfo {
+fn change_expiry(
+  _: SignedIn<Text>,
+  request: http.Request,
+  id: Uuid,
+  body: http.Later<NewExpiry>,
+) -> FileInfo {
   claim if succeeds {
     any ask(asked) returned _ {
-      asked is :change(change) and change.id == id and body.expires_at == some(change.expires_at)
+      asked is :change(change)
+        and change.id == id
+        and any http.Later<NewExpiry>.read returned sent {
+          sent.expires_at == some(change.expires_at)
+        }
     }
   }
 
-  expires_at = error.check_field("expires_at", body.expires_at, "is needed")
+  refuse_unknown_params(request, "a change of expiry")
+  expires_at = error.check_field("expires_at", body.read().expires_at, "is needed")
   refuse_past_expiry(expires_at)
   :expiry_set(size) = ask(:change(ExpiryChange { id, expires_at })) else fail not_found(id)
   FileInfo { id, size, expires_at: expires_at.map(time.format) }
@@ -158,9 +169,10 @@ fn not_found(id: Uuid) -> error.Error {
 fn disk_failed() -> error.Error { error.new(500, "the disk failed", code: "disk_failed") }
 
 // This succeeds for a file that's already gone, so a client can safely retry.
-fn delete(_: SignedIn<Text>, id: Uuid) {
+fn delete(_: SignedIn<Text>, request: http.Request, id: Uuid) {
   claim if succeeds { ask(writer.Request.delete(id)) returned _ }
 
+  refuse_unknown_params(request, "a deletion")
   _ = ask(:delete(id))
 }
 
@@ -181,8 +193,9 @@ fn view_of(summary: Summary) -> VolumeView {
   }
 }
 
-fn compact(_: Staff<Text>, grant: Grant) -> Report {
-  :compacted(report) = ask(:compact(grant)) else panic("a compaction has a report")
+fn compact(_: Staff<Text>, request: http.Request, grant: http.Later<Grant>) -> Report {
+  refuse_unknown_params(request, "a compaction")
+  :compacted(report) = ask(:compact(grant.read())) else panic("a compaction has a report")
   report
 }
 
