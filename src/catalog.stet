@@ -333,6 +333,8 @@ pub fn Catalog.apply(edit self, number: VolumeNumber, record: Record) {
     if (old self).matches_rebuild(id) and (old self).is_written_in_order(number, record) {
       @matches_rebuild(id)
     }
+  } by {
+    still_matches_rebuild(old self, self, number, record, id)
   }
 
   // No copy is left astray, as long as a file's oldest copy is deleted first.
@@ -340,16 +342,26 @@ pub fn Catalog.apply(edit self, number: VolumeNumber, record: Record) {
     if (old self).is_sound(id) and (old self).is_deleted_in_order(number, record) {
       not @has_stray_copy(id)
     }
+  } by {
+    still_matches_rebuild(old self, self, number, record, id)
   }
 
   match record {
     :file(header) => @add_file(number, header)
     :deletion(id) => @add_deletion(number, id)
-    :change(change) => @volumes[number].add_change(change)
+    :change(change) => @add_change(number, change)
   }
 }
 
+fn Catalog.add_change(edit self, number: VolumeNumber, change: layout.ExpiryChange) {
+  claim @has_taken_in(old self, number, :change(change))
+
+  @volumes[number].add_change(change)
+}
+
 fn Catalog.add_file(edit self, number: VolumeNumber, header: FileHeader) {
+  claim @has_taken_in(old self, number, :file(header))
+
   if @homes.get(header.id) is some(previous) {
     if not @volumes[previous].moved.has(header.id) { @older_copies += 1 }
     @volumes[previous].mark_moved(header.id)
@@ -360,6 +372,8 @@ fn Catalog.add_file(edit self, number: VolumeNumber, header: FileHeader) {
 }
 
 fn Catalog.add_deletion(edit self, number: VolumeNumber, id: Uuid) {
+  claim @has_taken_in(old self, number, :deletion(id))
+
   if @volumes[number].moved.has(id) { @older_copies -= 1 }
   @volumes[number].add_deletion(id)
   if @homes.get(id) == number { forget_home(edit @homes, edit @homes_peak, id) }
@@ -372,6 +386,71 @@ fn forget_home(edit homes: Map<Uuid, VolumeNumber>, edit peak: Peak, id: Uuid) {
 
   homes.swap_remove(id)
   if peak.should_shrink(homes.size) { homes.shrink_to_fit() }
+}
+
+// Whether this index is `earlier` with one more record, in that volume.
+spec fn Catalog.has_taken_in(self, earlier: Catalog, number: VolumeNumber, record: Record) -> Bool {
+  id = record.id()
+  home = match record {
+    :file(_) => some(number)
+    :deletion(_) if earlier.homes.get(id) == number => none
+    else => earlier.homes.get(id)
+  }
+
+  earlier.volumes.has(number)
+    and @homes.get(id) == home
+    and (every other: Uuid { other == id or @homes.get(other) == earlier.homes.get(other) })
+    and (every other: VolumeNumber { @volumes.has(other) == earlier.volumes.has(other) })
+    and every other, volume in earlier.volumes {
+      @volumes[other].records
+        == if other == number { volume.records + [record] } else { volume.records }
+    }
+}
+
+proof fn still_matches_rebuild(
+  earlier: Catalog,
+  later: Catalog,
+  number: VolumeNumber,
+  record: Record,
+  id: Uuid,
+) {
+  require later.has_taken_in(earlier, number, record)
+
+  claim if earlier.matches_rebuild(id) and earlier.is_written_in_order(number, record) {
+    later.matches_rebuild(id)
+  }
+
+  claim if earlier.is_sound(id) and earlier.is_deleted_in_order(number, record) {
+    not later.has_stray_copy(id)
+  }
+
+  is_new_copy = record is :file(_) and record.id() == id
+  prove every other, volume in earlier.volumes {
+    was_written(later.volumes[other].records, id)
+      == (was_written(volume.records, id) or (is_new_copy and other == number))
+  }
+
+  prove every other, volume in earlier.volumes {
+    later.volumes[other].holds(id)
+      == if other == number and record.id() == id and record is not :change(_) {
+        is_new_copy
+      } else {
+        volume.holds(id)
+      }
+  }
+
+  prove every other: VolumeNumber {
+    later.has_nothing_newer(other, id)
+      == (earlier.has_nothing_newer(other, id) and not (is_new_copy and other < number))
+  }
+
+  prove every other, volume in earlier.volumes {
+    volume.files.has(id) == (earlier.homes.get(id) == other)
+  }
+
+  prove every other, volume in later.volumes {
+    volume.files.has(id) == (later.homes.get(id) == other)
+  }
 }
 
 // Whether each of this index's volumes is in `other` too, with the same records.

@@ -271,6 +271,7 @@ pub fn Compaction.step(edit self, edit volumes: Store) fails store.Failure {
       return @plan_the_rest(edit volumes)
     }
 
+    prove bytes_in(files) == files.sum(file => Record.file(file.header).size())
     @move_files(edit volumes, files, source.number)
     @source = source
   } else {
@@ -283,6 +284,8 @@ pub fn Compaction.step(edit self, edit volumes: Store) fails store.Failure {
 }
 
 fn Compaction.read_next(edit self, volumes: Store, edit source: Source) -> List<File> {
+  require source.done < source.survivors.size
+
   // Only a file that's still live in this volume is copied, and only as it was checked.
   claim if succeeds {
     every file in result {
@@ -290,13 +293,15 @@ fn Compaction.read_next(edit self, volumes: Store, edit source: Source) -> List<
     }
   }
 
-  claim if succeeds { result.size <= source.done - old source.done }
+  claim if succeeds { result.size <= old source.survivors.size - old source.done }
+
   claim source.number == old source.number and @allowance == old @allowance
   claim @report == Report { ..old @report, damaged_files: @report.damaged_files }
 
   reader = volumes.folder.open(source.number)
   var files = List<File>(), bytes = 0
   while bytes < min(max_step_bytes, volumes.volume_size / 4) {
+    invariant files.size <= source.done - old source.done and source.done <= source.survivors.size
     invariant every file in files { is_survivor(file, source.number) }
     invariant every file in files { is_worth_copying(file, @skip_expiring_by) }
 
