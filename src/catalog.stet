@@ -241,9 +241,10 @@ pub fn Catalog.remove_volume(edit self, number: VolumeNumber, now: Moment) -> Bo
         == if expired.has(other) and not _rest.has(other) { none } else { (old @homes).get(other) }
     }
 
-    forget_home(edit @homes, edit @homes_peak, id)
+    @homes.swap_remove(id)
   }
 
+  if @homes_peak.should_shrink(@homes.size) { @homes.shrink_to_fit() }
   @older_copies -= @volumes[number].moved.size
   @volumes.swap_remove(number)
   prove every id: Uuid {
@@ -258,7 +259,16 @@ pub fn Catalog.remove_volume(edit self, number: VolumeNumber, now: Moment) -> Bo
   true
 }
 
-// Frees the room that its tables have to spare.
+// Gives back the memory of a volume's deleted files. Call it after applying a run of records.
+pub fn Catalog.trim(edit self, number: VolumeNumber) {
+  claim every other: VolumeNumber { @has_volume(other) == (old self).has_volume(other) }
+  claim every id: Uuid { @matches_rebuild(id) == (old self).matches_rebuild(id) }
+
+  @volumes[number].trim()
+  if @homes_peak.should_shrink(@homes.size) { @homes.shrink_to_fit() }
+}
+
+// Frees all the room that its tables have to spare.
 pub fn Catalog.shrink_to_fit(edit self) {
   claim every number: VolumeNumber { @has_volume(number) == (old self).has_volume(number) }
   claim every id: Uuid { @matches_rebuild(id) == (old self).matches_rebuild(id) }
@@ -369,6 +379,7 @@ fn Catalog.add_file(edit self, number: VolumeNumber, header: FileHeader) {
 
   @volumes[number].add_file(header)
   @homes[header.id] = number
+  @homes_peak.note(@homes.size)
 }
 
 fn Catalog.add_deletion(edit self, number: VolumeNumber, id: Uuid) {
@@ -376,16 +387,7 @@ fn Catalog.add_deletion(edit self, number: VolumeNumber, id: Uuid) {
 
   if @volumes[number].moved.has(id) { @older_copies -= 1 }
   @volumes[number].add_deletion(id)
-  if @homes.get(id) == number { forget_home(edit @homes, edit @homes_peak, id) }
-}
-
-fn forget_home(edit homes: Map<Uuid, VolumeNumber>, edit peak: Peak, id: Uuid) {
-  claim every other: Uuid {
-    homes.get(other) == if other == id { none } else { (old homes).get(other) }
-  }
-
-  homes.swap_remove(id)
-  if peak.should_shrink(homes.size) { homes.shrink_to_fit() }
+  if @homes.get(id) == number { @homes.swap_remove(id) }
 }
 
 // Whether this index is `earlier` with one more record, in that volume.

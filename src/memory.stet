@@ -19,11 +19,12 @@ pub fn is_half_full() -> Bool { serving.lasts_past(50, 0) }
 // A Map or a Set keeps the memory for the most entries that it's had, until it's shrunk.
 pub data Peak { size: Size = 0 }
 
-// Call this after a removal, with the table's size. It says to shrink the table once an eighth has
-// gone, so little is wasted, and each removal pays for moving only a few entries.
+pub fn Peak.note(edit self, size: Size) { @size = max(@size, size) }
+
+// Says to shrink the table once an eighth of its entries have gone. So little is wasted, and each
+// removal pays for moving only a few entries.
 pub fn Peak.should_shrink(edit self, size: Size) -> Bool {
-  @size = max(@size, size)
-  if size > @size - @size.ceil_div(8) { return false }
+  if size * 8 >= @size * 7 { return false }
   @size = size
   true
 }

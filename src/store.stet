@@ -154,6 +154,7 @@ pub fn open(folder: VolumeFolder, volume_size: Size) -> (Store, Catalog) {
       index.apply(number, record)
     })
 
+    index.trim(number)
     store.open_volumes[header.group] = number
     store.next_number = number + 1
 
@@ -606,6 +607,7 @@ fn append(folder: VolumeFolder, number: VolumeNumber, new: Append) -> Failure? {
   }
 
   for record in new.records { Index.apply(number, record) }
+  Index.trim(number)
   none
 }
 

@@ -78,6 +78,7 @@ pub fn Volume.add_file(edit self, header: FileHeader) {
 
   @hole_bytes += @files.get(header.id)?.size else 0
   @files[header.id] = Slot { at: @size, size: u32(header.size), expires_at: header.expires_at }
+  @files_peak.note(@files.size)
   @largest_file = max(@largest_file, header.size)
   @bookkeeping_bytes += record_header_size
   @size += record_header_size + header.size
@@ -88,12 +89,8 @@ pub fn Volume.add_file(edit self, header: FileHeader) {
 pub fn Volume.add_deletion(edit self, id: Uuid) {
   claim @size == old @size + record_header_size
 
-  if @files.swap_remove(id) is some(slot) {
-    @hole_bytes += slot.size
-    if @files_peak.should_shrink(@files.size) { @files.shrink_to_fit() }
-  }
-
-  if @moved.swap_remove(id) and @moved_peak.should_shrink(@moved.size) { @moved.shrink_to_fit() }
+  if @files.swap_remove(id) is some(slot) { @hole_bytes += slot.size }
+  @moved.swap_remove(id)
   @bookkeeping_bytes += record_header_size
   @size += record_header_size
   @records = proof_only(@records + [:deletion(id)])
@@ -120,7 +117,14 @@ pub fn Volume.mark_moved(edit self, id: Uuid) {
   slot = @files.swap_remove(id) else return
   @hole_bytes += slot.size
   @moved.add(id)
+  @moved_peak.note(@moved.size)
+  @trim()
+}
+
+// Gives back the memory of the files that have gone, if they're enough to be worth it.
+pub fn Volume.trim(edit self) {
   if @files_peak.should_shrink(@files.size) { @files.shrink_to_fit() }
+  if @moved_peak.should_shrink(@moved.size) { @moved.shrink_to_fit() }
 }
 
 pub fn Volume.shrink_to_fit(edit self) {
