@@ -228,6 +228,8 @@ pub fn Catalog.remove_volume(edit self, number: VolumeNumber, now: Moment) -> Bo
     uncovers_a_copy = (old @volumes)[number].files.has(id)
       and any other, volume in old @volumes { other != number and volume.holds(id) }
     if (old self).is_sound(id) and not uncovers_a_copy { @is_sound(id) }
+  } by {
+    still_sound_without(old self, self, number, id)
   }
 
   claim every other, volume in @volumes { (old @volumes).get(other)?.records == volume.records }
@@ -444,6 +446,33 @@ proof fn still_matches_rebuild(
   prove every other: VolumeNumber {
     later.has_nothing_newer(other, id)
       == (earlier.has_nothing_newer(other, id) and not (is_new_copy and other < number))
+  }
+
+  prove every other, volume in earlier.volumes {
+    volume.files.has(id) == (earlier.homes.get(id) == other)
+  }
+
+  prove every other, volume in later.volumes {
+    volume.files.has(id) == (later.homes.get(id) == other)
+  }
+}
+
+proof fn still_sound_without(earlier: Catalog, later: Catalog, number: VolumeNumber, id: Uuid) {
+  require earlier.volumes.has(number), later.is_within(earlier)
+  require every other, _ in earlier.volumes { other == number or later.volumes.has(other) }
+  require later.homes.get(id) == earlier.homes.get(id)
+    or (earlier.homes.get(id) == number
+      and not later.homes.has(id)
+      and not later.volumes.has(number))
+
+  claim {
+    uncovers_a_copy = earlier.volumes[number].files.has(id)
+      and any other, volume in earlier.volumes { other != number and volume.holds(id) }
+    if earlier.is_sound(id) and not uncovers_a_copy { later.is_sound(id) }
+  }
+
+  prove every other, volume in later.volumes {
+    volume.holds(id) == earlier.volumes[other].holds(id)
   }
 
   prove every other, volume in earlier.volumes {
