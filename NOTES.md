@@ -1,7 +1,7 @@
 # Notes
 
 ## Open questions
-- **What should `skip_expiring_by` do with a volume where only some live files expire by then?** The ticket says that those add nothing to its cost, as if the volume could go without them. But they can't be copied (rule 11) or dropped early (rule 1), so it has to stay, and copying the rest would spend the budget and recover nothing (rule 5). So it's passed over too, and one such file holds back its whole volume. The other choice is to copy the rest with any budget that's left, at a loss, so that the volume is free once that time has passed.
+None.
 
 ## Rules that must always hold
 1. Once my upload is acknowledged, its id gives me the same bytes until I delete it or it expires, through any compaction, crash or power cut.
@@ -36,7 +36,7 @@
 - A chosen volume takes no more uploads, even if the compaction then chooses again without it.
 - A survivor counts as changed even if its expiry was changed back. If its new group's volume is older than the one that it leaves, it starts a new volume, which then takes that group's uploads.
 - Of two volumes with the same ratio, the older is compacted first. A volume with no holes and no changes of expiry is left alone, however small it is.
-- A volume that has a damaged file or can't be read is still chosen by each compaction, at its usual cost, unless `skip_expiring_by` passes it over. The report then doesn't mention it.
+- A volume that has a damaged file or can't be read is still chosen by each compaction, at its usual cost, unless it's passed over, for `skip_expiring_by` or for lack of room or memory. The report then doesn't mention it.
 - A compaction doesn't go back to a volume that it lacked the room or the memory for, even if it then frees enough. If either runs short partway through a volume, it leaves the rest, and what it copied still counts. The report doesn't name such a volume.
 - When a compaction chooses again, it may take a volume that it has just copied files into. Those files then move twice, and count twice.
 - While a failed write can't be undone, all changes are refused, and downloads go on. What it left in a volume counts as bookkeeping. The server tries again every half second, and doesn't log those tries.

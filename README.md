@@ -26,7 +26,7 @@ Once it has printed `ready`:
 | `HOST`, `PORT` | 127.0.0.1, 8080 | Where it listens |
 | `DATA` | data | The folder for the volumes |
 | `VOLUME_BYTES` | 268435456 | A volume takes no more files once it's this large, or holds 250,000 |
-| `STET_MEMORY` | all there is | The memory limit. Allow about 250 bytes for each file, and 100 MB besides. Deleted files don't count, but expired ones do until their volume is removed. A volume that has had to stay adds about 50 bytes for each file that was copied from it |
+| `STET_MEMORY` | all there is | The memory limit. Allow about 250 bytes for each file, and 100 MB besides. Deleted files don't count, but expired ones do until their volume is removed. Each volume takes a few hundred bytes, and one that has had to stay about 50 more for each file that was copied from it |
 
 ## The API
 
@@ -47,7 +47,7 @@ Live bytes are the content of files that can be downloaded. Dead bytes are that 
 
 A compaction takes volumes by space recovered per byte moved, and passes over those that don't fit what's left of the budget. Moving a file costs its size and its 37 bytes, and the bytes of its changes are recovered. A survivor whose expiry has been changed since it was uploaded or last moved goes to the group that an upload with that expiry would get at the compaction's start. Others stay in their group. A budget of 0 removes just the volumes with nothing alive. Other requests go on meanwhile, and so does the compaction if its caller hangs up. `bytes_recovered` is the net gain. A volume with a damaged file stays until you delete that file, so the gain can then be negative. If the disk gives an error in reading a volume, it stays too: the compaction lists it as unreadable, and the log names any file that it was reading. A volume that stays costs only what was copied from it. The compaction then chooses afresh from the volumes that it hasn't tried, with the budget less the bytes that it has moved.
 
-A compaction only copies from a volume while there's room for the rest of its survivors, and then to delete every copy of every file, with up to 2 MiB more for the disk's blocks. It also needs the memory to index the copies and still serve the largest download, which is up to about 45 MB below three quarters of `STET_MEMORY`. Otherwise it passes the volume over, says so in the log, and gives its share of the budget to the others. It still answers 200 with its report, and still removes the volumes with nothing alive. Uploads leave enough for any one volume, so this happens once damaged or unreadable ones have had to stay, or if something else has used the disk, or the memory limit has been lowered or is under 64 MB. Delete the bad files, and compact again.
+A compaction only copies from a volume while there's room for the rest of its survivors, and then to delete every copy of every file, with up to 2 MiB more for the disk's blocks. It also needs the memory to make the copies and still serve the largest download. That's 11 to 45 MB, and has to fit with the index in three quarters of `STET_MEMORY`. Otherwise it passes the volume over, says so in the log, and gives its share of the budget to the others. It still answers 200 with its report, and still removes the volumes with nothing alive. Uploads leave enough for any one volume, so this happens once damaged or unreadable ones have had to stay, or if something else has used the disk, or the memory limit has been lowered or is under 100 MB. Delete the bad files, and compact again.
 
 With `skip_expiring_by`, that one compaction copies no file whose own expiry, with any changes, is at or before T. Such a file can still be downloaded until it expires, so its volume can't be removed yet, and is passed over even if it also has files that last longer. That volume costs nothing and goes on taking uploads, and the budget goes to the others. A volume with nothing alive is removed as usual.
 
@@ -105,7 +105,7 @@ Carrying out a compaction:
 - It takes the chosen volumes in order, and they take no more files.
 - It copies only live files, with the bytes that it read and checked and with their present expiry, and always to a higher volume.
 - It never copies a file that expires at or before `skip_expiring_by`, and copies nothing from a volume while that has such a live file.
-- It only copies files if that leaves room to delete every copy of every file, provided that the disk says how much is free. That leaves out the disk's blocks and the headers of new volumes. Counting the copies is only tested, and so is that it doesn't pass over a volume needlessly.
+- It only copies files if that leaves room to delete every copy of every file, provided that the disk says how much is free. That leaves out the disk's blocks and the headers of new volumes. Counting the copies is only tested, and so is that it copies a volume when there is room.
 - A volume is only removed once it has no live file and all copies have been synced, or if making it failed.
 - If a volume has to stay, the compaction chooses again, with exactly the budget less the bytes moved, and without the volumes that it has tried. That it considers all the others, empties the sound ones and lists nothing twice is only tested.
 - It only fails if a write or a removal does.
@@ -123,7 +123,7 @@ Accounts, groups and callers:
 ### Checked at run time
 
 - On every download and every move: the file's id and checksums.
-- On every step of a compaction: that its copies fit what's left of that volume's planned cost. Given that check, it's proved that a compaction never copies more than its budget. If it failed, the server would stop before it copied. That it never fails is only tested.
+- On every step of a compaction: that its copies fit what's left of that volume's planned cost. Given that check, it's proved that a compaction never copies more than its budget, or than it found room for. If it failed, the server would stop before it copied. That it never fails is only tested.
 
 ### Only tested
 
@@ -132,7 +132,7 @@ Accounts, groups and callers:
 - Every listing and report agrees with a plain model, down to the volumes chosen, the bytes moved, the gain and the size of each file, even with damaged files, unreadable volumes and skipped files.
 - After every change, an index that's rebuilt from the volumes' bytes agrees with the running one, wherever compactions stop.
 - Any change with an unknown query parameter gets 400, as does an upload with a bad expiry, and nothing is written. A compaction with a bad `skip_expiring_by` gets 400, and compacts nothing.
-- A volume that's passed over goes on taking uploads, and no later compaction remembers the time.
+- A volume that's passed over for a file to skip goes on taking uploads, and no later compaction remembers the time.
 - A volume that's been cut short is named in the log, and the server recovers once it's back.
 - Damaged labels, marks and records are noticed, and a mark is mended where that's safe.
 - That deletions and compactions succeed on a disk that uploads have filled, however many volumes have to stay.
