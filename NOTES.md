@@ -4,21 +4,20 @@
 None.
 
 ## Rules that must always hold
-1. Once my upload is acknowledged, its id gives me the same bytes until I delete it or it expires, through any compaction, crash or power cut.
-2. A file that I've deleted never comes back, even when the index is rebuilt from the volumes alone.
-3. I never get a file after its expiry, and I never get damaged bytes.
+1. Once my upload is acknowledged, its id gives me the same bytes until I delete it or it expires. Once a change of expiry is acknowledged, the file lasts until that expiry and no longer, unless I change it again or delete it. Both hold through any compaction, crash, power cut or rebuild.
+2. A file that's gone stays gone. One that I've deleted never comes back, through a change or when the index is rebuilt from the volumes alone. I never get a file after its expiry, and while the clock goes forward, neither an earlier setting nor an unfinished change brings it back. There are two exceptions:
+   - A change of expiry that's under way as the file expires may still succeed, so the file can get 404 and then 200.
+   - A power cut after a start on a disk that can't sync may undo a change or a deletion that was never acknowledged.
+3. I never get damaged bytes.
 4. A volume's live, dead and bookkeeping bytes add up exactly to the size of its file, and no live file outlasts its `expires_by`.
 5. A compaction never copies more than the budget that I granted, and spends it first on the volumes that recover the most per byte moved. A volume that has to stay costs me only what was copied from it.
 6. The gain that a compaction reports is the space that it really gave back.
-7. The health check doesn't go on saying 200 while every change is refused because a volume can't be put right, or 503 once the disk is well.
-8. An upload, a deletion or a compaction that gets 400, or a change of expiry that gets 400 or 404, leaves the volumes as they were.
-9. Once a change of expiry is acknowledged, my file keeps its id and bytes until that expiry, and no longer, unless I change it again or delete it. That holds through any compaction, crash, power cut or rebuild.
-10. While the clock goes forward, neither an earlier setting nor an unfinished change brings back a file that has expired, and no change brings back one that I deleted. The one exception is a power cut after a start on a disk that can't sync, as README.md says.
-11. A compaction never copies a file that expires at or before the time that I gave it, even if the expiry is changed while it runs.
-12. If I give a compaction no time, `skip_expiring_by` makes no difference to its answers or its speed.
-13. No compaction, whatever damage it meets, takes the disk or memory that I need to download and delete my files.
-14. No change is acknowledged, and no file is moved, by writing to a volume that was already cut short.
-15. Files that I've deleted don't stop me from uploading for lack of memory.
+7. A compaction never copies a file that expires at or before the time that I gave it, even if the expiry is changed while it runs.
+8. No compaction, whatever damage it meets, takes the disk or memory that I need to download and delete my files.
+9. Files that I've deleted don't stop me from uploading for lack of memory.
+10. An upload, a deletion or a compaction that gets 400, or a change of expiry that gets 400 or 404, leaves the volumes as they were.
+11. No change is acknowledged, and no file is moved, by writing to a volume that was already cut short.
+12. The health check doesn't go on saying 200 while every change is refused because a volume can't be put right, or 503 once the disk is well.
 
 ## Other rules
 - Files belong to the application as a whole, so any client that knows a file's id may read or delete it.
