@@ -1,25 +1,16 @@
 import runtime
 import tasks
-import server/scenarios {
-  Reply, checkpoint, kill, main_host, move_clock, power_loss, set_disk_fault, start, wait,
-}
+import server/scenarios { Reply, checkpoint, main_host, move_clock, set_disk_fault, start, wait }
 import ./helpers {
-  client, compact, delete, download, figures, flip_byte, hundred_bytes, move_out, operator,
-  small_store, try_compact, upload, volume_path, volumes,
+  client, compact, content_of, damage_first_file, delete, download, figures, hundred_bytes,
+  move_out, operator, restart_after_kill, restart_after_power_loss, small_store, try_compact,
+  upload, volume_path, volumes, with_server,
 }
-import ./main
 
 with scenarios
 
-fn with_server(scene: fn()) {
-  scenarios.run(main.main, settings: helpers.usual_settings, scene)
-}
-
-// Each record has 100 bytes, so four fill a volume.
-fn content(number: Int) -> Text { number.zero_pad(63) }
-
 fn upload_many(count: Int) -> List<Text> {
-  List.filled_by(count, number => upload(content(number)))
+  List.filled_by(count, number => upload(content_of(number)))
 }
 
 test "the budget goes to the volumes that recover the most per byte" {
@@ -34,10 +25,9 @@ test "the budget goes to the volumes that recover the most per byte" {
     expect compact(300).json_at("volumes_removed") == "[1]"
     expect compact(1_000_000).int_at("bytes_moved") == 0
 
-    power_loss()
-    start([])
+    restart_after_power_loss()
     for number, id in ids {
-      expect download(id) == if deleted.has(number) { none } else { content(number) }
+      expect download(id) == if deleted.has(number) { none } else { content_of(number) }
     }
   })
 }
@@ -72,17 +62,16 @@ test "a damaged file keeps its volume until it's deleted" {
   with_server(() => {
     ids = upload_many(4)
     delete(ids[3])
-    flip_byte(1, 32 + 37)
+    damage_first_file(volume: 1)
     report = compact(1000)
     expect report.text_at("damaged_files.0") == ids[0] and report.json_at("volumes_removed") == "[]"
-    expect download(ids[1]) == content(1)
+    expect download(ids[1]) == content_of(1)
 
     // The others now have two copies each, and removing the newer volume mustn't revive one.
     delete(ids[1])
     delete(ids[2])
     expect compact(0).json_at("volumes_removed") == "[2]"
-    kill()
-    start([])
+    restart_after_kill()
     expect download(ids[1]) is none and download(ids[2]) is none
 
     delete(ids[0])
@@ -102,7 +91,7 @@ test "a volume that can't be read doesn't keep the others from being compacted" 
 
     main_host().edit_disk(disk => disk.denied = [])
     expect compact(1000).json_at("volumes_removed") == "[1]"
-    for number in [2, 3, 5, 6, 7] { expect download(ids[number]) == content(number) }
+    for number in [2, 3, 5, 6, 7] { expect download(ids[number]) == content_of(number) }
   })
 }
 
@@ -114,7 +103,7 @@ test "a damaged volume's share of the budget passes to the others" {
   with_server(() => {
     ids = small_store()
     expect volumes().map(volume => volume.size) == [691, 654]
-    flip_byte(1, 32 + 37)
+    damage_first_file(volume: 1)
 
     short = compact(273)
     expect figures(short) == ("[]", 0, 0, 0) and is_only_damaged_file(short, ids[0])
@@ -138,7 +127,7 @@ test "an unreadable volume's share of the budget passes to the others" {
 test "a damaged volume's sound files are moved, and are its share of the budget" {
   with_server(() => {
     ids = small_store(deleted: [2, 3, 6, 7])
-    flip_byte(1, 32 + 37)
+    damage_first_file(volume: 1)
     budget = each(411, 410)
     report = compact(budget)
     expect figures(report)
@@ -153,7 +142,7 @@ test "a share of the budget that passes on goes to the best volume, and not to o
     _ = upload(hundred_bytes(8))
     delete(upload("x"))
     expect volumes()[2].size == 244
-    flip_byte(1, 32 + 37)
+    damage_first_file(volume: 1)
 
     report = compact(300)
     expect report.json_at("volumes_removed") == "[2]" and report.int_at("bytes_moved") == 274
@@ -165,11 +154,11 @@ test "a volume that took a damaged one's survivor is judged by what it costs by 
   with_server(() => {
     ids = upload_many(7)
     for number in [2, 3, 6] { delete(ids[number]) }
-    flip_byte(1, 32 + 37)
+    damage_first_file(volume: 1)
 
     // Volume 2 cost 200 at the start, but costs 300 when 299 are left.
     expect figures(compact(399)) == ("[]", 1, 100, -100)
-    for number in [1, 4, 5] { expect download(ids[number]) == content(number) }
+    for number in [1, 4, 5] { expect download(ids[number]) == content_of(number) }
   })
 }
 
@@ -216,7 +205,7 @@ test "a compaction that lacks memory passes volumes over too, and removes those 
 test "when the clock moves during a compaction, choosing again drops no file early" {
   with_server(() => {
     _ = small_store(deleted: [2, 3, 6, 7])
-    flip_byte(1, 32 + 37)
+    damage_first_file(volume: 1)
     earlier = upload("earlier", 30m)
     jump = each(2h, -2h)
     set_disk_fault(:slow(1s))

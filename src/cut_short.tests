@@ -1,31 +1,12 @@
 // A volume that's cut short, or replaced by an older copy, while the server runs.
 import tasks
-import server/scenarios {
-  anonymous, becomes_true, checkpoint, kill, read_file_bytes, set_disk_fault, start, wait,
-  write_file,
-}
+import server/scenarios { becomes_true, checkpoint, kill, set_disk_fault, start, wait, write_file }
 import ./helpers {
-  client, delete, download, hundred_bytes, move_out, server_time, try_change, try_compact,
-  try_upload, upload, volume_path,
+  bytes_of, client, delete, download, health, hundred_bytes, move_out, restart_after_kill,
+  server_time, try_change, try_compact, try_upload, upload, volume_path, with_server, year_2035,
 }
-import ./main
 
 with scenarios
-
-fn with_server(scene: fn()) {
-  scenarios.run(main.main, settings: helpers.usual_settings, scene)
-}
-
-fn health() -> Int { anonymous().get("/healthz").status() }
-
-fn bytes_of(volume: Int) -> List<u8> {
-  read_file_bytes(volume_path(volume)) else panic("there's no such volume")
-}
-
-fn restart() {
-  kill()
-  start([])
-}
 
 test "a volume that's been cut short takes no upload, until the whole of it is back" {
   with_server(() => {
@@ -40,7 +21,7 @@ test "a volume that's been cut short takes no upload, until the whole of it is b
     ids.push(upload(hundred_bytes(2)))
     expect bytes_of(1).size == 443
 
-    restart()
+    restart_after_kill()
     for number, id in ids { expect download(id) == hundred_bytes(number) }
   })
 }
@@ -56,14 +37,14 @@ test "an older copy that's put in a volume's place takes no deletion or change" 
     reply = if each(true, false) {
       client().delete("/files/{id}")
     } else {
-      try_change(id, Moment.from_seconds(2_051_222_400))  // 2035
+      try_change(id, year_2035)
     }
 
     expect reply.status() == 500
     wait(1s)
     expect bytes_of(1) == older
 
-    restart()
+    restart_after_kill()
     expect download(id) == hundred_bytes(0)
   })
 }
@@ -124,7 +105,7 @@ test "wherever a volume is cut, and whatever would write to it, it's left alone 
     write_file(volume_path(2), whole)
     expect becomes_true(5s, () => health() == 200)
     later = upload("later")
-    restart()
+    restart_after_kill()
     for number in [0, 3] { expect download(ids[number]) == hundred_bytes(number) }
     expect download(later) == "later"
   })
@@ -148,7 +129,7 @@ test "a volume that's cut while an upload waits for the disk fails it, and gets 
     expect older.starts_with(bytes_of(1))
 
     write_file(volume_path(1), older)
-    restart()
+    restart_after_kill()
     expect download(id) == hundred_bytes(0)
   })
 }

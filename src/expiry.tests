@@ -1,32 +1,16 @@
 // Seeing and changing a file's expiry.
 import json
 import tasks
-import server/scenarios { kill, main_host, move_clock, power_loss, set_disk_fault, start, wait }
+import server/scenarios { kill, main_host, move_clock, set_disk_fault, start, wait }
 import ./helpers {
-  change, client, compact, delete, download, expiry_in, figures, flip_byte, hundred_bytes, info,
-  server_time, try_change, try_compact, try_upload, upload, volumes,
+  change, client, compact, damage_first_file, delete, download, expiry_in, figures, hundred_bytes,
+  info, restart_after_kill, restart_after_power_loss, server_time, try_change, try_compact,
+  try_upload, upload, upload_until, volumes, with_default_server, year_2040,
 }
-import ./main
 
 with scenarios
 
-fn with_server(scene: fn()) {
-  settings = helpers.usual_settings.filter(setting => not setting.starts_with("VOLUME_BYTES"))
-  scenarios.run(main.main, settings: settings, scene)
-}
-
-const year_2040 = Moment.from_seconds(2_208_988_800)
-
 fn soon() -> Moment { server_time() + 2s }
-
-fn upload_until(number: Int, expires_at: Moment?) -> Text {
-  upload(hundred_bytes(number), expires_at.map(end => end - server_time()))
-}
-
-fn restart() {
-  power_loss()
-  start([])
-}
 
 // The size of the only volume, and its live, dead and bookkeeping bytes.
 fn accounts() -> (Int, Int, Int, Int) {
@@ -35,7 +19,7 @@ fn accounts() -> (Int, Int, Int, Int) {
 }
 
 test "a file's info is what its upload said" {
-  with_server(() => {
+  with_default_server(() => {
     for lifetime in [some(1h), some(1h + 1us), none] {
       uploaded = try_upload("tea", lifetime)
       reply = info(uploaded.text_at("id"))
@@ -45,7 +29,7 @@ test "a file's info is what its upload said" {
 }
 
 test "an unknown, deleted or expired file has no info" {
-  with_server(() => {
+  with_default_server(() => {
     (deleted, expired) = (upload("deleted"), upload("expired", 1h))
     delete(deleted)
     move_clock(1h)
@@ -56,7 +40,7 @@ test "an unknown, deleted or expired file has no info" {
 }
 
 test "a file whose expiry is put off outlasts the old one, and a repeat writes nothing" {
-  with_server(() => {
+  with_default_server(() => {
     first_expiry = soon()
     id = upload_until(0, first_expiry)
     expect info(id).int_at("size") == 100 and expiry_in(info(id)) == first_expiry
@@ -70,8 +54,7 @@ test "a file whose expiry is put off outlasts the old one, and a repeat writes n
 
     move_clock(3s)
     expect compact(0).json_at("volumes_removed") == "[]"
-    kill()
-    start([])
+    restart_after_kill()
     expect download(id) == hundred_bytes(0) and expiry_in(info(id)) == year_2040
 
     change(id, none)
@@ -80,7 +63,7 @@ test "a file whose expiry is put off outlasts the old one, and a repeat writes n
 }
 
 test "a file whose expiry is brought forward goes then, and no change brings it back" {
-  with_server(() => {
+  with_default_server(() => {
     id = upload_until(0, none)
     change(id, soon())
     expect volumes()[0].expires_by is none
@@ -90,7 +73,7 @@ test "a file whose expiry is brought forward goes then, and no change brings it 
       expect download(id) is none and info(id).status() == 404
       refusal = try_change(id, none)
       expect refusal.status() == 404 and refusal.body == info(id).body
-      restart()
+      restart_after_power_loss()
     }
 
     expect accounts() == (206, 0, 100, 106)
@@ -99,16 +82,16 @@ test "a file whose expiry is brought forward goes then, and no change brings it 
 }
 
 test "an older copy doesn't bring back a file that was cut short, and a damaged file can be too" {
-  with_server(() => {
+  with_default_server(() => {
     ids = List.filled_by(3, number => upload_until(number, none))
     delete(ids[2])
-    flip_byte(1, 32 + 37)
+    damage_first_file(volume: 1)
     expect compact(1000).int_at("files_moved") == 1 and volumes().size == 2
 
     change(ids[1], soon())
     move_clock(3s)
     expect compact(0).json_at("volumes_removed") == "[2]"
-    restart()
+    restart_after_power_loss()
     expect download(ids[1]) is none and info(ids[1]).status() == 404
     expect info(ids[0]).status() == 200 and client().get("/files/{ids[0]}").status() == 500
 
@@ -120,7 +103,7 @@ test "an older copy doesn't bring back a file that was cut short, and a damaged 
 }
 
 test "a bad change gets 400, a change of a deleted file gets 404, and neither writes anything" {
-  with_server(() => {
+  with_default_server(() => {
     (kept, deleted) = (upload_until(0, none), upload_until(1, none))
     delete(deleted)
     before = volumes()
@@ -148,7 +131,7 @@ test "a bad change gets 400, a change of a deleted file gets 404, and neither wr
 }
 
 test "a change takes just the times that an upload takes" {
-  with_server(() => {
+  with_default_server(() => {
     id = upload("tea")
     times = [
       "2040-01-01T00:00:00+05:30",
@@ -183,7 +166,7 @@ test "a change takes just the times that an upload takes" {
 }
 
 test "changes at the same time each get their own reply, and the same one is written once" {
-  with_server(() => {
+  with_default_server(() => {
     ids = List.filled_by(3, size => upload("x".repeat(size)))
     size_before = accounts().0
     replies = simulate(only: [], () => tasks.map_index(9, i => try_change(ids[i % 3], year_2040)))
@@ -193,7 +176,7 @@ test "changes at the same time each get their own reply, and the same one is wri
 }
 
 test "changes stop while there's still room to delete and compact" {
-  with_server(() => {
+  with_default_server(() => {
     id = upload_until(0, none)
     main_host().edit_disk(disk => disk.free_bytes = 1 << 20)
     refusal = try_change(id, year_2040)
@@ -206,7 +189,7 @@ test "changes stop while there's still room to delete and compact" {
 }
 
 test "changed survivors go to the groups of their new expiries, even after a restart" {
-  with_server(() => {
+  with_default_server(() => {
     expiry = soon()
     ids = List.filled_by(4, number => upload_until(number, expiry))
     change(ids[0], none)
@@ -214,7 +197,7 @@ test "changed survivors go to the groups of their new expiries, even after a res
     expect accounts().0 == 654
 
     move_clock(3s)
-    restart()
+    restart_after_power_loss()
     expect figures(compact(273)) == ("[]", 0, 0, 0)
     expect figures(compact(274)) == ("[1]", 2, 274, 316)
     expect volumes().map(volume => (volume.number, volume.size, volume.expires_by is none))
@@ -222,14 +205,14 @@ test "changed survivors go to the groups of their new expiries, even after a res
 
     _ = upload_until(4, year_2040)
     expect volumes().map(volume => volume.size) == [169, 306]
-    restart()
+    restart_after_power_loss()
     expect expiry_in(info(ids[0])) is none and expiry_in(info(ids[1])) == year_2040
     for number in 0..2 { expect download(ids[number]) == hundred_bytes(number) }
   })
 }
 
 test "a survivor that wasn't changed stays in its group, and the gain counts both new headers" {
-  with_server(() => {
+  with_default_server(() => {
     ids = List.filled_by(2, number => upload_until(number, year_2040))
     group = volumes()[0].expires_by
     change(ids[1], none)
@@ -240,7 +223,7 @@ test "a survivor that wasn't changed stays in its group, and the gain counts bot
 }
 
 test "a file that was changed back is grouped afresh, but only the first time that it moves" {
-  with_server(() => {
+  with_default_server(() => {
     expiry = server_time() + 1001h
     ids = List.filled_by(3, number => upload_until(number, expiry))
     first_group = volumes()[0].expires_by
@@ -268,7 +251,7 @@ test "a file that was changed back is grouped afresh, but only the first time th
 
 test "a file costs the same to move, however often it was changed" {
   set_time_limit(120s)
-  with_server(() => {
+  with_default_server(() => {
     id = upload_until(0, none)
     for turn in 0..1000 {
       change(id, if turn % 2 == 0 { year_2040 } else { none })
@@ -282,7 +265,7 @@ test "a file costs the same to move, however often it was changed" {
 
 test "when the clock goes back during a compaction, it loses no change and keeps to its budget" {
   set_time_limit(120s)
-  with_server(() => {
+  with_default_server(() => {
     // Volume 1 is taken first. Volume 2 has a file that has expired when the compaction starts.
     start(["VOLUME_BYTES=500"])
     _ = upload_until(0, none)
@@ -306,7 +289,7 @@ test "when the clock goes back during a compaction, it loses no change and keeps
     set_disk_fault(:ok)
     expect report.json_at("volumes_removed") == "[1]" and report.int_at("bytes_moved") <= 4 * 137
     expect changed.status() == 200
-    restart()
+    restart_after_power_loss()
     expect expiry_in(info(id)) == expiry
     for kept in ids { expect download(kept) == hundred_bytes(1) }
   })
@@ -322,7 +305,7 @@ fn statuses(id: Str) -> List<Int> {
 }
 
 test "a file doesn't get 404 while a failed change might yet keep it alive" {
-  with_server(() => {
+  with_default_server(() => {
     (first_expiry, later_expiry) = (server_time() + 1m, server_time() + 1h)
     (id, other) = (upload_until(0, first_expiry), upload_until(1, first_expiry))
     fail_syncs_after(1)
@@ -339,13 +322,13 @@ test "a file doesn't get 404 while a failed change might yet keep it alive" {
     expect statuses(id) == [404, 404, 404]
 
     fail_syncs_after(none)
-    restart()
+    restart_after_power_loss()
     expect statuses(id) == [404, 404, 404]
   })
 }
 
 test "a change that fails before its commit leaves no doubt" {
-  with_server(() => {
+  with_default_server(() => {
     (id, elsewhere) = (upload("tea", 1m), upload("tea"))
     fail_syncs_after(0)
     expect try_change(id, none).status() == 500

@@ -1,27 +1,19 @@
 // Crashes, power cuts, disk faults and races, at every write that the server makes.
 import tasks
 import server/scenarios {
-  kill, move_clock, power_loss, read_file_bytes, send_sigterm, set_disk_fault, start, wait,
-  wait_for,
+  kill, move_clock, read_file_bytes, send_sigterm, set_disk_fault, start, wait, wait_for,
 }
 import ./helpers {
-  change, client, compact, delete, download, expiry_in, flip_byte, info, operator, server_time,
-  total_size, try_change, try_compact, try_upload, upload, volume_path, volumes,
+  change, client, compact, content_of, damage_first_file, delete, download, expiry_in, info,
+  operator, restart_after_power_loss, server_time, total_size, try_change, try_compact, try_upload,
+  upload, volume_path, volumes, with_server,
 }
-import ./main
 
 with scenarios
 
-fn with_server(scene: fn()) {
-  scenarios.run(main.main, settings: helpers.usual_settings, scene)
-}
-
-// Each record has 100 bytes, so four fill a volume, and a compaction moves one at each step.
-fn content(number: Int) -> Text { number.zero_pad(63) }
-
 // Fills two volumes, and deletes the first file in each.
 fn upload_with_holes() -> List<Text> {
-  ids = List.filled_by(8, number => upload(content(number)))
+  ids = List.filled_by(8, number => upload(content_of(number)))
   delete(ids[0])
   delete(ids[4])
   ids
@@ -29,7 +21,7 @@ fn upload_with_holes() -> List<Text> {
 
 fn expect_files(ids: [Text], deleted: [Int]) {
   for number, id in ids {
-    expect download(id) == if deleted.has(number) { none } else { content(number) }
+    expect download(id) == if deleted.has(number) { none } else { content_of(number) }
   }
 }
 
@@ -49,15 +41,10 @@ fn compact_with_faults(budget: Int, skip_expiring_by: Moment? = none) {
   }
 }
 
-fn restart_after_power_loss() {
-  power_loss()
-  start([])
-}
-
 test "whatever fails, an acknowledged upload or deletion lasts" {
   set_time_limit(120s)
   with_server(() => {
-    ids = List.filled_by(3, number => upload(content(number)))
+    ids = List.filled_by(3, number => upload(content_of(number)))
 
     // The first reaches new blocks of the disk, and the second starts a new volume.
     large = "x".repeat(9000)
@@ -155,7 +142,7 @@ test "uploads, downloads and deletions go on during a compaction" {
         },
         () => for number in [1, 2, 6, 7] {
           wait(delay / 2)
-          expect download(ids[number]) == content(number)
+          expect download(ids[number]) == content_of(number)
         },
       ),
     )
@@ -174,9 +161,12 @@ test "a volume that's only chosen once another has to stay loses no upload that 
   set_time_limit(120s)
   with_server(() => {
     // Volume 2 is in another group, so it takes the upload but not volume 1's survivor.
-    ids = List.filled_by(7, number => upload(content(number), if number < 4 { none } else { 30m }))
+    ids = List.filled_by(
+      7,
+      number => upload(content_of(number), if number < 4 { none } else { 30m }),
+    )
     for number in [2, 3, 6] { delete(ids[number]) }
-    flip_byte(1, 32 + 37)
+    damage_first_file(volume: 1)
     set_disk_fault(:slow(10ms))
     delay = 15ms * each(0..8)
     (report, added) = simulate(
@@ -192,7 +182,7 @@ test "a volume that's only chosen once another has to stay loses no upload that 
 
     expect report.json_at("volumes_removed") == "[2]" and report.int_at("bytes_moved") <= 399
     restart_after_power_loss()
-    for number in [1, 4, 5] { expect download(ids[number]) == content(number) }
+    for number in [1, 4, 5] { expect download(ids[number]) == content_of(number) }
     expect download(added) == "added"
   })
 }
@@ -226,7 +216,7 @@ test "whatever fails, a file with two copies has the old expiry or the new, and 
     // The damaged file pins volume 1, with the other's older copy in it.
     (damaged, id) = (upload("damaged", 30m), upload("tea", 30m))
     change(damaged, none)
-    flip_byte(1, 32 + 37)
+    damage_first_file(volume: 1)
     expect compact(1000).int_at("files_moved") == 1
 
     (old_expiry, new_expiry) = (expiry_in(info(id)), server_time() + each(20m, 5h))

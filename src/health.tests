@@ -1,21 +1,14 @@
 // What the health check says while the disk is bad, and once it's well again.
 import file_details
 import server/scenarios {
-  anonymous, becomes_true, consistently, kill, main_host, set_disk_fault, start, wait, write_file,
+  becomes_true, consistently, kill, main_host, set_disk_fault, start, wait, write_file,
 }
 import ./helpers {
-  client, delete, download, flip_byte, hundred_bytes, move_out, server_time, small_store,
-  try_change, try_compact, try_upload, upload, volume_path,
+  client, damage_first_file, delete, download, health, hundred_bytes, move_out, restart_after_kill,
+  server_time, small_store, try_change, try_compact, try_upload, upload, volume_path, with_server,
 }
-import ./main
 
 with scenarios
-
-fn with_server(scene: fn()) {
-  scenarios.run(main.main, settings: helpers.usual_settings, scene)
-}
-
-fn health() -> Int { anonymous().get("/healthz").status() }
 
 fn set_writable(path: Path, is_writable: Bool) {
   (read_only, read_write) = (0b101_000_000, 0b111_000_000)
@@ -120,7 +113,7 @@ fn with_fault(fault: Fault, scene: fn()) {
       main_host().edit_disk(disk => disk.free_bytes = 1 << 30)
     }
     :file_damaged => {
-      flip_byte(1, 32 + 37)
+      damage_first_file(volume: 1)
       scene()
     }
   }
@@ -139,10 +132,7 @@ test "whatever meets a bad disk, the health check says whether all changes are r
         :deletion => _ = client().delete("/files/{ids[0]}")
         :change => _ = try_change(ids[0], server_time() + 1h)
         :compaction => _ = try_compact(137)
-        :restart => {
-          kill()
-          start([])
-        }
+        :restart => { restart_after_kill() }
       }
 
       wait(1s)

@@ -1,20 +1,45 @@
 // What the scenes share.
 import json { Json }
 import server/scenarios {
-  Reply, TestClient, as_user, checkpoint, read_file_bytes, remove_file, start, write_file,
+  Reply, TestClient, anonymous, as_user, checkpoint, kill, power_loss, read_file_bytes, remove_file,
+  start, write_file,
 }
+import ./main
 
 const data_folder = "data"
 const client_token = "client-token-0123456789"
 const operator_token = "operator-token-0123456789"
 
-// A volume fills up after about eight small files.
-pub const usual_settings: [Str] = [
+pub const year_2030 = Moment.from_seconds(1_893_456_000)
+pub const year_2035 = Moment.from_seconds(2_051_222_400)
+pub const year_2040 = Moment.from_seconds(2_208_988_800)
+
+const required_settings: List<Text> = [
   "CLIENT_TOKENS=app:{client_token}",
   "OPERATOR_TOKENS=olga:{operator_token}",
   "DATA={data_folder}",
-  "VOLUME_BYTES=400",
 ]
+
+// Runs a scene on a server whose volumes fill up after about eight small files.
+pub fn with_server(scene: fn()) {
+  scenarios.run(main.main, settings: required_settings + ["VOLUME_BYTES=400"], scene)
+}
+
+// Runs a scene on a server with the default settings, whose volumes no scene fills.
+pub fn with_default_server(scene: fn()) {
+  scenarios.run(main.main, settings: required_settings, scene)
+}
+
+pub fn restart_after_kill() {
+  kill()
+  start([])
+}
+
+// Unlike a kill, this loses what wasn't synced.
+pub fn restart_after_power_loss() {
+  power_loss()
+  start([])
+}
 
 pub fn client() -> TestClient {
   as_user("app").with_header("authorization", "Bearer {client_token}")
@@ -23,6 +48,8 @@ pub fn client() -> TestClient {
 pub fn operator() -> TestClient {
   as_user("olga").with_header("authorization", "Bearer {operator_token}")
 }
+
+pub fn health() -> Int { anonymous().get("/healthz").status() }
 
 pub fn server_time() -> Moment { Moment.from_ms(checkpoint().at) }
 
@@ -36,6 +63,11 @@ pub fn upload(content: [u8], lifetime: Duration? = none) -> Text {
   reply = try_upload(content, lifetime)
   expect reply.status() == 201
   reply.text_at("id")
+}
+
+// Uploads `hundred_bytes(number)`, and returns its id.
+pub fn upload_until(number: Int, expires_at: Moment?) -> Text {
+  upload(hundred_bytes(number), expires_at.map(end => end - server_time()))
 }
 
 // Returns none for a 404.
@@ -93,6 +125,9 @@ pub fn volumes() -> List<Listed> {
   listed
 }
 
+// Each volume's number and size.
+pub fn sizes() -> List<(Int, Int)> { volumes().map(volume => (volume.number, volume.size)) }
+
 pub fn total_size() -> Int { volumes().sum(volume => volume.size) }
 
 data Grant is Json { budget_bytes: Int, skip_expiring_by: Moment? }
@@ -127,20 +162,32 @@ pub fn figures(report: Reply) -> (Text, Int, Int, Int) {
   )
 }
 
+pub fn bytes_of(volume: Int) -> List<u8> {
+  read_file_bytes(volume_path(volume)) else panic("there's no such volume")
+}
+
 pub fn flip_byte(volume: Int, at: Int) {
-  var bytes = read_file_bytes(volume_path(volume)) else panic("there's no such volume")
+  var bytes = bytes_of(volume)
   bytes[at] ^= 1
   write_file(volume_path(volume), bytes)
 }
 
+// Changes the first byte of that file's content, which follows the volume's header of 32 bytes and
+// the record's of 37. A start doesn't notice, but the file can't be downloaded or moved.
+pub fn damage_first_file(volume: Int) { flip_byte(volume, 32 + 37) }
+
 // Takes a volume out of the folder, and returns its bytes.
 pub fn move_out(volume: Int) -> List<u8> {
-  bytes = read_file_bytes(volume_path(volume)) else panic("there's no such volume")
+  bytes = bytes_of(volume)
   remove_file(volume_path(volume))
   bytes
 }
 
 pub fn hundred_bytes(number: Int) -> Text { number.zero_pad(100) }
+
+// With its header this makes a record of 100 bytes. Under `with_server`, four of those fill a
+// volume, and a compaction moves one at each step.
+pub fn content_of(number: Int) -> Text { number.zero_pad(63) }
 
 // Puts files 0 to 3 in volume 1 and files 4 to 7 in volume 2, and deletes some. Each costs 137
 // bytes to move.

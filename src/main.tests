@@ -1,17 +1,15 @@
 // These tests run the real server on a simulated network, disk and clock.
 import time
 import server/scenarios {
-  anonymous, checkpoint, kill, main_host, move_clock, power_loss, read_file_bytes, run_command,
-  set_disk_fault, start, write_file,
+  anonymous, checkpoint, kill, main_host, move_clock, read_file_bytes, run_command, set_disk_fault,
+  start, write_file,
 }
 import ./helpers {
-  client, compact, delete, download, figures, hundred_bytes, operator, try_upload, upload,
-  flip_byte, volume_path, volumes,
+  bytes_of, client, compact, damage_first_file, delete, download, figures, flip_byte, hundred_bytes,
+  operator, restart_after_power_loss, try_upload, upload, volume_path, volumes, with_server,
 }
 
 with scenarios
-
-fn with_server(scene: fn()) { scenarios.run(main, settings: helpers.usual_settings, scene) }
 
 test "only the health check works without a token" {
   with_server(() => {
@@ -29,8 +27,7 @@ test "any bytes come back as they were, even after a power cut" {
   with_server(() => {
     contents = [List<u8>(), List.filled_by(1000, i => u8.wrap(i)), copy "tea".bytes]
     ids = contents.map(content => upload(content))
-    power_loss()
-    start([])
+    restart_after_power_loss()
     for at, id in ids { expect client().get("/files/{id}").bytes() == contents[at] }
   })
 }
@@ -60,8 +57,7 @@ test "a failing disk refuses uploads, and they work again when it does" {
 
     set_disk_fault(:ok)
     second = upload("second")
-    power_loss()
-    start([])
+    restart_after_power_loss()
     expect download(first) == "first" and download(second) == "second"
   })
 }
@@ -72,8 +68,7 @@ test "a deleted file stays deleted when the index is rebuilt" {
     delete(gone)
     expect download(gone) is none
 
-    power_loss()
-    start([])
+    restart_after_power_loss()
     expect download(gone) is none and download(kept) == "kept"
   })
 }
@@ -91,8 +86,7 @@ test "a file can be read until it expires, across restarts" {
   with_server(() => {
     (brief, lasting) = (upload("brief", 1h), upload("lasting"))
     move_clock(59m)
-    power_loss()
-    start([])
+    restart_after_power_loss()
     expect download(brief) == "brief"
 
     move_clock(1m)
@@ -291,8 +285,7 @@ test "deleted and expired files count as dead, and a rebuild counts the same" {
     before = volumes()
     expect before.map(volume => (volume.live_bytes, volume.dead_bytes)) == [(4, 7), (0, 5)]
 
-    power_loss()
-    start([])
+    restart_after_power_loss()
     expect volumes() == before
   })
 }
@@ -314,7 +307,7 @@ test "damaged content is never served, and doesn't affect other files" {
   with_server(() => {
     (damaged, intact) = (upload("damaged"), upload("intact"))
     kill()
-    flip_byte(1, 32 + 37)
+    damage_first_file(volume: 1)
     start([])
     reply = client().get("/files/{damaged}")
     expect reply.status() == 500 and reply.text_at("error") == "damaged"
@@ -353,7 +346,7 @@ test "a volume with a damaged mark that has also lost a deletion stops the start
     delete(ids[1])
     kill()
     flip_byte(1, 25)
-    bytes = read_file_bytes(volume_path(1)) else panic("the volume is there")
+    bytes = bytes_of(1)
     write_file(volume_path(1), bytes[..bytes.size - 37])
     result = run_command("")
     expect result.exit_code == 4 and result.stderr.contains("volume 1 is damaged at byte 152")

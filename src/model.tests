@@ -2,12 +2,12 @@
 // model of the volumes, which says what each listing and each compaction's report has to be.
 import json
 import random
-import server/scenarios { kill, main_host, move_clock, power_loss, start }
+import server/scenarios { main_host, move_clock }
 import ./helpers {
-  client, compact, delete, download, expiry_in, flip_byte, info, server_time, try_change,
-  try_compact, upload, volume_path, volumes,
+  client, compact, delete, download, expiry_in, flip_byte, info, restart_after_kill,
+  restart_after_power_loss, server_time, try_change, try_compact, upload, volume_path, volumes,
+  with_server,
 }
-import ./main
 import ./model_volumes { ModelDisk, ModelReport }
 
 with scenarios
@@ -73,7 +73,7 @@ fn change_file(edit file: ModelFile, edit disk: ModelDisk, lifetime: Lifetime) {
 }
 
 fn compare_with_models(actions: [Action]) {
-  scenarios.run(main.main, settings: helpers.usual_settings, () => {
+  with_server(() => {
     var model = List<ModelFile>(), disk = ModelDisk.new()
     for lifetime in Lifetime.all {
       for _ in 0..2 { add_file(edit model, edit disk, 60, lifetime) }
@@ -119,13 +119,11 @@ fn compare_with_models(actions: [Action]) {
           main_host().edit_disk(real => real.denied = [])
         }
         :crash => {
-          kill()
-          start([])
+          restart_after_kill()
           disk.restart()
         }
         :cut_power => {
-          power_loss()
-          start([])
+          restart_after_power_loss()
           disk.restart()
         }
       }

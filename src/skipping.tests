@@ -1,27 +1,12 @@
 // Compactions that are told to skip the files that expire by some time.
 import tasks
-import server/scenarios { Reply, move_clock, power_loss, set_disk_fault, start, wait }
+import server/scenarios { Reply, move_clock, set_disk_fault, start, wait }
 import ./helpers {
-  change, compact, delete, download, figures, hundred_bytes, operator, server_time, try_compact,
-  upload, volumes,
+  change, compact, delete, download, figures, hundred_bytes, operator, restart_after_power_loss,
+  server_time, sizes, try_compact, upload_until, volumes, with_default_server, year_2030, year_2035,
 }
-import ./main
 
 with scenarios
-
-fn with_server(scene: fn()) {
-  settings = helpers.usual_settings.filter(setting => not setting.starts_with("VOLUME_BYTES"))
-  scenarios.run(main.main, settings: settings, scene)
-}
-
-const year_2030 = Moment.from_seconds(1_893_456_000)
-const year_2035 = Moment.from_seconds(2_051_222_400)
-
-fn upload_until(number: Int, expires_at: Moment?) -> Text {
-  upload(hundred_bytes(number), expires_at.map(end => end - server_time()))
-}
-
-fn sizes() -> List<(Int, Int)> { volumes().map(volume => (volume.number, volume.size)) }
 
 // Leaves file 0 in volume 1, to expire in 2035, and files 4 and 5 in volume 2, with no expiry.
 fn two_volumes() -> List<Text> {
@@ -34,7 +19,7 @@ fn two_volumes() -> List<Text> {
 fn post_grant(fields: Str) -> Reply { operator().post("/compactions", "\{{fields}}") }
 
 test "no time, a past time and a time just before the expiry all skip nothing" {
-  with_server(() => {
+  with_default_server(() => {
     _ = two_volumes()
     time = each(
       "",
@@ -49,7 +34,7 @@ test "no time, a past time and a time just before the expiry all skip nothing" {
 }
 
 test "a volume whose files expire by the time is passed over, in that compaction alone" {
-  with_server(() => {
+  with_default_server(() => {
     _ = two_volumes()
     expect volumes()[0].expires_by is some(end) and end > year_2035
     expect post_grant(`"budget_bytes": 274, "skip_expiring_by": "2035-01-01T00:00:00Z"`).body
@@ -61,7 +46,7 @@ test "a volume whose files expire by the time is passed over, in that compaction
 }
 
 test "a file that was changed to last longer is copied" {
-  with_server(() => {
+  with_default_server(() => {
     ids = two_volumes()
     change(ids[0], none)
     expect figures(compact(137, year_2035)) == ("[1]", 1, 137, 591)
@@ -70,25 +55,24 @@ test "a file that was changed to last longer is copied" {
 }
 
 test "files that were changed to expire sooner are skipped, even after a restart" {
-  with_server(() => {
+  with_default_server(() => {
     ids = two_volumes()
     for id in ids[4..6] { change(id, year_2030) }
-    power_loss()
-    start([])
+    restart_after_power_loss()
     expect figures(compact(1000, year_2035)) == ("[]", 0, 0, 0)
     expect figures(compact(1000, year_2030)) == ("[1]", 1, 137, 522)
   })
 }
 
 test "a volume with nothing alive is still removed" {
-  with_server(() => {
+  with_default_server(() => {
     delete(two_volumes()[0])
     expect figures(compact(0, year_2035)) == ("[1]", 0, 0, 728)
   })
 }
 
 test "a volume that's passed over goes on taking uploads, and is free once they've expired" {
-  with_server(() => {
+  with_default_server(() => {
     soon = server_time() + 2s
     _ = upload_until(0, soon)
     delete(upload_until(1, soon))
@@ -102,7 +86,7 @@ test "a volume that's passed over goes on taking uploads, and is free once they'
 }
 
 test "anything that isn't a time gets 400, as does a time with no budget, and nothing is compacted" {
-  with_server(() => {
+  with_default_server(() => {
     _ = two_volumes()
     before = volumes()
     values = [
@@ -129,7 +113,7 @@ test "anything that isn't a time gets 400, as does a time with no budget, and no
 }
 
 test "a skipped file keeps its volume, so no budget goes on the others there until it has expired" {
-  with_server(() => {
+  with_default_server(() => {
     ids = two_volumes()
     lasting = upload_until(8, year_2035)
     change(lasting, none)
@@ -138,8 +122,7 @@ test "a skipped file keeps its volume, so no budget goes on the others there unt
     expect figures(compact(each(274, 1000), year_2035)) == ("[2]", 2, 274, 348)
     _ = upload_until(9, year_2035)
     expect sizes() == [(1, 1002), (3, 306)]
-    power_loss()
-    start([])
+    restart_after_power_loss()
     expect download(ids[0]) == hundred_bytes(0) and download(lasting) == hundred_bytes(8)
 
     move_clock(year_2035 - server_time())
@@ -148,7 +131,7 @@ test "a skipped file keeps its volume, so no budget goes on the others there unt
 }
 
 test "an expired file doesn't hold back its volume, and no time skips a file with no expiry" {
-  with_server(() => {
+  with_default_server(() => {
     ids = two_volumes()
     change(ids[4], server_time() + 2s)
     move_clock(3s)
@@ -170,7 +153,7 @@ fn three_volumes() -> List<Text> {
 
 test "the time holds for a file that's changed while the compaction runs, and a 409 doesn't alter it" {
   set_time_limit(120s)
-  with_server(() => {
+  with_default_server(() => {
     ids = three_volumes()
     set_disk_fault(:slow(1s))
 
@@ -197,8 +180,7 @@ test "the time holds for a file that's changed while the compaction runs, and a 
       expect volumes()[0].live_files == 3
     }
 
-    power_loss()
-    start([])
+    restart_after_power_loss()
     for number, id in ids {
       expect download(id) == if number % 4 == 0 { none } else { hundred_bytes(number) }
     }
@@ -206,7 +188,7 @@ test "the time holds for a file that's changed while the compaction runs, and a 
 }
 
 test "a change that's undone before its volume's turn doesn't hold that volume back" {
-  with_server(() => {
+  with_default_server(() => {
     ids = three_volumes()
     set_disk_fault(:slow(1s))
     (report, _) = tasks.all(
