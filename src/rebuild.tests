@@ -3,12 +3,12 @@
 import io
 import random
 import system { FakeDisk }
-import uuid { Uuid }
 import ./catalog { Catalog }
 import ./compaction { Compaction }
 import ./disk { VolumeFolder }
 import ./layout { ExpiryChange, FileHeader }
-import ./store { File, Index, Store }
+import ./store { File, Index, Store, read }
+import ./store_helpers { file_of, open_store }
 
 with Fs, Disk, FileInfo, FileControl = FakeDisk.new()
 
@@ -18,17 +18,15 @@ data Known { file: File, is_deleted: Bool = false }
 
 type World { known: List<Known> = [], now: Moment = Moment.epoch() }
 
-fn World.upload(edit self, edit volumes: Store, size: Size, lifetime: Duration?) {
-  id = Uuid { high: 0, low: u64(@known.size) }
-  content = List.filled(size, u8.wrap(@known.size))
-  file = File { header: FileHeader.of(id, lifetime.map(span => @now + span), content), content }
-  expect volumes.upload([file], @now).is_empty()
+fn World.upload(edit self, edit store: Store, size: Size, lifetime: Duration?) {
+  file = file_of(@known.size, size, lifetime.map(span => @now + span))
+  expect store.upload([file], @now).is_empty()
   @known.push(Known { file })
 }
 
-fn World.delete(edit self, edit volumes: Store, at: Size) {
+fn World.delete(edit self, edit store: Store, at: Size) {
   id = @known[at].file.header.id
-  expect volumes.delete_files(Set.of([id])).is_empty() and Index.holders(id).is_empty()
+  expect store.delete_files(Set.of([id])).is_empty() and Index.holders(id).is_empty()
   @known[at].is_deleted = true
 }
 
@@ -36,10 +34,10 @@ fn Known.is_gone(self, now: Moment) -> Bool {
   @is_deleted or (@file.header.expires_at is some(expiry) and expiry <= now)
 }
 
-fn World.set_lifetime(edit self, edit volumes: Store, at: Size, lifetime: Duration?) {
+fn World.set_lifetime(edit self, edit store: Store, at: Size, lifetime: Duration?) {
   File { header, content } = @known[at].file
   expires_at = lifetime.map(span => @now + span)
-  outcomes = volumes.change_expiries([ExpiryChange { id: header.id, expires_at }], @now)
+  outcomes = store.change_expiries([ExpiryChange { id: header.id, expires_at }], @now)
   if @known[at].is_gone(@now) {
     expect outcomes == [:no_such_file]
   } else {
@@ -48,18 +46,18 @@ fn World.set_lifetime(edit self, edit volumes: Store, at: Size, lifetime: Durati
   }
 }
 
-fn World.change(edit self, edit volumes: Store, edit rng: random.Rng) {
+fn World.change(edit self, edit store: Store, edit rng: random.Rng) {
   match rng.below(14) {
-    0..=2 => @upload(edit volumes, rng.below(40), if rng.below(2) == 0 { 50m } else { none })
-    3..=4 => @delete(edit volumes, rng.below(@known.size))
+    0..=2 => @upload(edit store, rng.below(40), if rng.below(2) == 0 { 50m } else { none })
+    3..=4 => @delete(edit store, rng.below(@known.size))
     5 => @now += 20m
     6..=9 => {
       lifetime = [some(10m), some(30m), some(3h), none][rng.below(4)]
-      @set_lifetime(edit volumes, rng.below(@known.size), lifetime)
+      @set_lifetime(edit store, rng.below(@known.size), lifetime)
     }
     else => {
-      var job = Compaction.start(edit volumes, [0, 150, 10_000][rng.below(3)], @now)
-      for _ in 0..rng.below(5) { job.step(edit volumes) }
+      var job = Compaction.start(edit store, [0, 150, 10_000][rng.below(3)], @now)
+      for _ in 0..rng.below(5) { job.step(edit store) }
     }
   }
 }
@@ -72,7 +70,7 @@ fn rebuild(from: VolumeFolder, into: VolumeFolder) -> Catalog {
     io.save("{into.path}/{name}", io.read("{from.path}/{name}"))
   }
 
-  store.open(into, volume_size).1
+  open_store(volume_size, into.path).1
 }
 
 fn World.check(self, folder: VolumeFolder) {
@@ -91,21 +89,20 @@ fn World.check(self, folder: VolumeFolder) {
     is_gone = known.is_gone(@now)
     expect is_gone
       or (Index.locate(id, @now) is some(found) and found.slot.expires_at == expires_at)
-    expect store.read(folder, id, @now) == if is_gone { none } else { known.file.content }
+    expect read(folder, id, @now) == if is_gone { none } else { known.file.content }
   }
 }
 
 test "a rebuild gives the running index, wherever compactions stop" (seed: u16) {
   set_time_limit(120s)
-  folder = VolumeFolder { path: "data" }
   var world = World {}, rng = random.new(seed)
   for _ in 0..3 {
-    var (volumes, index) = store.open(folder, volume_size)
+    var (store, index) = open_store(volume_size)
     with Index = take index {
-      for _ in 0..4 { world.upload(edit volumes, 30, none) }
+      for _ in 0..4 { world.upload(edit store, 30, none) }
       for _ in 0..21 {
-        world.change(edit volumes, edit rng)
-        world.check(folder)
+        world.change(edit store, edit rng)
+        world.check(store.folder)
       }
     }
   }
@@ -122,79 +119,76 @@ test "no step moves or loses a file that's to be skipped, whatever happens betwe
   seed: u16,
 ) {
   set_time_limit(120s)
-  folder = VolumeFolder { path: "data" }
-  var world = World {}, rng = random.new(seed), (volumes, index) = store.open(folder, volume_size)
+  var world = World {}, rng = random.new(seed), (store, index) = open_store(volume_size)
   with Index = take index {
     for _ in 0..20 {
-      world.upload(edit volumes, 30, if rng.below(3) == 0 { 50m } else { none })
+      world.upload(edit store, 30, if rng.below(3) == 0 { 50m } else { none })
     }
 
-    for _ in 0..7 { world.delete(edit volumes, rng.below(20)) }
+    for _ in 0..7 { world.delete(edit store, rng.below(20)) }
 
     time = world.now + 30m
-    var job = Compaction.start(edit volumes, [300, 10_000][rng.below(2)], world.now, time)
+    var job = Compaction.start(edit store, [300, 10_000][rng.below(2)], world.now, time)
     while not job.is_finished() {
       (at, lifetime) = (rng.below(world.known.size), [some(30m), some(31m), none][rng.below(3)])
       match rng.below(4) {
-        0 => world.upload(edit volumes, 30, lifetime)
-        1 => world.delete(edit volumes, at)
-        else => world.set_lifetime(edit volumes, at, lifetime)
+        0 => world.upload(edit store, 30, lifetime)
+        1 => world.delete(edit store, at)
+        else => world.set_lifetime(edit store, at, lifetime)
       }
 
       homes = world.homes_of_expiring(time)
-      job.step(edit volumes)
+      job.step(edit store)
       expect world.homes_of_expiring(time) == homes
     }
 
-    world.check(folder)
+    world.check(store.folder)
   }
 }
 
 // This is the case that `Catalog.remove_volume`'s claim about rebuilds leaves out.
 test "an expired file whose newer copy is removed first stays gone, and can still be deleted" {
-  folder = VolumeFolder { path: "data" }
-  var world = World {}, (volumes, index) = store.open(folder, volume_size)
+  var world = World {}, (store, index) = open_store(volume_size)
   with Index = take index {
-    world.upload(edit volumes, 30, 10m)
-    world.upload(edit volumes, 30, 50m)
+    world.upload(edit store, 30, 10m)
+    world.upload(edit store, 30, 50m)
     file = world.known[0].file
-    expect volumes.add_files([file], newer_than: 1, _ => Index.group_of(1)).is_empty()
+    expect store.add_files([file], newer_than: 1, _ => Index.group_of(1)).is_empty()
 
     world.now += 10m
-    volumes.close_volumes(Set.of([2]))
-    expect volumes.remove_volume(2, world.now) and Index.holders(file.header.id) == [1]
-    world.check(folder)
+    store.close_volumes(Set.of([2]))
+    expect store.remove_volume(2, world.now) and Index.holders(file.header.id) == [1]
+    world.check(store.folder)
 
-    world.delete(edit volumes, 0)
+    world.delete(edit store, 0)
     world.now = Moment.epoch()
-    world.check(folder)
+    world.check(store.folder)
   }
 }
 
 test "however many copies a file has, and whichever write of a change fails, none revives it" {
   set_time_limit(120s)
-  folder = VolumeFolder { path: "data" }
-  var world = World {}, (volumes, index) = store.open(folder, volume_size)
+  var world = World {}, (store, index) = open_store(volume_size)
   with Index = take index {
-    world.upload(edit volumes, 30, 1h)
+    world.upload(edit store, 30, 1h)
     file = world.known[0].file
     for home in 1..=2 {
-      expect volumes.add_files([file], newer_than: home, _ => none).is_empty()
+      expect store.add_files([file], newer_than: home, _ => none).is_empty()
     }
 
     change = ExpiryChange { id: file.header.id, expires_at: world.now + each(10m, 2h) }
     Disk.failing_changes = [Disk.changes_tried + each(0..14)]
-    if volumes.change_expiries([change], world.now) == [:expiry_set(30)] {
+    if store.change_expiries([change], world.now) == [:expiry_set(30)] {
       expect Index.holders(change.id) == [3]
       world.known[0].file.header.expires_at = change.expires_at
     }
 
     Disk.failing_changes = []
-    world.check(folder)
+    world.check(store.folder)
 
     world.now = world.known[0].file.header.expires_at else panic("it expires either way")
-    volumes.close_volumes(Set.of([3]))
-    expect volumes.remove_volume(3, world.now)
-    world.check(folder)
+    store.close_volumes(Set.of([3]))
+    expect store.remove_volume(3, world.now)
+    world.check(store.folder)
   }
 }

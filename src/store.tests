@@ -1,26 +1,23 @@
 import system { FakeDisk }
 import ./compaction { Compaction }
+import ./store_helpers { empty_files, file_of, finish, open_store }
 
 with Fs, Disk, FileInfo, FileControl = FakeDisk.new()
 
-fn empty_file(number: Size) -> File {
-  File { header: FileHeader.of(Uuid { high: 0, low: u64(number) }, none, []), content: [] }
-}
-
 test "a volume of very small files is closed by their number" {
   set_time_limit(120s)
-  var (store, index) = open(VolumeFolder { path: "data" }, 256 << 20)
+  var (store, index) = open_store(256 << 20)
   with Index = take index {
     now = Moment.epoch()
-    expect store.upload(List.filled_by(250_001, empty_file), now).is_empty()
+    expect store.upload(empty_files(250_001), now).is_empty()
     expect store.summaries(now).map(summary => summary.usage.live_files) == [250_000, 1]
   }
 }
 
 test "a moved file goes to a newer volume, even if its own is still open" {
-  var (store, index) = open(VolumeFolder { path: "data" }, 256 << 20)
+  var (store, index) = open_store(256 << 20)
   with Index = take index {
-    (file, now) = (empty_file(1), Moment.epoch())
+    (file, now) = (file_of(1), Moment.epoch())
     expect store.upload([file], now).is_empty()
     expect store.add_files([file], newer_than: 1, _ => none).is_empty()
     expect Index.holders(file.header.id) == [1, 2]
@@ -28,32 +25,30 @@ test "a moved file goes to a newer volume, even if its own is still open" {
 }
 
 test "a bad sector only keeps its own volume from being compacted, until that file is deleted" {
-  var (store, index) = open(VolumeFolder { path: "data" }, 100)
+  var (store, index) = open_store(100)
   with Index = take index {
-    (files, now) = (List.filled_by(4, empty_file), Moment.epoch())
+    (files, now) = (empty_files(4), Moment.epoch())
     expect store.upload(files, now).is_empty()
     expect store.delete_files(Set.of([files[0].header.id, files[2].header.id])).is_empty()
 
     Disk.read_at_yielding.answer_next(:failed(:other))
-    var job = Compaction.start(edit store, 1000, now)
-    while not job.is_finished() { job.step(edit store) }
-    expect job.report.volumes_removed == [2] and job.report.files_moved == 1
-    expect job.report.unreadable_volumes == [1] and job.report.damaged_files.is_empty()
+    job = Compaction.start(edit store, 1000, now)
+    report = finish(job, edit store)
+    expect report.volumes_removed == [2] and report.files_moved == 1
+    expect report.unreadable_volumes == [1] and report.damaged_files.is_empty()
     expect read(store.folder, files[1].header.id, now) is not none
 
     expect store.delete_files(Set.of([files[1].header.id])).is_empty()
-    job = Compaction.start(edit store, 0, now)
-    while not job.is_finished() { job.step(edit store) }
-    expect job.report.volumes_removed == [1]
+    expect finish(Compaction.start(edit store, 0, now), edit store).volumes_removed == [1]
   }
 }
 
 test "whichever write of an upload fails, the listing has every volume in the folder" {
-  var (store, index) = open(VolumeFolder { path: "data" }, 100)
+  var (store, index) = open_store(100)
   with Index = take index {
     store.try_to_settle()
     Disk.failing_changes = [each(0..24)]
-    _ = store.upload(List.filled_by(3, empty_file), Moment.epoch())
+    _ = store.upload(empty_files(3), Moment.epoch())
 
     Disk.failing_changes = []
     expect store.summaries(Moment.epoch()).map(summary => (summary.number, summary.size))
@@ -66,42 +61,42 @@ fn changes_of(file: File, expiries: [Moment?]) -> List<ExpiryChange> {
 }
 
 test "a compaction passes over a volume with a file to skip, and takes the next" {
-  var (store, index) = open(VolumeFolder { path: "data" }, 100)
+  var (store, index) = open_store(100)
   with Index = take index {
-    (files, now) = (List.filled_by(4, empty_file), Moment.epoch())
+    (files, now) = (empty_files(4), Moment.epoch())
     expect store.upload(files, now).is_empty()
     expect store.delete_files(Set.of([files[2].header.id])).is_empty()
     expect store.change_expiries(changes_of(files[0], [now + 1h]), now) == [:expiry_set(0)]
 
-    var job = Compaction.start(edit store, 1000, now, skip_expiring_by: now + 1h)
-    while not job.is_finished() { job.step(edit store) }
-    expect job.report.volumes_removed == [2] and job.report.files_moved == 1
+    job = Compaction.start(edit store, 1000, now, skip_expiring_by: now + 1h)
+    report = finish(job, edit store)
+    expect report.volumes_removed == [2] and report.files_moved == 1
     for file in files[..2] { expect Index.holders(file.header.id) == [1] }
   }
 }
 
 test "once a chosen volume has a file to skip, the rest of its budget goes to another" {
-  var (store, index) = open(VolumeFolder { path: "data" }, 32 + 4 * 37)
+  var (store, index) = open_store(32 + 4 * 37)
   with Index = take index {
     // Each volume costs 111, and a step moves two files.
-    (files, now) = (List.filled_by(8, empty_file), Moment.epoch())
+    (files, now) = (empty_files(8), Moment.epoch())
     expect store.upload(files, now).is_empty()
     expect store.delete_files(Set.of([files[0].header.id, files[4].header.id])).is_empty()
-    var job = Compaction.start(edit store, 111, now, skip_expiring_by: now + 1h)
+    job = Compaction.start(edit store, 111, now, skip_expiring_by: now + 1h)
 
     // The file is either the first that would be copied, or the last.
     skipped = files[each(1, 3)]
     expect store.change_expiries(changes_of(skipped, [now + 1h]), now) == [:expiry_set(0)]
-    while not job.is_finished() { job.step(edit store) }
-    expect job.report.volumes_removed == [2] and job.report.bytes_moved == 111
+    report = finish(job, edit store)
+    expect report.volumes_removed == [2] and report.bytes_moved == 111
     for file in files[1..4] { expect Index.holders(file.header.id) == [1] }
   }
 }
 
 test "a batch's changes to one file are made in order, and its repeats aren't written" {
-  var (store, index) = open(VolumeFolder { path: "data" }, 100)
+  var (store, index) = open_store(100)
   with Index = take index {
-    (file, now) = (empty_file(1), Moment.epoch())
+    (file, now) = (file_of(1), Moment.epoch())
     expect store.upload([file], now).is_empty()
     asked = List.filled_by(3, _ => each(none, some(now + 1h), some(now + 2h)))
     expect store.change_expiries(changes_of(file, asked), now)
@@ -114,11 +109,11 @@ test "a batch's changes to one file are made in order, and its repeats aren't wr
 }
 
 test "a change needs just its 37 bytes beyond the room that's kept, and a repeat needs none" {
-  var (store, index) = open(VolumeFolder { path: "data" }, 1000)
+  var (store, index) = open_store(1000)
   with Index = take index {
-    (file, now) = (empty_file(1), Moment.epoch())
+    (file, now) = (file_of(1), Moment.epoch())
     expect store.upload([file], now).is_empty()
-    changes = changes_of(file, [none, now + 1h]) + changes_of(empty_file(2), [now + 1h])
+    changes = changes_of(file, [none, now + 1h]) + changes_of(file_of(2), [now + 1h])
     kept = 37 + (8 << 20) + 2 * 1000
 
     Disk.free_bytes = kept + 36
