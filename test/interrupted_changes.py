@@ -1,15 +1,15 @@
 #!/usr/bin/env python3
 """Changes expiries during a compaction, kills the built program, and checks every file."""
 import contextlib
-import http.client
 import json
 import shutil
 import threading
 
-from service import call, compact, delete, in_parallel, running, upload, volumes
+from service import (
+    NO_REPLY, call, compact, compact_until_killed, delete, in_parallel, running, upload, volumes,
+)
 
 FIRST_EXPIRY = "2040-01-01T00:00:00.000Z"
-NO_REPLY = (ConnectionError, http.client.HTTPException)
 
 
 def content(number):
@@ -18,11 +18,6 @@ def content(number):
 
 def new_expiry(number):
     return None if number % 4 == 1 else "2035-01-01T00:00:00.000Z"
-
-
-def compact_until_killed():
-    with contextlib.suppress(*NO_REPLY):
-        compact(1 << 40)
 
 
 def change_until_killed(number):

@@ -5,7 +5,9 @@ import random
 import threading
 import time
 
-from service import call, compact, delete, in_parallel, running, upload, volumes
+from service import (
+    call, compact, compact_until_killed, delete, in_parallel, running, upload, volumes,
+)
 
 SETTINGS = {"VOLUME_BYTES": "500000"}
 
@@ -22,13 +24,6 @@ def check_file(number):
 def delete_some(numbers):
     in_parallel(delete, [ids[number] for number in numbers])
     deleted.update(numbers)
-
-
-def compact_until_killed():
-    try:
-        compact(1 << 40)
-    except ConnectionError:
-        pass
 
 
 deleted = set()

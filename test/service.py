@@ -14,6 +14,7 @@ from concurrent.futures import ThreadPoolExecutor
 CLIENT = "client-token-0123456789"
 OPERATOR = "operator-token-0123456789"
 CONNECTIONS = 64  # fewer than the requests that the server runs at once, so that it sheds none
+NO_REPLY = (ConnectionError, http.client.HTTPException)  # how a call ends if the server is killed
 local = threading.local()
 
 
@@ -140,6 +141,11 @@ def compact(budget, **options):
     status, body = call("POST", "/compactions", grant, OPERATOR, "application/json")
     assert status == 200, (status, body)
     return json.loads(body)
+
+
+def compact_until_killed():
+    with contextlib.suppress(*NO_REPLY):
+        compact(1 << 40)
 
 
 def volumes():

@@ -1,5 +1,5 @@
 #!/usr/bin/env python3
-"""Has every volume of a full index stay, again and again, until no compaction can go on.
+"""Has every volume of a full index stay, again and again, until compactions run out of memory.
 
 The largest file has to download all the while, and every file has to be deletable at the end.
 """
