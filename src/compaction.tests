@@ -3,8 +3,8 @@ import tasks
 import server/scenarios { Reply, checkpoint, main_host, move_clock, set_disk_fault, start, wait }
 import ./helpers {
   client, compact, content_of, damage_first_file, delete, download, figures, hundred_bytes,
-  move_out, operator, restart_after_kill, restart_after_power_loss, small_store, try_compact,
-  upload, volume_path, volumes, with_server,
+  move_out, operator, restart_after_kill, restart_after_power_loss, sizes, small_store, try_compact,
+  upload, upload_hundreds, volume_path, volumes, with_default_server, with_server,
 }
 
 with scenarios
@@ -29,6 +29,19 @@ test "the budget goes to the volumes that recover the most per byte" {
     for number, id in ids {
       expect download(id) == if deleted.has(number) { none } else { content_of(number) }
     }
+  })
+}
+
+test "the gain is negative if the survivors go to many smaller volumes" {
+  with_default_server(() => {
+    ids = upload_hundreds(4)
+    delete(upload(""))
+    expect sizes() == [(1, 654)]
+
+    start(["VOLUME_BYTES=100"])
+    expect figures(compact(1000)) == ("[1]", 4, 548, -22)
+    expect sizes() == [(2, 169), (3, 169), (4, 169), (5, 169)]
+    for number, id in ids { expect download(id) == hundred_bytes(number) }
   })
 }
 
@@ -185,6 +198,21 @@ test "a volume that there's no room to copy is passed over and logged, and its s
     main_host().edit_disk(disk => disk.free_bytes = 100_000)
     expect compact(1_000_000).json_at("volumes_removed") == "[1,2]"
     expect kept.map(id => download(id)?.size) == [40_000, 45_000, 100]
+  })
+}
+
+test "a volume that was chosen and then lacked room is logged once, and takes no more uploads" {
+  with_default_server(() => {
+    delete(upload_hundreds(2)[1])
+    main_host().edit_disk(disk => disk.free_bytes = 4096)
+    since = checkpoint()
+    expect figures(compact(1000)) == ("[]", 0, 0, 0)
+    expect since.log_lines().count(line => line.contains("passing over volume 1")) == 1
+
+    main_host().edit_disk(disk => disk.free_bytes = 1 << 30)
+    _ = upload(hundred_bytes(2))
+    expect sizes() == [(1, 343), (2, 169)]
+    expect figures(compact(1000)) == ("[1]", 1, 137, 206) and sizes() == [(2, 306)]
   })
 }
 

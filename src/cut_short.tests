@@ -2,15 +2,16 @@
 import tasks
 import server/scenarios { becomes_true, checkpoint, kill, set_disk_fault, start, wait, write_file }
 import ./helpers {
-  bytes_of, client, delete, download, health, hundred_bytes, move_out, restart_after_kill,
-  server_time, try_change, try_compact, try_upload, upload, volume_path, with_server, year_2035,
+  bytes_of, client, delete, download, figures, health, hundred_bytes, move_out, operator,
+  restart_after_kill, server_time, sizes, try_change, try_compact, try_upload, upload,
+  upload_hundreds, volume_path, with_default_server, with_server, year_2035,
 }
 
 with scenarios
 
 test "a volume that's been cut short takes no upload, until the whole of it is back" {
   with_server(() => {
-    var ids = List.filled_by(2, number => upload(hundred_bytes(number)))
+    var ids = upload_hundreds(2)
     whole = bytes_of(1)
     write_file(volume_path(1), whole[..100])
     expect try_upload(hundred_bytes(2)).status() == 500
@@ -52,7 +53,7 @@ test "an older copy that's put in a volume's place takes no deletion or change" 
 test "a compaction moves no file into a volume that's been cut short" {
   with_server(() => {
     start(["VOLUME_BYTES=500"])
-    ids = List.filled_by(5, number => upload(hundred_bytes(number)))
+    ids = upload_hundreds(5)
     for id in ids[1..4] { delete(id) }
     expect (bytes_of(1).size, bytes_of(2).size) == (691, 169)
 
@@ -67,6 +68,41 @@ test "a compaction moves no file into a volume that's been cut short" {
   })
 }
 
+test "a compaction saves the files from before a cut, and calls the others damaged" {
+  with_default_server(() => {
+    start(["VOLUME_BYTES=500"])
+    ids = upload_hundreds(5)
+    for id in ids[1..3] { delete(id) }
+    write_file(volume_path(1), bytes_of(1)[..300])
+
+    report = try_compact(1000)
+    expect report.status() == 200 and figures(report) == ("[]", 1, 137, -137)
+    expect report.json_at("damaged_files") == "[\"{ids[3]}\"]"
+    expect report.json_at("unreadable_volumes") == "[]"
+    expect (bytes_of(1).size, bytes_of(2).size) == (300, 306)
+    for number in [0, 4] { expect download(ids[number]) == hundred_bytes(number) }
+    wait(1s)
+    expect health() == 200
+  })
+}
+
+test "the list of volumes fails once a cut is known, and works as soon as the volume is back" {
+  with_default_server(() => {
+    ids = upload_hundreds(2)
+    whole = bytes_of(1)
+    write_file(volume_path(1), whole[..200])
+    expect try_upload(hundred_bytes(2)).status() == 500
+    expect operator().get("/volumes").status() == 500
+    expect download(ids[0]) == hundred_bytes(0)
+    lost = client().get("/files/{ids[1]}")
+    expect lost.status() == 500 and lost.text_at("error") == "damaged"
+
+    write_file(volume_path(1), whole)
+    expect sizes() == [(1, 306)]
+    for number, id in ids { expect download(id) == hundred_bytes(number) }
+  })
+}
+
 // The last is the server's own try at putting right a write that failed before the cut.
 type Write = upload | deletion | change | compaction | recovery
 
@@ -74,7 +110,7 @@ test "wherever a volume is cut, and whatever would write to it, it's left alone 
   set_time_limit(120s)
   with_server(() => {
     // Volume 2 is open, and volume 1 has a survivor to move there.
-    ids = List.filled_by(4, number => upload(hundred_bytes(number)))
+    ids = upload_hundreds(4)
     for id in ids[1..3] { delete(id) }
     (whole, write) = (bytes_of(2), each(Write.all))
     if write is :recovery {

@@ -1,11 +1,13 @@
 // Seeing and changing a file's expiry.
+import codec
 import json
 import tasks
-import server/scenarios { kill, main_host, move_clock, set_disk_fault, start, wait }
+import server/scenarios { kill, main_host, move_clock, set_disk_fault, start, wait, write_file }
 import ./helpers {
   change, client, compact, damage_first_file, delete, download, expiry_in, figures, hundred_bytes,
-  info, restart_after_kill, restart_after_power_loss, server_time, try_change, try_compact,
-  try_upload, upload, upload_until, volumes, with_default_server, year_2040,
+  info, restart_after_kill, restart_after_power_loss, server_time, sizes, try_change, try_compact,
+  try_upload, upload, upload_hundreds, upload_until, volume_path, volumes, with_default_server,
+  year_2035, year_2040,
 }
 
 with scenarios
@@ -83,7 +85,7 @@ test "a file whose expiry is brought forward goes then, and no change brings it 
 
 test "an older copy doesn't bring back a file that was cut short, and a damaged file can be too" {
   with_default_server(() => {
-    ids = List.filled_by(3, number => upload_until(number, none))
+    ids = upload_hundreds(3)
     delete(ids[2])
     damage_first_file(volume: 1)
     expect compact(1000).int_at("files_moved") == 1 and volumes().size == 2
@@ -99,6 +101,62 @@ test "an older copy doesn't bring back a file that was cut short, and a damaged 
     expect client().get("/files/{ids[0]}").text_at("error") == "damaged"
     move_clock(3s)
     expect compact(0).json_at("volumes_removed") == "[1]"
+  })
+}
+
+// File 1 was moved to volume 2, and then changed to expire in 2035. A damaged file kept volume 1.
+fn expect_a_change_after_a_move(id: Str) {
+  expect sizes() == [(1, 517), (2, 206)]
+  before = volumes()
+  restart_after_kill()
+  expect volumes() == before
+  expect download(id) == hundred_bytes(1) and expiry_in(info(id)) == year_2035
+
+  change(id, none)
+  expect sizes() == [(1, 517), (2, 243)]
+}
+
+test "only a file's first change has to cancel its older copy, even across a restart" {
+  with_default_server(() => {
+    ids = upload_hundreds(3)
+    delete(ids[2])
+    damage_first_file(volume: 1)
+    _ = compact(1000)
+    expect sizes() == [(1, 480), (2, 169)]
+
+    change(ids[1], year_2035)
+    expect_a_change_after_a_move(ids[1])
+  })
+}
+
+fn hex(digits: Str) -> List<u8> { codec.from_hex(digits) else panic("it's hex") }
+
+test "the same holds of the volumes that an earlier build of the program wrote for those steps" {
+  with_default_server(() => {
+    first = concat([
+      hex("5346564f4c554d31ffffffffffffffffdf5dbbc300000000000002059e9c9678"),
+      hex("46a60a83026c3b4c789893463e10f16be5ffffffffffffffff000000647cf7dc89e8b40d90"),
+      "1".pad_end(100, '0'),
+      hex("463178faab70e74b16be06500bc3e69dc2ffffffffffffffff000000648e9c5f8ad2e91d09"),
+      hundred_bytes(1),
+      hex("460a0da1ce3e6a4b099e3c030369f31eedffffffffffffffff000000649dccac7e77c85389"),
+      hundred_bytes(2),
+      hex("440a0da1ce3e6a4b099e3c030369f31eedffffffffffffffff0000000000000000841ad9c1"),
+      hex("443178faab70e74b16be06500bc3e69dc2ffffffffffffffff000000000000000059332c9b"),
+    ])
+
+    second = concat([
+      hex("5346564f4c554d31ffffffffffffffffdf5dbbc300000000000000cee3dd2b69"),
+      hex("463178faab70e74b16be06500bc3e69dc2ffffffffffffffff000000648e9c5f8ad2e91d09"),
+      hundred_bytes(1),
+      hex("453178faab70e74b16be06500bc3e69dc2080749936e81e00000000000000000007ec1b6b8"),
+    ])
+
+    kill()
+    write_file(volume_path(1), first)
+    write_file(volume_path(2), second)
+    start([])
+    expect_a_change_after_a_move("3178faab-70e7-4b16-be06-500bc3e69dc2")
   })
 }
 

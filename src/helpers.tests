@@ -185,6 +185,10 @@ pub fn move_out(volume: Int) -> List<u8> {
 
 pub fn hundred_bytes(number: Int) -> Text { number.zero_pad(100) }
 
+pub fn upload_hundreds(count: Size) -> List<Text> {
+  List.filled_by(count, number => upload(hundred_bytes(number)))
+}
+
 // With its header this makes a record of 100 bytes. Under `with_server`, four of those fill a
 // volume, and a compaction moves one at each step.
 pub fn content_of(number: Int) -> Text { number.zero_pad(63) }
@@ -193,7 +197,7 @@ pub fn content_of(number: Int) -> Text { number.zero_pad(63) }
 // bytes to move.
 pub fn small_store(deleted: [Int] = [1, 2, 3, 6, 7]) -> List<Text> {
   start(["VOLUME_BYTES=500"])
-  ids = List.filled_by(8, number => upload(hundred_bytes(number)))
+  ids = upload_hundreds(8)
   for number in deleted { delete(ids[number]) }
   ids
 }

@@ -6,7 +6,8 @@ import server/scenarios {
 }
 import ./helpers {
   bytes_of, client, compact, damage_first_file, delete, download, figures, flip_byte, hundred_bytes,
-  operator, restart_after_power_loss, try_upload, upload, volume_path, volumes, with_server,
+  move_out, operator, restart_after_power_loss, sizes, try_upload, upload, volume_path, volumes,
+  with_default_server, with_server,
 }
 
 with scenarios
@@ -197,6 +198,19 @@ test "a compaction, a change or a deletion with a query is refused, and changes 
   })
 }
 
+test "the caller and the id's form are checked before the query, and the file after it" {
+  with_default_server(() => {
+    _ = upload(hundred_bytes(0))
+    budget = `{"budget_bytes":1000}`
+    expect anonymous().post("/compactions?x=1", budget).status() == 401
+    expect client().post("/compactions?x=1", budget).status() == 403
+    expect client().delete("/files/tea?x=1").status() == 404
+    refusal = client().delete("/files/00000000-0000-4000-8000-000000000000?x=1")
+    expect refusal.status() == 400 and refusal.text_at("field") == "x"
+    expect sizes() == [(1, 169)]
+  })
+}
+
 type Change = compaction | expiry | deletion
 
 test "whatever is in a change's query or its body, it's told of the first parameter" {
@@ -350,6 +364,22 @@ test "a volume with a damaged mark that has also lost a deletion stops the start
     write_file(volume_path(1), bytes[..bytes.size - 37])
     result = run_command("")
     expect result.exit_code == 4 and result.stderr.contains("volume 1 is damaged at byte 152")
+  })
+}
+
+test "a start without a volume forgets its files, and they return with it, even if deleted" {
+  with_default_server(() => {
+    id = upload(hundred_bytes(0))
+    kill()
+    bytes = move_out(1)
+    start([])
+    expect download(id) is none
+    delete(id)
+
+    kill()
+    write_file(volume_path(1), bytes)
+    start([])
+    expect download(id) == hundred_bytes(0)
   })
 }
 

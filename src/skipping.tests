@@ -3,7 +3,8 @@ import tasks
 import server/scenarios { Reply, move_clock, set_disk_fault, start, wait }
 import ./helpers {
   change, compact, delete, download, figures, hundred_bytes, operator, restart_after_power_loss,
-  server_time, sizes, try_compact, upload_until, volumes, with_default_server, year_2030, year_2035,
+  server_time, sizes, try_compact, upload_hundreds, upload_until, volumes, with_default_server,
+  year_2030, year_2035,
 }
 
 with scenarios
@@ -146,7 +147,7 @@ test "an expired file doesn't hold back its volume, and no time skips a file wit
 // Three volumes with three live files each. A compaction moves one file at each step.
 fn three_volumes() -> List<Text> {
   start(["VOLUME_BYTES=500"])
-  ids = List.filled_by(12, number => upload_until(number, none))
+  ids = upload_hundreds(12)
   for number in [0, 4, 8] { delete(ids[number]) }
   ids
 }
