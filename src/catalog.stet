@@ -4,7 +4,7 @@
 import uuid { Uuid }
 import ./history { was_written }
 import ./layout { FileHeader, Group, Record }
-import ./memory { Peak }
+import ./peak { Peak }
 import ./volume { Slot, Usage, Volume, outlasts }
 
 pub type VolumeNumber = Int where it >= 1
@@ -12,6 +12,8 @@ pub type VolumeNumber = Int where it >= 1
 pub data Location { volume: VolumeNumber, slot: Slot }
 
 pub data Summary { number: VolumeNumber, size: Size, usage: Usage }
+
+pub shared port Index = Catalog
 
 pub port type Catalog {
   volumes: Map<VolumeNumber, Volume> = Map(),

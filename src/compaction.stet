@@ -7,21 +7,14 @@
 import io
 import json { Json }
 import uuid { Uuid }
-import ./catalog { Summary, VolumeNumber }
+import ./catalog { Index, Summary, VolumeNumber }
 import ./disk
 import ./grouping
 import ./layout { ExpiryChange, FileHeader, Group, Record, volume_header_size }
-import ./memory
 import ./plan { Candidate }
-import ./store { File, Index, Store }
+import ./room
+import ./store { File, Store }
 import ./volume { Slot }
-
-const max_step_bytes = 1 << 20
-
-// The bytes of memory that the index keeps for a file's older copy, and that a step needs for each
-// of its files besides their content. These were measured.
-const memory_per_copy = 48
-const step_memory_per_file = 192
 
 pub data Grant is Json { budget_bytes: Size, skip_expiring_by: Moment? }
 
@@ -126,24 +119,13 @@ fn Compaction.eligible_volumes(self) -> List<Summary> {
 
 // Whether it's safe to copy these files from a volume. If it isn't, the log says why.
 fn can_copy(store: Store, number: VolumeNumber, bytes: Size, file_count: Size) -> Bool {
-  if not store.has_room_to_copy(bytes, file_count) {
-    Log.line("passing over volume {number}: the disk has too little room to compact it")
-    return false
+  shortage = room.shortage_to_copy(store.free_space(), number, bytes, file_count) else return true
+  match shortage {
+    :disk => Log.line("passing over volume {number}: the disk has too little room to compact it")
+    :memory => Log.line("passing over volume {number}: there's too little memory to compact it")
   }
 
-  if not memory.can_spare(memory_to_copy(bytes, file_count, Index.largest_file_in(number))) {
-    Log.line("passing over volume {number}: there's too little memory to compact it")
-    return false
-  }
-
-  true
-}
-
-// A step ends with the file that fills it, and has its bytes in memory three times as it writes.
-fn memory_to_copy(bytes: Size, file_count: Size, largest_file: Size) -> Size {
-  step_bytes = min(bytes, max_step_bytes + largest_file)
-  step_files = min(file_count, max_step_bytes.ceil_div(layout.record_header_size))
-  file_count * memory_per_copy + step_files * step_memory_per_file + 3 * step_bytes
+  false
 }
 
 // Rules out the volumes that would come next, up to the first that can be copied. A shortage may
@@ -201,7 +183,7 @@ pub fn Compaction.step(edit self, edit volumes: Store) fails store.Failure {
 
   // Nor is one that would leave too little room or memory, should the volume have to stay.
   claim before Store.add_files(_, files, _, _) { leaves_room_to_delete(files) }
-  claim before Store.add_files(_, _, _, _) { memory.can_spare returned true }
+  claim before Store.add_files(_, _, _, _) { room.can_spare_memory returned true }
 
   claim Store.add_files.calls.size <= 1
   claim every Store.add_files(_, files, _, _) returned failures {
@@ -259,7 +241,6 @@ pub fn Compaction.step(edit self, edit volumes: Store) fails store.Failure {
 
   if @has_to_spare(source.number) { return @plan_the_rest(edit volumes) }
   if source.done < source.survivors.size {
-    // Damage only shows as it's read, so any volume may have to stay after it's been copied.
     if not can_copy(volumes, source.number, @allowance, source.survivors.size - source.done) {
       @pass_over_others(volumes)
       return @plan_the_rest(edit volumes)
@@ -300,7 +281,7 @@ fn Compaction.read_next(edit self, volumes: Store, edit source: Source) -> List<
 
   reader = volumes.folder.open(source.number)
   var files = List<File>(), bytes = 0
-  while bytes < min(max_step_bytes, volumes.volume_size / 4) {
+  while bytes < min(room.max_step_bytes, volumes.volume_size / 4) {
     invariant files.size <= source.done - old source.done and source.done <= source.survivors.size
     invariant every file in files { is_survivor(file, source.number) }
     invariant every file in files { is_worth_copying(file, @skip_expiring_by) }

@@ -8,12 +8,12 @@ import server/auth
 import server/config
 import server/http
 import server/mailbox
-import ./catalog { Catalog }
+import ./catalog { Catalog, Index }
 import ./compaction { Compaction }
 import ./disk { Damaged, VolumeFolder }
 import ./health { Health }
 import ./routes
-import ./store { Index, Store }
+import ./store { Store }
 import ./writer { Requests }
 
 const default_volume_size = 256 << 20

@@ -3,11 +3,11 @@
 import io
 import random
 import system { FakeDisk }
-import ./catalog { Catalog }
+import ./catalog { Catalog, Index }
 import ./compaction { Compaction }
 import ./disk { VolumeFolder }
 import ./layout { ExpiryChange, FileHeader }
-import ./store { File, Index, Store, read }
+import ./store { File, Store, read }
 import ./store_helpers { file_of, open_store }
 
 with Fs, Disk, FileInfo, FileControl = FakeDisk.new()

@@ -3,7 +3,7 @@ import random
 import system { FakeDisk, OpenFile }
 import uuid { Uuid }
 import ./compaction { Compaction, Report }
-import ./store { Index, Store, read }
+import ./store { Store, read }
 import ./store_helpers { file_of, finish, id_of, open_store }
 
 with Fs, Disk, FileInfo, FileControl = FakeDisk.new()

@@ -9,13 +9,13 @@ import uuid { Uuid }
 import server/http { Created, SignedIn, Staff }
 import server/mailbox
 import server/verbs { Verbs }
-import ./catalog { Summary }
+import ./catalog { Index, Summary }
 import ./compaction { Grant, Report }
 import ./disk { Damaged, VolumeFolder }
 import ./doubts { Doubts }
 import ./health { Health }
 import ./layout { ExpiryChange, FileHeader }
-import ./store { File, Index }
+import ./store { File }
 import ./writer { Requests }
 
 // An empty expiry is refused, since it would otherwise keep the file for good.

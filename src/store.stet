@@ -3,33 +3,17 @@
 
 import file_changes
 import io
-import runtime
 import tasks
 import uuid { Uuid }
-import ./catalog { Catalog, Location, Summary, VolumeNumber }
+import ./catalog { Catalog, Index, Location, Summary, VolumeNumber }
 import ./disk { InDoubt, VolumeFolder }
 import ./doubts { Doubts }
 import ./grouping
 import ./health { Health }
 import ./layout { ExpiryChange, FileHeader, Group, Record }
-import ./memory
-
-// A volume's survivors are in the index twice while it's compacted, so this bounds that memory.
-const max_files_per_volume = 250_000
-
-// The bytes of memory that may be needed for each file, when the index's largest table grows and
-// when the file's volume is compacted.
-const index_growth_per_file = 64
-const compaction_memory_per_file = 256
-
-// A disk gives out its space in blocks. A compaction allows for that, but with no more than uploads
-// leave to spare, so that it can always copy a volume on a disk that they've filled.
-const block_size = 4096
-const max_block_allowance = 2 << 20
+import ./room
 
 const max_parallel_writes = 16
-
-pub shared port Index = Catalog
 
 pub data File { header: FileHeader, content: List<u8> } where content.size == header.size
 
@@ -163,7 +147,7 @@ pub fn open(folder: VolumeFolder, volume_size: Size) -> (Store, Catalog) {
   }
 
   // The last run's tables may have been tighter, and what it could download has to fit again.
-  if memory.is_half_full() { index.shrink_to_fit() }
+  if room.is_memory_half_full() { index.shrink_to_fit() }
   (store, index)
 }
 
@@ -278,38 +262,17 @@ pub fn Store.upload(edit self, files: [File], now: Moment) -> Failures {
   }
 
   bytes = files.sum(file => Record.file(file.header).size())
-  if not @has_room_for(bytes + @room_to_compact(), files.size) {
+  if not room.has_disk_to_add(@free_space(), @volume_size, bytes, files.size) {
     return fail_all(files, :disk_full)
   }
 
-  file_count = Index.file_count() + files.size
-  _memory = runtime.reserve(reserved_memory(file_count)) else return fail_all(files, :index_full)
+  _memory = room.reserve_memory_to_add(files.size) else return fail_all(files, :index_full)
   @add_files(files, newer_than: 0, file => grouping.group_for(file.header.expires_at, now))
 }
 
-// Whether these files could be copied, and every file still be deleted if their volume then had to
-// stay. Each volume's deletions may start a block, and so may each copy, in a new volume.
-pub fn Store.has_room_to_copy(self, bytes: Size, file_count: Size) -> Bool {
-  block_allowance = min((Index.volume_count() + file_count) * block_size, max_block_allowance)
-  @has_room_for(bytes + block_allowance, file_count)
-}
-
-// Whether the disk has `bytes` free, and besides that a deletion for each copy of each file.
-fn Store.has_room_for(self, bytes: Size, new_copies: Size) -> Bool {
-  needed = bytes + (Index.copy_count() + new_copies) * layout.record_header_size
-
-  // A disk that can't say how much is free is written until it's full.
-  not (Disk.free_space(@lock.file) is :ok(free) and free < needed)
-}
-
-// There's a volume's worth for the copies of its survivors, and another for their deletions.
-fn Store.room_to_compact(self) -> Size {
-  2 * (max(@volume_size, Index.largest_size()) + layout.max_content_size)
-}
-
-fn reserved_memory(file_count: Size) -> Size {
-  file_count * index_growth_per_file
-    + min(file_count, max_files_per_volume) * compaction_memory_per_file
+// The bytes that are free on the disk, or none if it can't say.
+pub fn Store.free_space(self) -> Int? {
+  if Disk.free_space(@lock.file) is :ok(free) { free } else { none }
 }
 
 fn fail_all(files: [File], failure: Failure) -> Failures {
@@ -445,7 +408,8 @@ fn without_repeats(
 // the old expiry, and so could bring the file back when its home had expired and been removed.
 fn Store.add_changes(edit self, changes: [(VolumeNumber, ExpiryChange)]) -> Failures {
   ids = Set.of(changes.map(((_, change)) => change.id))
-  if not @has_room_for(changes.size * layout.record_header_size + @room_to_compact(), 0) {
+  bytes = changes.size * layout.record_header_size
+  if not room.has_disk_to_add(@free_space(), @volume_size, bytes, new_files: 0) {
     return Map.of(ids.keys(), id => (id, Failure.disk_full))
   }
 
@@ -518,7 +482,7 @@ fn Store.volume_for(
   if @open_volumes.get(group) is some(open) and open > newer_than {
     size = Index.size_of(open) + (pending.get(open)?.bytes.size else 0)
     file_count = Index.files_in(open) + (pending.get(open)?.records.size else 0)
-    if size < @volume_size and file_count < max_files_per_volume { return open }
+    if size < @volume_size and file_count < room.max_files_per_volume { return open }
   }
 
   number = @next_number

@@ -3,7 +3,7 @@
 import uuid { Uuid }
 import ./history { copy_in, size_with }
 import ./layout { ExpiryChange, FileHeader, Group, Record, record_header_size, volume_header_size }
-import ./memory { Peak }
+import ./peak { Peak }
 
 // A file's record in a volume. `at` is the offset of the record's header. If `is_changed`, the
 // expiry has been changed since that was written, so the one in the header no longer counts.
