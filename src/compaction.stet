@@ -13,7 +13,7 @@ import ./grouping
 import ./layout { ExpiryChange, FileHeader, Group, Record, volume_header_size }
 import ./plan { Candidate }
 import ./room
-import ./store { File, Store }
+import ./store { Failure, File, Store, log_disk_error }
 import ./volume { Slot }
 
 pub data Grant is Json { budget_bytes: Size, skip_expiring_by: Moment? }
@@ -175,7 +175,7 @@ fn Compaction.has_to_spare(self, number: VolumeNumber) -> Bool {
 pub fn Compaction.is_finished(self) -> Bool { @source is none and @waiting.is_empty() }
 
 // Moves some survivors, or removes a volume that has none left. It can't go on after a failure.
-pub fn Compaction.step(edit self, edit volumes: Store) fails store.Failure {
+pub fn Compaction.step(edit self, edit store: Store) fails Failure {
   // A step that would go over the budget isn't even begun.
   claim before Store.add_files(_, files, _, _) {
     old @report.bytes_moved + bytes_in(files) <= old @budget
@@ -239,32 +239,32 @@ pub fn Compaction.step(edit self, edit volumes: Store) fails store.Failure {
     Source { number: pick.number, survivors: Index.survivors(pick.number, @now) }
   }
 
-  if @has_to_spare(source.number) { return @plan_the_rest(edit volumes) }
+  if @has_to_spare(source.number) { return @plan_the_rest(edit store) }
   if source.done < source.survivors.size {
-    if not can_copy(volumes, source.number, @allowance, source.survivors.size - source.done) {
-      @pass_over_others(volumes)
-      return @plan_the_rest(edit volumes)
+    if not can_copy(store, source.number, @allowance, source.survivors.size - source.done) {
+      @pass_over_others(store)
+      return @plan_the_rest(edit store)
     }
 
-    files = @read_next(volumes, edit source) catch problem {
+    files = @read_next(store, edit source) catch problem {
       Log.line("can't compact volume {source.number}: {problem}")
       @report.unreadable_volumes.push(source.number)
-      return @plan_the_rest(edit volumes)
+      return @plan_the_rest(edit store)
     }
 
     prove bytes_in(files) == files.sum(file => Record.file(file.header).size())
-    @move_files(edit volumes, files, source.number)
+    @move_files(edit store, files, source.number)
     @source = source
   } else {
-    is_removed = @remove_volume(edit volumes, source.number) catch problem {
-      fail store.report(problem)
+    is_removed = @remove_volume(edit store, source.number) catch problem {
+      fail log_disk_error(problem)
     }
 
-    if not is_removed { @plan_the_rest(edit volumes) }
+    if not is_removed { @plan_the_rest(edit store) }
   }
 }
 
-fn Compaction.read_next(edit self, volumes: Store, edit source: Source) -> List<File> {
+fn Compaction.read_next(edit self, store: Store, edit source: Source) -> List<File> {
   require source.done < source.survivors.size
 
   // Only a file that's still live in this volume is copied, and only as it was checked.
@@ -279,9 +279,9 @@ fn Compaction.read_next(edit self, volumes: Store, edit source: Source) -> List<
   claim source.number == old source.number and @allowance == old @allowance
   claim @report == Report { ..old @report, damaged_files: @report.damaged_files }
 
-  reader = volumes.folder.open(source.number)
+  reader = store.folder.open(source.number)
   var files = List<File>(), bytes = 0
-  while bytes < min(room.max_step_bytes, volumes.volume_size / 4) {
+  while bytes < min(room.max_step_bytes, store.volume_size / 4) {
     invariant files.size <= source.done - old source.done and source.done <= source.survivors.size
     invariant every file in files { is_survivor(file, source.number) }
     invariant every file in files { is_worth_copying(file, @skip_expiring_by) }
@@ -308,14 +308,14 @@ fn Compaction.read_next(edit self, volumes: Store, edit source: Source) -> List<
   files
 }
 
-fn Compaction.move_files(edit self, edit volumes: Store, files: [File], source: VolumeNumber) {
+fn Compaction.move_files(edit self, edit store: Store, files: [File], source: VolumeNumber) {
   claim before Store.add_files(_, copies, newer_than, _) {
     copies == files and newer_than == source and bytes_in(files) <= old @allowance
   }
 
   // The report is charged for every copy, and for the header of each volume that they needed.
   claim if succeeds {
-    new_volumes = volumes.next_number - old volumes.next_number
+    new_volumes = store.next_number - old store.next_number
     @report.files_moved == old @report.files_moved + files.size
       and @report.bytes_moved == old @report.bytes_moved + bytes_in(files)
       and @report.bytes_recovered
@@ -328,15 +328,15 @@ fn Compaction.move_files(edit self, edit volumes: Store, files: [File], source: 
     panic("a closed volume never has more to move than was planned")
   }
 
-  (group, first_new_volume) = (Index.group_of(source), volumes.next_number)
-  failures = volumes.add_files(files, newer_than: source, file => {
+  (group, first_new_volume) = (Index.group_of(source), store.next_number)
+  failures = store.add_files(files, newer_than: source, file => {
     found = Index.locate(file.header.id, @now) else panic("it was live earlier in this step")
     group_for_survivor(found.slot, group, @now)
   })
 
   if failures.values().first() is some(failure) { fail failure }
 
-  new_headers = (volumes.next_number - first_new_volume) * volume_header_size
+  new_headers = (store.next_number - first_new_volume) * volume_header_size
   @allowance -= bytes
   @report.files_moved += files.size
   @report.bytes_moved += bytes
@@ -348,7 +348,7 @@ fn group_for_survivor(slot: Slot, present: Group, now: Moment) -> Group {
 }
 
 // Returns false if the volume has to stay, because it still has a file that couldn't be moved.
-fn Compaction.remove_volume(edit self, edit volumes: Store, number: VolumeNumber) -> Bool {
+fn Compaction.remove_volume(edit self, edit store: Store, number: VolumeNumber) -> Bool {
   claim before Store.remove_volume(_, volume, now) { volume == number and now == old @now }
 
   // The report is credited with the volume's size, and only once its file has gone.
@@ -365,7 +365,7 @@ fn Compaction.remove_volume(edit self, edit volumes: Store, number: VolumeNumber
     }
 
   size = Index.size_of(number)
-  if not volumes.remove_volume(number, @now) { return false }
+  if not store.remove_volume(number, @now) { return false }
   @report.volumes_removed.push(number)
   @report.bytes_recovered += size
   true

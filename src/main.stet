@@ -83,11 +83,11 @@ fn main() {
   http_config = http.Config { max_body: 65_536, staff_role: operator_role }
   http_config.validate(host)
 
-  var (volumes, index) = open_store(folder, volume_size)
+  var (store, index) = open_store(folder, volume_size)
   with Index = take index, Requests = mailbox.new(), settings.Given = settings.give(folder) {
-    volumes.try_to_settle()
+    store.try_to_settle()
     (_, failure) = tasks.race(
-      () => writer.run(edit volumes),
+      () => writer.run(edit store),
       () => {
         http.serve(
           host,

@@ -106,7 +106,7 @@ pub fn open(folder: VolumeFolder, volume_size: Size) -> (Store, Catalog) {
   // their volumes has synced the folder's name.
   io.make_folders(folder.path) catch e {
     if not io.exists(folder.path) or folder.list().is_empty() { fail e }
-    _ = report(e)
+    _ = log_disk_error(e)
   }
 
   var store = Store { folder, volume_size, lock: io.lock("{folder.path}/", 0s) }
@@ -226,7 +226,7 @@ fn settle_volume(folder: VolumeFolder, number: VolumeNumber) -> io.Error? {
 
 // If this fails, reads still work, and the next change tries again.
 pub fn Store.try_to_settle(edit self) {
-  @settle() catch e { _ = report(e) }
+  @settle() catch e { _ = log_disk_error(e) }
 }
 
 // Returns whether the store takes changes. It logs nothing, since it's repeated until it does.
@@ -323,7 +323,7 @@ pub fn Store.add_files(
       appends.get_or_insert(number, Append {}).add(:file(file.header), file.content)
     }
   } catch e {
-    return fail_all(files, report(e))
+    return fail_all(files, log_disk_error(e))
   }
 
   @commit(appends)
@@ -350,7 +350,7 @@ fn Store.delete_copies(edit self, ids: Set<Uuid>, kept: Size) -> Failures {
   var failures = Failures()
   loop {
     @settle() catch e {
-      failure = report(e)
+      failure = log_disk_error(e)
       return Map.of(ids.keys(), id => (id, failure))
     }
 
@@ -562,10 +562,10 @@ fn append(folder: VolumeFolder, number: VolumeNumber, new: Append) -> Failure? {
 
   folder.append(number, Index.size_of(number), new.bytes) catch e {
     match e {
-      io.Error(problem) => return report(problem)
+      io.Error(problem) => return log_disk_error(problem)
       InDoubt { cause } => {
         Doubts.add(number, new.records)
-        return report(cause)
+        return log_disk_error(cause)
       }
     }
   }
@@ -635,7 +635,7 @@ spec fn Store.is_settled(self) -> Bool {
 }
 
 // Logs a disk's error, and returns what to tell the caller.
-pub fn report(problem: io.Error) -> Failure {
+pub fn log_disk_error(problem: io.Error) -> Failure {
   Log.line("the disk failed: {problem}")
   if problem.reason is :full { :disk_full } else { :disk_failed }
 }

@@ -7,7 +7,7 @@ import server/mailbox { Ticket }
 import ./catalog { Summary }
 import ./compaction { Compaction, Grant, Report }
 import ./layout { ExpiryChange }
-import ./store { Failure, Failures, File, Store, report }
+import ./store { Failure, Failures, File, Store, log_disk_error }
 
 const max_batch_bytes = 8 << 20
 const recovery_interval = 500ms
@@ -155,7 +155,7 @@ fn change_expiries(edit store: Store, calls: [(Ticket, ExpiryChange)], now: Mome
 }
 
 fn list_volumes(edit store: Store) -> Reply {
-  :listed(store.summaries(Clock.now()) catch e { return :failed(report(e)) })
+  :listed(store.summaries(Clock.now()) catch e { return :failed(log_disk_error(e)) })
 }
 
 fn reply_to(callers: [(Ticket, Uuid)], failures: Failures) {
