@@ -33,6 +33,17 @@ pub data Report is Json {
 // A volume that's being emptied.
 data Source { number: VolumeNumber, survivors: List<Uuid>, done: Size = 0 }
 
+// What a step did with its source.
+type Progress = copied_some | removed | has_to_stay
+
+// Why a compaction won't choose a volume again.
+type Hold =
+  // Its turn has come, or it was passed over for lack of room or memory.
+  | tried
+  // The clock has gone back, so its files can't be judged by the compaction's time. This also stops
+  // work on a volume that's been chosen or begun.
+  | spared
+
 pub type Compaction {
   // Expiry is judged at this one time throughout, so that a clock which goes back can't make a
   // volume cost more than was planned.
@@ -41,10 +52,7 @@ pub type Compaction {
   // It copies no file that expires at or before this time.
   skip_expiring_by: Moment?,
   waiting: Deque<Candidate> = Deque(),
-  // The volumes that it has tried, or has to spare. It won't choose them from now on.
-  ruled_out: Set<VolumeNumber> = Set(),
-  // The volumes that it has to spare even if it has chosen or begun them.
-  spared: Set<VolumeNumber> = Set(),
+  ruled_out: Map<VolumeNumber, Hold> = Map(),
   source: Source? = none,
   // What's left of the cost that was planned for the source.
   allowance: Size = 0,
@@ -54,7 +62,7 @@ pub type Compaction {
   claim every method { @budget == old @budget and @now == old @now }
   claim every method { @skip_expiring_by == old @skip_expiring_by }
   claim every method {
-    every number in old @ruled_out { @ruled_out.has(number) }
+    every number, _ in old @ruled_out { @ruled_out.has(number) }
   }
 
 pub fn Compaction.start(
@@ -108,36 +116,27 @@ fn Compaction.plan_the_rest(edit self, edit store: Store) {
   @waiting = Deque.of(picks)
 }
 
+// A volume is held back in two ways: for good once it's ruled out, and for as long as it has a live
+// file to skip. That file can't be dropped either, so copying the others would recover nothing.
 fn Compaction.eligible_volumes(self) -> List<Summary> {
-  // A live file that isn't to be copied can't be dropped either. So its volume has to stay, and
-  // copying the others from it would recover nothing.
-  passed_over = Index.with_expiring_files(@skip_expiring_by, @now)
+  expiring = Index.with_expiring_files(@skip_expiring_by, @now)
   Index.summaries(@now).filter(volume => {
-    not @ruled_out.has(volume.number) and not passed_over.has(volume.number)
+    not @ruled_out.has(volume.number) and not expiring.has(volume.number)
   })
 }
 
-// Whether it's safe to copy these files from a volume. If it isn't, the log says why.
-fn can_copy(store: Store, number: VolumeNumber, bytes: Size, file_count: Size) -> Bool {
-  shortage = room.shortage_to_copy(store.free_space(), number, bytes, file_count) else return true
-  match shortage {
-    :disk => Log.line("passing over volume {number}: the disk has too little room to compact it")
-    :memory => Log.line("passing over volume {number}: there's too little memory to compact it")
-  }
+// Whether a volume has come to be held back since it was chosen, by a change between steps.
+fn Compaction.is_held_back(self, number: VolumeNumber) -> Bool {
+  claim result
+    == (@ruled_out.get(number) == :spared
+      or Index.has_expiring_file(number, @skip_expiring_by, @now) returned true)
 
-  false
+  @ruled_out.get(number) == :spared or Index.has_expiring_file(number, @skip_expiring_by, @now)
 }
 
-// Rules out the volumes that would come next, up to the first that can be copied. A shortage may
-// hold back thousands, and choosing again after each would visit every file each time.
-fn Compaction.pass_over_others(edit self, store: Store) {
-  volumes = @eligible_volumes()
-  live_files = Map.of(volumes, volume => (volume.number, volume.usage.live_files))
-  for next in plan.choose(volumes, volumes.sum(volume => volume.size)) {
-    if next.cost > @budget - @report.bytes_moved { continue }
-    if next.cost == 0 or can_copy(store, next.number, next.cost, live_files[next.number]) { break }
-    @ruled_out.add(next.number)
-  }
+// A volume that's spared stays so.
+fn Compaction.mark_tried(edit self, number: VolumeNumber) {
+  if not @ruled_out.has(number) { @ruled_out[number] = :tried }
 }
 
 // If the clock has gone back since the start, a new upload may already look expired to this
@@ -145,7 +144,7 @@ fn Compaction.pass_over_others(edit self, store: Store) {
 pub fn Compaction.spare_uploads(edit self, files: [File]) {
   for file in files {
     if file.header.expires_at is some(expiry) and expiry <= @now {
-      @ruled_out.extend(Index.holders(file.header.id))
+      for number in Index.holders(file.header.id) { @ruled_out[number] = :spared }
     }
   }
 }
@@ -157,19 +156,35 @@ pub fn Compaction.spare_changes(edit self, changes: [ExpiryChange], now: Moment)
   for change in changes {
     found = Index.locate(change.id, now) else continue
     if [found.slot.expires_at, change.expires_at].any(at => at is some(end) and now < end <= @now) {
-      @ruled_out.add(found.volume)
-      @spared.add(found.volume)
+      @ruled_out[found.volume] = :spared
     }
   }
 }
 
-// A change of expiry may have given a volume a file to skip since it was chosen.
-fn Compaction.has_to_spare(self, number: VolumeNumber) -> Bool {
-  claim result
-    == (@spared.has(number)
-      or Index.has_expiring_file(number, @skip_expiring_by, @now) returned true)
+// Rules out the volumes that would come next, up to the first that can be copied. A shortage may
+// hold back thousands, and choosing again after each would visit every file each time.
+//
+// It goes by the ranking, and not by a plan: a volume that's passed over spends nothing, so each
+// has all that's left of the budget.
+fn Compaction.pass_over_others(edit self, store: Store) {
+  volumes = @eligible_volumes()
+  live_files = Map.of(volumes, volume => (volume.number, volume.usage.live_files))
+  for next in plan.rank(volumes) {
+    if next.cost > @budget - @report.bytes_moved { continue }
+    if next.cost == 0 or can_copy(store, next.number, next.cost, live_files[next.number]) { break }
+    @mark_tried(next.number)
+  }
+}
 
-  @spared.has(number) or Index.has_expiring_file(number, @skip_expiring_by, @now)
+// Whether it's safe to copy these files from a volume. If it isn't, the log says why.
+fn can_copy(store: Store, number: VolumeNumber, bytes: Size, file_count: Size) -> Bool {
+  shortage = room.shortage_to_copy(store.free_space(), number, bytes, file_count) else return true
+  match shortage {
+    :disk => Log.line("passing over volume {number}: the disk has too little room to compact it")
+    :memory => Log.line("passing over volume {number}: there's too little memory to compact it")
+  }
+
+  false
 }
 
 pub fn Compaction.is_finished(self) -> Bool { @source is none and @waiting.is_empty() }
@@ -234,34 +249,42 @@ pub fn Compaction.step(edit self, edit store: Store) fails Failure {
 
   var source = @source.take() else {
     pick = @waiting.pop_front() else return
-    @ruled_out.add(pick.number)
+    @mark_tried(pick.number)
     @allowance = pick.cost
     Source { number: pick.number, survivors: Index.survivors(pick.number, @now) }
   }
 
-  if @has_to_spare(source.number) { return @plan_the_rest(edit store) }
-  if source.done < source.survivors.size {
-    if not can_copy(store, source.number, @allowance, source.survivors.size - source.done) {
-      @pass_over_others(store)
-      return @plan_the_rest(edit store)
-    }
+  match @work_on(edit store, edit source) {
+    :copied_some => @source = source
+    :removed => {}
+    :has_to_stay => @plan_the_rest(edit store)
+  }
+}
 
-    files = @read_next(store, edit source) catch problem {
-      Log.line("can't compact volume {source.number}: {problem}")
-      @report.unreadable_volumes.push(source.number)
-      return @plan_the_rest(edit store)
-    }
-
-    prove bytes_in(files) == files.sum(file => Record.file(file.header).size())
-    @move_files(edit store, files, source.number)
-    @source = source
-  } else {
+fn Compaction.work_on(edit self, edit store: Store, edit source: Source) -> Progress {
+  if @is_held_back(source.number) { return :has_to_stay }
+  if source.done >= source.survivors.size {
     is_removed = @remove_volume(edit store, source.number) catch problem {
       fail log_disk_error(problem)
     }
 
-    if not is_removed { @plan_the_rest(edit store) }
+    return if is_removed { :removed } else { :has_to_stay }
   }
+
+  if not can_copy(store, source.number, @allowance, source.survivors.size - source.done) {
+    @pass_over_others(store)
+    return :has_to_stay
+  }
+
+  files = @read_next(store, edit source) catch problem {
+    Log.line("can't compact volume {source.number}: {problem}")
+    @report.unreadable_volumes.push(source.number)
+    return :has_to_stay
+  }
+
+  prove bytes_in(files) == files.sum(file => Record.file(file.header).size())
+  @move_files(edit store, files, source.number)
+  :copied_some
 }
 
 fn Compaction.read_next(edit self, store: Store, edit source: Source) -> List<File> {
@@ -292,6 +315,9 @@ fn Compaction.read_next(edit self, store: Store, edit source: Source) -> List<Fi
     // It may have been deleted since the list was made, and a new copy would revive it.
     found = Index.locate(id, @now) else continue
     if found.volume != source.number { panic("only a compaction moves a file") }
+
+    // `is_held_back` has just found no such file, and no change comes in the middle of a step. But
+    // the proof that none is copied can't assume that the index stays the same between two calls.
     if found.slot.expires_by(@skip_expiring_by) { continue }
     bytes += found.slot.record_size()
     (header, content) = reader.read_file(id, found.slot) catch problem {
@@ -391,7 +417,7 @@ spec fn is_worth_copying(file: File, skip_expiring_by: Moment?) -> Bool {
 spec fn volume_has_to_stay() -> Bool {
   Compaction.read_next failed _
     or Store.remove_volume returned false
-    or Compaction.has_to_spare returned true
+    or Compaction.is_held_back returned true
     or can_copy returned false
 }
 

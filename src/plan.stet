@@ -50,6 +50,9 @@ pub fn choose(volumes: [Summary], budget: Size) -> List<Candidate> {
   fill_budget(volumes.filter_map(candidate_for), budget)
 }
 
+// Returns every volume that has something to give back, best first, whatever it costs.
+pub fn rank(volumes: [Summary]) -> List<Candidate> { best_first(volumes.filter_map(candidate_for)) }
+
 proof fn one_candidate_each(volumes: [Summary], pick: Candidate) {
   claim volumes.filter_map(candidate_for).count_of(pick)
     <= volumes.count(one => describes(pick, one))
@@ -81,6 +84,12 @@ fn is_better(a: Candidate, b: Candidate) -> Bool {
   i128(a.gain) * i128(b.cost) > i128(b.gain) * i128(a.cost)
 }
 
+fn best_first(candidates: [Candidate]) -> List<Candidate> {
+  var ranked = copy candidates
+  ranked.sort_with(is_better)
+  ranked
+}
+
 // Takes the candidates from best to worst, and passes over those that no longer fit.
 fn fill_budget(candidates: [Candidate], budget: Size) -> List<Candidate> {
   claim result.sum(pick => pick.cost) <= budget
@@ -100,9 +109,7 @@ fn fill_budget(candidates: [Candidate], budget: Size) -> List<Candidate> {
     if free.cost == 0 { result.has(free) }
   }
 
-  var ranked = copy candidates
-  ranked.sort_with(is_better)
-
+  ranked = best_first(candidates)
   var picks = List<Candidate>(), spent = 0
   for at, candidate in ranked {
     invariant spent == picks.sum(pick => pick.cost) and spent <= budget

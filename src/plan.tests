@@ -17,6 +17,11 @@ test "the best ratio goes first, and not the largest gain" {
   expect chosen(volumes, 99).is_empty()
 }
 
+test "the ranking is the order in which an ample budget takes the volumes" (sizes: [(u8, u8)]) {
+  volumes = List.filled_by(sizes.size, at => volume(at + 1, 37 + Int(sizes[at].0), sizes[at].1))
+  expect rank(volumes) == choose(volumes, 1 << 40)
+}
+
 test "a volume that doesn't fit is passed over for one that does" {
   expect chosen([volume(1, 1000, 9000), volume(2, 100, 1)], 999) == [2]
 }
