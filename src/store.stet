@@ -109,10 +109,6 @@ pub fn Store.free_space(self) -> Int? {
   if Disk.free_space(@lock.file) is :ok(free) { free } else { none }
 }
 
-fn fail_all(files: [File], failure: Failure) -> Failures {
-  Map.of(files, file => (file.header.id, failure))
-}
-
 // Stops these volumes from taking any more files.
 pub fn Store.close_volumes(edit self, numbers: Set<VolumeNumber>) {
   claim every number in numbers { not @is_open(number) }
@@ -138,6 +134,14 @@ pub fn Store.remove_volume(edit self, number: VolumeNumber, now: Moment) -> Bool
   true
 }
 
+fn fail_all(ids: [Uuid], failure: Failure) -> Failures { Map.of(ids, id => (id, failure)) }
+
+// Logs a disk's error, and returns what to tell the caller.
+pub fn log_disk_error(problem: io.Error) -> Failure {
+  Log.line("the disk failed: {problem}")
+  if problem.reason is :full { :disk_full } else { :disk_failed }
+}
+
 spec fn is_emptied(number: VolumeNumber) -> Bool { Index.remove_volume(number) returned true }
 
 spec fn is_half_made(number: VolumeNumber) -> Bool { VolumeFolder.create(number: number) failed _ }
@@ -156,10 +160,4 @@ spec fn Store.may_take_files(self, number: VolumeNumber) -> Bool {
 
 spec fn Store.is_settled(self) -> Bool {
   @unsettled.is_empty() and @to_remove.is_empty() and @is_folder_synced
-}
-
-// Logs a disk's error, and returns what to tell the caller.
-pub fn log_disk_error(problem: io.Error) -> Failure {
-  Log.line("the disk failed: {problem}")
-  if problem.reason is :full { :disk_full } else { :disk_failed }
 }

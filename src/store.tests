@@ -108,6 +108,21 @@ test "a batch's changes to one file are made in order, and its repeats aren't wr
   }
 }
 
+test "if a batch's write fails, the old expiry is only confirmed once its volume is put right" {
+  var (store, index) = open_store(100)
+  with Index = take index {
+    (file, now, is_put_right) = (file_of(1), Moment.epoch(), each(true, false))
+    expect store.upload([file], now).is_empty()
+    Disk.failing_changes = List.filled(if is_put_right { 1 } else { 20 }, 0)
+
+    failed = Outcome.failed(:disk_failed)
+    old_expiry = if is_put_right { Outcome.expiry_set(0) } else { failed }
+    expect store.change_expiries(changes_of(file, [none, now + 1h, none]), now)
+      == [old_expiry, failed, old_expiry]
+    expect store.change_expiries(changes_of(file, [none]), now) == [old_expiry]
+  }
+}
+
 test "a change needs just its 37 bytes beyond the room that's kept, and a repeat needs none" {
   var (store, index) = open_store(1000)
   with Index = take index {

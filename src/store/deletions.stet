@@ -22,10 +22,7 @@ fn Store.delete_copies(edit self, ids: Set<Uuid>, kept: Size) -> Failures {
   // Each round deletes each file's oldest copy, so a file is either readable or wholly gone.
   var failures = Failures()
   loop {
-    @settle() catch e {
-      failure = log_disk_error(e)
-      return Map.of(ids.keys(), id => (id, failure))
-    }
+    @settle() catch e { return fail_all(ids.keys(), log_disk_error(e)) }
 
     var appends = Map<VolumeNumber, Append>()
     for id in ids {

@@ -8,16 +8,21 @@ pub type Outcome = expiry_set(size: Size) | no_such_file | failed(Failure)
 // Sets the expiries of live files, in order, and returns what became of each change.
 pub fn Store.change_expiries(edit self, changes: [ExpiryChange], now: Moment) -> List<Outcome> {
   found = changes.map(change => Index.locate(change.id, now))
-  needed = without_repeats(changes, found)
-  failures = @add_changes(needed)
+  failures = @add_changes(without_repeats(changes, found))
+  List.filled_by(changes.size, at => @outcome_of(changes[at], found[at], failures))
+}
 
-  tried = Set.of(needed.map(((_, change)) => change))
-  var outcomes = List<Outcome>()
-  for at, change in changes {
-    outcomes.push(@outcome_of(change, found[at], tried.has(change), failures.get(change.id)))
-  }
+// `found` is from before the batch. A file's changes are written together, or else they all fail.
+fn Store.outcome_of(self, change: ExpiryChange, found: Location?, failures: Failures) -> Outcome {
+  location = found else return :no_such_file
+  failure = failures.get(change.id)
 
-  outcomes
+  // What the index says of an unsettled volume may not be what a restart would find.
+  if @unsettled.has(location.volume) { return :failed(failure else :disk_failed) }
+
+  // A failure left the file with its old expiry, which is all that some callers asked for.
+  if failure is some(why) and change.expires_at != location.slot.expires_at { return :failed(why) }
+  :expiry_set(location.slot.size)
 }
 
 // Returns the changes that have to be written, each with its file's home.
@@ -42,7 +47,7 @@ fn Store.add_changes(edit self, changes: [(VolumeNumber, ExpiryChange)]) -> Fail
   ids = Set.of(changes.map(((_, change)) => change.id))
   bytes = changes.size * layout.record_header_size
   if not room.has_disk_to_add(@free_space(), @volume_size, bytes, new_files: 0) {
-    return Map.of(ids.keys(), id => (id, Failure.disk_full))
+    return fail_all(ids.keys(), :disk_full)
   }
 
   var failures = @delete_copies(ids, kept: 1), appends = Map<VolumeNumber, Append>()
@@ -54,21 +59,4 @@ fn Store.add_changes(edit self, changes: [(VolumeNumber, ExpiryChange)]) -> Fail
   if appends.is_empty() { return failures }
   for id, failure in @commit(appends) { failures[id] = failure }
   failures
-}
-
-// `found` is from before the batch, and `failure` is why the batch's changes to that file failed.
-fn Store.outcome_of(
-  self,
-  change: ExpiryChange,
-  found: Location?,
-  was_tried: Bool,
-  failure: Failure?,
-) -> Outcome {
-  location = found else return :no_such_file
-  is_written = was_tried and failure is none
-
-  // What the index says of an unsettled volume may not be what a restart would find.
-  had_expiry = change.expires_at == location.slot.expires_at and not @unsettled.has(location.volume)
-  if is_written or had_expiry { return :expiry_set(location.slot.size) }
-  :failed(failure else :disk_failed)
 }

@@ -14,10 +14,10 @@ pub fn Store.upload(edit self, files: [File], now: Moment) -> Failures {
 
   bytes = files.sum(file => Record.file(file.header).size())
   if not room.has_disk_to_add(@free_space(), @volume_size, bytes, files.size) {
-    return fail_all(files, :disk_full)
+    return fail_all(ids_of(files), :disk_full)
   }
 
-  _memory = room.reserve_memory_to_add(files.size) else return fail_all(files, :index_full)
+  _memory = room.reserve_memory_to_add(files.size) else return fail_all(ids_of(files), :index_full)
   @add_files(files, newer_than: 0, file => grouping.group_for(file.header.expires_at, now))
 }
 
@@ -65,7 +65,7 @@ pub fn Store.add_files(
       appends.get_or_insert(number, Append {}).add(:file(file.header), file.content)
     }
   } catch e {
-    return fail_all(files, log_disk_error(e))
+    return fail_all(ids_of(files), log_disk_error(e))
   }
 
   @commit(appends)
@@ -101,6 +101,8 @@ fn Store.volume_for(
   @next_number += 1
   number
 }
+
+fn ids_of(files: [File]) -> List<Uuid> { files.map(file => file.header.id) }
 
 spec fn is_stored(file: File) -> Bool { is_committed(:file(file.header)) }
 
