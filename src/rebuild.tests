@@ -177,7 +177,7 @@ test "however many copies a file has, and whichever write of a change fails, non
     }
 
     change = ExpiryChange { id: file.header.id, expires_at: world.now + each(10m, 2h) }
-    Disk.failing_changes = [Disk.changes_tried + each(0..14)]
+    Disk.failing_changes = [each(0..14)]
     if store.change_expiries([change], world.now) == [:expiry_set(30)] {
       expect Index.holders(change.id) == [3]
       world.known[0].file.header.expires_at = change.expires_at
