@@ -61,10 +61,10 @@ pub fn VolumeFolder.append(self, number: VolumeNumber, size: Size, records: [u8]
   claim if succeeds { commit(committed: size + records.size) returned _ }
 
   file = io.open_to_write(@path_of(number), create: false)
-  check_whole(file, number, size)
+  _ = check_whole(file, number, size)
   file.write_at(size, records)
   file.sync()
-  check_whole(file, number, size + records.size)
+  _ = check_whole(file, number, size + records.size)
   commit(file, size + records.size) catch cause { fail InDoubt { cause } }
 }
 
@@ -85,19 +85,22 @@ pub fn VolumeFolder.settle(self, number: VolumeNumber, size: Size) {
   }
 
   file = io.open_to_write(@path_of(number), create: false)
-  check_whole(file, number, size)
+  _ = check_whole(file, number, size)
   commit(file, size)
-  check_whole(file, number, size)
+  _ = check_whole(file, number, size)
   file.resize(size)
   file.sync()
 }
 
-// Fails if a volume has fewer than the `size` bytes that the server left in it. A write would fill
-// the gap with zeros, and no start could then read past them. A sync takes long enough for a volume
-// to be cut meanwhile, so check again after each.
-fn check_whole(file: io.File, number: VolumeNumber, size: Size) {
+// Fails if a volume has fewer than the `size` bytes that the server left in it, and otherwise
+// returns how many more it has. A write would fill the gap with zeros, and no start could then read
+// past them. A sync takes long enough for a volume to be cut meanwhile, so check again after each.
+fn check_whole(file: io.File, number: VolumeNumber, size: Size) -> Size {
   found = file.size()
-  if found >= size { return }
+  if found >= size { return found - size }
+
+  // Callers treat this like any other fault of the disk, so it's an io.Error. That has no field for
+  // a message, and std's own errors also put theirs after the path, in parentheses.
   note = "volume {number} has been cut short, from {size} bytes to {found}"
   fail io.Error { path: "{file.name} ({note})", reason: :changed }
 }
@@ -121,8 +124,10 @@ fn commit(file: io.File, committed: Size) {
   file.sync()
 }
 
-// The size of a volume's file, including anything that lies past its mark.
-pub fn VolumeFolder.size_of(self, number: VolumeNumber) -> Size { io.open(@path_of(number)).size() }
+// How much a volume's file has past the `size` bytes that are committed. It fails if it has fewer.
+pub fn VolumeFolder.stray_bytes(self, number: VolumeNumber, size: Size) -> Size {
+  check_whole(io.open(@path_of(number)), number, size)
+}
 
 pub fn VolumeFolder.remove(self, number: VolumeNumber) {
   claim if succeeds { io.remove(@path_of(number), durable: true) returned _ }

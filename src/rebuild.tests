@@ -8,7 +8,7 @@ import ./compaction { Compaction }
 import ./disk { VolumeFolder }
 import ./layout { ExpiryChange, FileHeader }
 import ./store { File, Store, read }
-import ./store_helpers { file_of, open_store }
+import ./store_helpers { file_of, open_store, size_on_disk }
 
 with Fs, Disk, FileInfo, FileControl = FakeDisk.new()
 
@@ -78,7 +78,7 @@ fn World.check(self, folder: VolumeFolder) {
   summaries = Index.summaries(@now)
   expect rebuilt.summaries(@now) == summaries
   expect summaries.map(volume => (volume.number, volume.size))
-    == folder.list().map(number => (number, folder.size_of(number)))
+    == folder.list().map(number => (number, size_on_disk(number)))
 
   expect Index.copy_count() == @known.sum(known => Index.holders(known.file.header.id).size)
   for known in @known {

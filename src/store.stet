@@ -95,8 +95,7 @@ pub fn Store.summaries(edit self, now: Moment) -> List<Summary> {
   var summaries = Index.summaries(now)
   for edit summary in summaries {
     if not @unsettled.has(summary.number) { continue }
-    stray_bytes = Size.of(@folder.size_of(summary.number) - summary.size)
-      else fail io.error(@folder.path, :changed)
+    stray_bytes = @folder.stray_bytes(summary.number, summary.size)
     summary.size += stray_bytes
     summary.usage.bookkeeping_bytes += stray_bytes
   }

@@ -1,6 +1,6 @@
 import system { FakeDisk }
 import ./compaction { Compaction }
-import ./store_helpers { empty_files, file_of, finish, open_store }
+import ./store_helpers { empty_files, file_of, finish, open_store, size_on_disk }
 
 with Fs, Disk, FileInfo, FileControl = FakeDisk.new()
 
@@ -52,7 +52,7 @@ test "whichever write of an upload fails, the listing has every volume in the fo
 
     Disk.failing_changes = []
     expect store.summaries(Moment.epoch()).map(summary => (summary.number, summary.size))
-      == store.folder.list().map(number => (number, store.folder.size_of(number)))
+      == store.folder.list().map(number => (number, size_on_disk(number)))
   }
 }
 
@@ -103,7 +103,7 @@ test "a batch's changes to one file are made in order, and its repeats aren't wr
       == List.filled(3, Outcome.expiry_set(0))
 
     is_new = [asked[0] is not none, asked[1] != asked[0], asked[2] != asked[1]]
-    expect store.folder.size_of(1) == 32 + 37 + 37 * is_new.count(new => new)
+    expect size_on_disk(1) == 32 + 37 + 37 * is_new.count(new => new)
     expect Index.locate(file.header.id, now) is some(found) and found.slot.expires_at == asked[2]
   }
 }
@@ -134,7 +134,7 @@ test "a change needs just its 37 bytes beyond the room that's kept, and a repeat
     Disk.free_bytes = kept + 36
     expect store.change_expiries(changes, now)
       == [:expiry_set(0), :failed(:disk_full), :no_such_file]
-    expect store.folder.size_of(1) == 69
+    expect size_on_disk(1) == 69
 
     Disk.free_bytes = kept + 37
     expect store.change_expiries(changes, now) == [:expiry_set(0), :expiry_set(0), :no_such_file]

@@ -1,4 +1,5 @@
 // What the tests that call the store directly share. They run on a fake disk, with no server.
+import io
 import uuid { Uuid }
 import ./catalog { Catalog }
 import ./compaction { Compaction, Report }
@@ -9,6 +10,9 @@ import ./store { File, Store }
 pub fn open_store(volume_size: Size, path: Path = "data") -> (Store, Catalog) {
   store.open(VolumeFolder { path }, volume_size)
 }
+
+// The size of a volume's file, including anything that lies past its mark.
+pub fn size_on_disk(number: Int) -> Size { io.open("data/{number.zero_pad(8)}.vol").size() }
 
 pub fn id_of(number: Size) -> Uuid { Uuid { high: 0, low: u64(number) } }
 
