@@ -15,7 +15,7 @@ import ./disk { Damaged, VolumeFolder }
 import ./doubts { Doubts }
 import ./health { Health }
 import ./layout { ExpiryChange, FileHeader }
-import ./store { File }
+import ./store { Failure, File }
 import ./writer { Requests }
 
 // An empty expiry is refused, since it would otherwise keep the file for good.
@@ -157,16 +157,15 @@ fn change_expiry(
   refuse_unknown_params(request, "a change of expiry")
   expires_at = error.check_field("expires_at", body.read().expires_at, "is needed")
   refuse_past_expiry(expires_at)
-  :expiry_set(size) = ask(:change(ExpiryChange { id, expires_at })) else fail not_found(id)
+  :changed(:expiry_set(size)) =
+    ask(:change(ExpiryChange { id, expires_at })) else fail not_found(id)
   FileInfo { id, size, expires_at: expires_at.map(time.format) }
 }
 
 // A 404 has to be final, so it isn't given for a file that a restart might find alive.
 fn not_found(id: Uuid) -> error.Error {
-  if Doubts.may_keep_alive(id, Clock.now()) { disk_failed() } else { error.not_found() }
+  if Doubts.may_keep_alive(id, Clock.now()) { error_for(:disk_failed) } else { error.not_found() }
 }
-
-fn disk_failed() -> error.Error { error.new(500, "the disk failed", code: "disk_failed") }
 
 // This succeeds for a file that's already gone, so a client can safely retry.
 fn delete(_: SignedIn<Text>, request: http.Request, id: Uuid) {
@@ -202,7 +201,9 @@ fn compact(_: Staff<Text>, request: http.Request, grant: http.Later<Grant>) -> R
 // Has the writer carry out a request, and fails if it couldn't. A change is durable by then.
 fn ask(take request: writer.Request) -> writer.Reply {
   claim if succeeds {
-    result is not :failed(_) and result is not :already_compacting
+    result is not :failed(_)
+      and result is not :changed(:failed(_))
+      and result is not :already_compacting
   }
 
   claim if succeeds {
@@ -214,10 +215,16 @@ fn ask(take request: writer.Request) -> writer.Reply {
   is_read_only = request is :list_volumes
   reply = mailbox.call(Requests, request, is_read_only)
   match reply {
-    :done | :expiry_set(_) | :no_such_file | :listed(_) | :compacted(_) => reply
+    :failed(why) | :changed(:failed(why)) => fail error_for(why)
     :already_compacting => fail error.conflict("a compaction is running", code: "compacting")
-    :failed(:disk_full) => fail error.new(507, "the disk is full", code: "disk_full")
-    :failed(:index_full) => fail error.new(507, "the index has filled memory", code: "index_full")
-    :failed(:disk_failed) => fail disk_failed()
+    :done | :changed(_) | :listed(_) | :compacted(_) => reply
+  }
+}
+
+fn error_for(failure: Failure) -> error.Error {
+  match failure {
+    :disk_full => error.new(507, "the disk is full", code: "disk_full")
+    :index_full => error.new(507, "the index has filled memory", code: "index_full")
+    :disk_failed => error.new(500, "the disk failed", code: "disk_failed")
   }
 }

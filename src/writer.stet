@@ -7,7 +7,7 @@ import server/mailbox { Ticket }
 import ./catalog { Summary }
 import ./compaction { Compaction, Grant, Report }
 import ./layout { ExpiryChange }
-import ./store { Failure, Failures, File, Store, log_disk_error }
+import ./store { Failure, Failures, File, Outcome, Store, log_disk_error }
 
 const max_batch_bytes = 8 << 20
 const recovery_interval = 500ms
@@ -21,8 +21,7 @@ pub type Request =
 
 pub type Reply =
   | done
-  | expiry_set(size: Size)
-  | no_such_file
+  | changed(Outcome)
   | listed(List<Summary>)
   | compacted(Report)
   | already_compacting
@@ -59,15 +58,7 @@ pub fn run(edit store: Store) {
     }
 
     while batch.content_bytes < max_batch_bytes { batch.add(Requests.try_receive() else break) }
-    write(edit store, batch)
-
-    now = Clock.now()
-    if edit running is some(job) {
-      job.compaction.spare_uploads(batch.files)
-      job.compaction.spare_changes(batch.changes.map(((_, change)) => change), now)
-    }
-
-    change_expiries(edit store, batch.changes, now)
+    write(edit store, edit running, batch)
     for caller in batch.listings { Requests.reply(caller, list_volumes(edit store)) }
 
     for (caller, grant) in batch.grants {
@@ -125,7 +116,8 @@ fn Batch.add(edit self, take call: (Ticket, Request)) {
   }
 }
 
-fn write(edit store: Store, batch: Batch) {
+// Makes a batch's uploads, deletions and changes of expiry, in that order, and answers them.
+fn write(edit store: Store, edit running: Running?, batch: Batch) {
   // Nobody is told that a change is done until the store has made that very change.
   claim before Requests.reply(ticket, reply) {
     reply is not :done
@@ -140,17 +132,17 @@ fn write(edit store: Store, batch: Batch) {
   if not batch.deletions.is_empty() {
     reply_to(batch.deletions, store.delete_files(Set.of(batch.deletions.map(((_, id)) => id))))
   }
-}
 
-fn change_expiries(edit store: Store, calls: [(Ticket, ExpiryChange)], now: Moment) {
-  if calls.is_empty() { return }
-  outcomes = store.change_expiries(calls.map(((_, change)) => change), now)
-  for at, (ticket, _) in calls {
-    Requests.reply(ticket, match outcomes[at] {
-      :expiry_set(size) => :expiry_set(size)
-      :no_such_file => :no_such_file
-      :failed(why) => :failed(why)
-    })
+  (changes, now) = (batch.changes.map(((_, change)) => change), Clock.now())
+  if edit running is some(job) {
+    job.compaction.spare_uploads(batch.files)
+    job.compaction.spare_changes(changes, now)
+  }
+
+  if not changes.is_empty() {
+    for at, outcome in store.change_expiries(changes, now) {
+      Requests.reply(batch.changes[at].0, :changed(outcome))
+    }
   }
 }
 
