@@ -9,6 +9,7 @@ import json { Json }
 import uuid { Uuid }
 import ./catalog { Index, Summary, VolumeNumber }
 import ./disk
+import ./expiry { has_expired }
 import ./grouping
 import ./layout { ExpiryChange, FileHeader, Group, Record, volume_header_size }
 import ./plan { Candidate }
@@ -143,7 +144,7 @@ fn Compaction.mark_tried(edit self, number: VolumeNumber) {
 // compaction. Choosing its volume would then lose it.
 pub fn Compaction.spare_uploads(edit self, files: [File]) {
   for file in files {
-    if file.header.expires_at is some(expiry) and expiry <= @now {
+    if has_expired(file.header.expires_at, @now) {
       for number in Index.holders(file.header.id) { @ruled_out[number] = :spared }
     }
   }
@@ -155,7 +156,8 @@ pub fn Compaction.spare_uploads(edit self, files: [File]) {
 pub fn Compaction.spare_changes(edit self, changes: [ExpiryChange], now: Moment) {
   for change in changes {
     found = Index.locate(change.id, now) else continue
-    if [found.slot.expires_at, change.expires_at].any(at => at is some(end) and now < end <= @now) {
+    expiries = [found.slot.expires_at, change.expires_at]
+    if expiries.any(at => has_expired(at, @now) and not has_expired(at, now)) {
       @ruled_out[found.volume] = :spared
     }
   }

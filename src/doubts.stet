@@ -4,6 +4,7 @@
 
 import uuid { Uuid }
 import ./catalog { VolumeNumber }
+import ./expiry { has_expired }
 import ./layout { ExpiryChange, Record }
 
 pub shared port Doubts = ChangesInDoubt
@@ -23,7 +24,5 @@ pub fn ChangesInDoubt.resolve(edit self, settled: VolumeNumber) {
 }
 
 pub fn ChangesInDoubt.may_keep_alive(self, id: Uuid, now: Moment) -> Bool {
-  @changes.any(((_, change)) => {
-    change.id == id and not (change.expires_at is some(expiry) and expiry <= now)
-  })
+  @changes.any(((_, change)) => change.id == id and not has_expired(change.expires_at, now))
 }

@@ -13,6 +13,7 @@ import ./catalog { Index, Summary }
 import ./compaction { Grant, Report }
 import ./disk { Damaged, VolumeFolder }
 import ./doubts { Doubts }
+import ./expiry { has_expired }
 import ./health { Health }
 import ./layout { ExpiryChange, FileHeader }
 import ./store { Failure, File }
@@ -28,6 +29,10 @@ data NewExpiry is Json { expires_at: Moment?? }
 // Replies use `time.format`, since a Moment's own JSON isn't RFC 3339 after the year 9999.
 data FileInfo { id: Uuid, size: Size, expires_at: Text? }
 FileInfo is Json { writes_null = true }
+
+fn FileInfo.of(id: Uuid, size: Size, expires_at: Moment?) -> FileInfo {
+  FileInfo { id, size, expires_at: expires_at.map(time.format) }
+}
 
 data VolumeView {
   number: Int,
@@ -93,15 +98,11 @@ fn upload(
 
   header = FileHeader.of(uuid.v4(Random.bytes(16)), options.expires_at, body.bytes)
   _ = ask(:upload(File { header, content: body.bytes }))
-  Created(FileInfo {
-    id: header.id,
-    size: header.size,
-    expires_at: header.expires_at.map(time.format),
-  })
+  Created(FileInfo.of(header.id, header.size, header.expires_at))
 }
 
 fn refuse_past_expiry(expires_at: Moment?) {
-  if expires_at is some(expiry) and expiry <= Clock.now() {
+  if has_expired(expires_at, Clock.now()) {
     fail error.with_field(error.bad_request("must be in the future", code: "expired"), "expires_at")
   }
 }
@@ -135,7 +136,7 @@ fn show_info(_: SignedIn<Text>, id: Uuid) -> FileInfo {
   claim before Index.locate(asked, now) { asked == id and last Clock.now returned now }
 
   slot = Index.locate(id, Clock.now())?.slot else fail not_found(id)
-  FileInfo { id, size: slot.size, expires_at: slot.expires_at.map(time.format) }
+  FileInfo.of(id, slot.size, slot.expires_at)
 }
 
 fn change_expiry(
@@ -159,7 +160,7 @@ fn change_expiry(
   refuse_past_expiry(expires_at)
   :changed(:expiry_set(size)) =
     ask(:change(ExpiryChange { id, expires_at })) else fail not_found(id)
-  FileInfo { id, size, expires_at: expires_at.map(time.format) }
+  FileInfo.of(id, size, expires_at)
 }
 
 // A 404 has to be final, so it isn't given for a file that a restart might find alive.

@@ -1,6 +1,7 @@
 // What's known in memory about one volume: where its files are, and what each byte is used for.
 
 import uuid { Uuid }
+import ./expiry { has_expired }
 import ./history { copy_in, size_with }
 import ./layout { ExpiryChange, FileHeader, Group, Record, record_header_size, volume_header_size }
 import ./peak { Peak }
@@ -53,9 +54,7 @@ pub type Volume {
       and slot.is_changed == placed.is_changed
   }
 
-pub fn Slot.is_live(self, now: Moment) -> Bool {
-  if @expires_at is some(expiry) { now < expiry } else { true }
-}
+pub fn Slot.is_live(self, now: Moment) -> Bool { not has_expired(@expires_at, now) }
 
 // Nothing expires by a `limit` of none.
 pub fn Slot.expires_by(self, limit: Moment?) -> Bool { limit is some(time) and not @is_live(time) }
