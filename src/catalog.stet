@@ -75,8 +75,9 @@ pub fn Catalog.locate(self, id: Uuid, now: Moment) -> Location? {
   if slot.is_live(now) { Location { volume: number, slot } } else { none }
 }
 
-// Returns the volumes in which a rebuild would find the file, oldest first. There are several only
-// while a compaction is moving it, or after one was interrupted.
+// Returns the volumes in which a rebuild would find the file, oldest first. There are several
+// while a compaction is moving it, and afterward if that was interrupted or its old volume had to
+// stay.
 pub fn Catalog.holders(self, id: Uuid) -> List<VolumeNumber> {
   claim every number, volume in @volumes { result.has(number) == volume.holds(id) }
   claim every number in result { @volumes.has(number) and result[0] <= number }
@@ -248,7 +249,7 @@ pub fn Catalog.remove_volume(edit self, number: VolumeNumber, now: Moment) -> Bo
     @homes.swap_remove(id)
   }
 
-  if @homes_peak.should_shrink(@homes.size) { @homes.shrink_to_fit() }
+  @homes_peak.trim_map(edit @homes)
   @older_copies -= @volumes[number].moved.size
   @volumes.swap_remove(number)
   prove every id: Uuid {
@@ -263,13 +264,15 @@ pub fn Catalog.remove_volume(edit self, number: VolumeNumber, now: Moment) -> Bo
   true
 }
 
-// Gives back the memory of a volume's deleted files. Call it after applying a run of records.
+// Gives back the memory of a volume's deleted files. Call it after applying a run of records to
+// that volume. Trimming at each deletion would shrink the tables several times on the way, which
+// made a start about a quarter slower.
 pub fn Catalog.trim(edit self, number: VolumeNumber) {
   claim every other: VolumeNumber { @has_volume(other) == (old self).has_volume(other) }
   claim every id: Uuid { @matches_rebuild(id) == (old self).matches_rebuild(id) }
 
   @volumes[number].trim()
-  if @homes_peak.should_shrink(@homes.size) { @homes.shrink_to_fit() }
+  @homes_peak.trim_map(edit @homes)
 }
 
 // Frees all the room that its tables have to spare.
@@ -281,7 +284,8 @@ pub fn Catalog.shrink_to_fit(edit self) {
   @homes.shrink_to_fit()
 }
 
-// Takes in a record that's been committed at the end of a volume.
+// Takes in a record that's been committed at the end of a volume. After the last of a run, `trim`
+// that volume.
 pub fn Catalog.apply(edit self, number: VolumeNumber, record: Record) {
   claim @volumes[number].size == (old @volumes)[number].size + record.size()
 
@@ -379,6 +383,9 @@ fn Catalog.add_file(edit self, number: VolumeNumber, header: FileHeader) {
   if @homes.get(header.id) is some(previous) {
     if not @volumes[previous].moved.has(header.id) { @older_copies += 1 }
     @volumes[previous].mark_moved(header.id)
+
+    // The caller only trims the volume that it's writing to, and doesn't know of this one.
+    @volumes[previous].trim()
   }
 
   @volumes[number].add_file(header)

@@ -29,7 +29,8 @@ const no_time: u64 = 0xffff_ffff_ffff_ffff
 
 pub type ContentSize = Int where 0 <= it <= max_content_size
 
-// The time by which all of a volume's files expire, or none if they never do.
+// The time by which a volume's files were to expire when they were put in it, or none if they never
+// were. A change of expiry can make a file outlast that, so `Usage.expires_by` is the one to trust.
 pub type Group = Moment?
 
 pub data FileHeader { id: Uuid, expires_at: Moment?, size: ContentSize, checksum: u32 }

@@ -29,9 +29,12 @@ claim never uses Index.remove_volume except [Store.remove_volume]
 claim never uses Index.add_volume except [store.open, Store.volume_for]
 claim never uses VolumeFolder.create except [Store.volume_for]
 claim never uses VolumeFolder.remove except [Store.settle]
+claim never uses Health.set_stuck except [Store.settle]
+
+// Every call has to go through both of these, and one list of the two would allow either alone. The
+// first tells the health check how it went, and the second cuts a volume to the index's size.
 claim never uses VolumeFolder.settle except [Store.settle]
 claim never uses VolumeFolder.settle except [store.settle_volume]
-claim never uses Health.set_stuck except [Store.settle]
 
 claim never uses files except [
   files.read,

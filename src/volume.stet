@@ -117,13 +117,13 @@ pub fn Volume.mark_moved(edit self, id: Uuid) {
   @hole_bytes += slot.size
   @moved.add(id)
   @moved_peak.note(@moved.size)
-  @trim()
 }
 
-// Gives back the memory of the files that have gone, if they're enough to be worth it.
+// Gives back the memory of the files that have gone, if they're enough to be worth it. No other
+// method does that, so the caller decides when.
 pub fn Volume.trim(edit self) {
-  if @files_peak.should_shrink(@files.size) { @files.shrink_to_fit() }
-  if @moved_peak.should_shrink(@moved.size) { @moved.shrink_to_fit() }
+  @files_peak.trim_map(edit @files)
+  @moved_peak.trim_set(edit @moved)
 }
 
 pub fn Volume.shrink_to_fit(edit self) {
