@@ -125,6 +125,12 @@ fn write(edit store: Store, edit running: Running?, batch: Batch) {
       or (any (caller, id) in batch.deletions { caller == ticket and was_deleted(id) })
   }
 
+  claim before Requests.reply(ticket, reply) {
+    if reply is :changed(outcome) {
+      any (caller, change) in batch.changes { caller == ticket and had_outcome(change, outcome) }
+    }
+  }
+
   if not batch.uploads.is_empty() {
     reply_to(batch.uploads, store.upload(batch.files, Clock.now()))
   }
@@ -164,4 +170,10 @@ spec fn was_uploaded(id: Uuid) -> Bool {
 
 spec fn was_deleted(id: Uuid) -> Bool {
   any Store.delete_files(_, ids) returned failures { ids.has(id) and not failures.has(id) }
+}
+
+spec fn had_outcome(change: ExpiryChange, outcome: Outcome) -> Bool {
+  any Store.change_expiries(_, changes, _) returned outcomes {
+    any at in 0..changes.size { changes[at] == change and outcomes.get(at) == outcome }
+  }
 }
