@@ -22,10 +22,9 @@ None.
 ## Other rules
 - Files belong to the application as a whole, so any client that knows a file's id may read or delete it.
 - No volume is removed for its space until the operator asks.
-- A sector that can't be read stops the start, if the scan meets it, since it might hide a deletion.
 - A start doesn't notice a missing or out-of-date volume. A start without a volume answers 404 for its files and 204 for their deletion, and they return if it's put back.
 - A file's expiry is judged by the server's clock. If that goes back, an expired file returns, unless it was deleted or every copy of it was compacted away. An older copy that an unfinished compaction left may only bring it back after a restart.
-- A request with several unknown query parameters is told of the first, even if its `expires_at` or its JSON is wrong too.
+- A request with an unknown query parameter is told of that, even if its `expires_at` or its JSON is wrong too.
 - A change of expiry first cancels each older copy of the file, which adds 37 bytes to that copy's volume, once.
 - A path whose id isn't a UUID gets 404, whatever the query or the body is.
 - A reply shows any time after the year 9999 as a time in the last millisecond of that year.
@@ -38,7 +37,7 @@ None.
 - A volume that has a damaged file or can't be read is still chosen by each compaction, at its usual cost, unless it's passed over, for `skip_expiring_by` or for lack of room or memory. The report then doesn't mention it.
 - A compaction doesn't go back to a volume that it lacked the room or the memory for, even if it then frees enough. If either runs short partway through a volume, it leaves the rest, and what it copied still counts. The report doesn't name such a volume.
 - When a compaction chooses again, it may take a volume that it has just copied files into. Those files then move twice, and count twice.
-- While a failed write can't be undone, all changes are refused, and downloads go on. What it left in a volume counts as bookkeeping. The server tries again every half second, and doesn't log those tries.
+- While a failed write can't be undone, what it left in a volume counts as bookkeeping. The server tries again every half second, and doesn't log those tries.
 - Meanwhile a change of an unknown file still gets 404. Asking for the expiry that a file already has gets 200, or 500 if its own volume is one that can't be put right.
 - The list of volumes gets 500 while one that can't be put right is missing or cut short, since its bytes wouldn't add up.
 - A start on a disk that can't sync exits if the folder has no volumes yet.

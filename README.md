@@ -1,24 +1,49 @@
 # Small File Volume Store
 
-An HTTP service that keeps huge numbers of small uploads in a few large volume files. Files that expire at about the same time share a volume. Deletions leave holes, and an operator grants a copying budget to get that space back.
+This is an HTTP service for an application that has huge numbers of small files, such as thumbnails and receipts. Storing each one separately would waste the disk, so the service appends them to a few large files, called volumes. An upload may have an expiry, and files that expire at about the same time share a volume.
 
-## Running it
+Deleted and expired files leave holes. To get that space back, an operator asks for a compaction, and gives it a budget of bytes that it may copy. It picks the volumes that recover the most per byte, moves their surviving files elsewhere, and removes them. A file keeps its id and its bytes throughout, even if the server crashes.
+
+## Try it
+
+Build the server, and start it with a token for a client and one for an operator. It keeps its volumes in the folder `data`, which should be empty or missing for this example.
 
     stet build
     export CLIENT_TOKENS=app:[REDACTED] OPERATOR_TOKENS=olga:[REDACTED]
-    tmp/main &
+    tmp/main 2> server.log &
 
-Once it has printed `ready`:
+Once it has printed `ready`, upload two files and delete one of them. In these examples, `$` marks what you type.
 
-    client='Authorization: Bearer [REDACTED]'
-    operator='Authorization: Bearer [REDACTED]'
-    id=$(curl -s -H "$client" --data-binary 'a receipt' '127.0.0.1:8080/files?expires_at=2040-01-01T00:00:00Z' | cut -d'"' -f4)
-    curl -H "$client" 127.0.0.1:8080/files/$id
-    curl -H "$client" -X PATCH 127.0.0.1:8080/files/$id --json '{"expires_at": null}'
-    curl -H "$client" 127.0.0.1:8080/files/$id/info
-    curl -H "$client" -X DELETE 127.0.0.1:8080/files/$id
-    curl -H "$operator" 127.0.0.1:8080/volumes
-    curl -H "$operator" 127.0.0.1:8080/compactions --json '{"budget_bytes": 1000000}'
+    $ client() { curl -s -w '\n' -H 'Authorization: Bearer [REDACTED]' "$@"; }
+    $ operator() { curl -s -w '\n' -H 'Authorization: Bearer [REDACTED]' "$@"; }
+    $ receipt=$(client 127.0.0.1:8080/files --data-binary 'a receipt' | cut -d'"' -f4)
+    $ draft=$(client 127.0.0.1:8080/files --data-binary 'a draft that nobody needs' | cut -d'"' -f4)
+    $ client -X DELETE -w '%{http_code}\n' 127.0.0.1:8080/files/$draft
+    204
+
+The draft's 25 bytes are now a hole in volume 1. A compaction moves the receipt to a new volume, and removes the old one. The receipt still has the same id.
+
+    $ operator 127.0.0.1:8080/volumes
+    {"volumes":[{"number":1,"expires_by":null,"size":177,"live_files":1,"live_bytes":9,"dead_bytes":25,"bookkeeping_bytes":143}]}
+    $ operator 127.0.0.1:8080/compactions --json '{"budget_bytes": 1000}'
+    {"volumes_removed":[1],"files_moved":1,"bytes_moved":46,"bytes_recovered":99,"damaged_files":[],"unreadable_volumes":[]}
+    $ operator 127.0.0.1:8080/volumes
+    {"volumes":[{"number":2,"expires_by":null,"size":78,"live_files":1,"live_bytes":9,"dead_bytes":0,"bookkeeping_bytes":69}]}
+    $ client 127.0.0.1:8080/files/$receipt
+    a receipt
+
+You can give a file an expiry as you upload it, or change that later. Ids are random, so yours will differ from these.
+
+    $ client '127.0.0.1:8080/files?expires_at=2040-01-01T00:00:00Z' --data-binary 'a thumbnail'
+    {"id":"0cb6bdb1-4bbf-468f-a2dc-99baf1eca81a","size":11,"expires_at":"2040-01-01T00:00:00.000Z"}
+    $ client -X PATCH 127.0.0.1:8080/files/$receipt --json '{"expires_at": "2035-01-01T00:00:00Z"}'
+    {"id":"11a21f11-0a61-4c83-ba08-3a746d507665","size":9,"expires_at":"2035-01-01T00:00:00.000Z"}
+
+Stop the server with `kill $!`.
+
+## Settings
+
+The server reads these from its environment.
 
 | Setting | Default | Meaning |
 |-|-|-|
@@ -29,6 +54,8 @@ Once it has printed `ready`:
 | `STET_MEMORY` | all there is | The memory limit. Allow about 250 bytes for each file, and 100 MB besides. Deleted files don't count, but expired ones do until their volume is removed. Each volume takes a few hundred bytes, and one that has had to stay about 50 more for each file that was copied from it |
 
 ## The API
+
+A caller sends its token as `Authorization: Bearer TOKEN`.
 
 | Request | Who | Reply |
 |-|-|-|
@@ -43,30 +70,116 @@ Once it has printed `ready`:
 
 A compaction, a change of expiry or a deletion with any query parameter gets 400 `unknown_parameter`, with the first one's name in `field`, and changes nothing. A bare `?` is accepted, and requests that only read ignore their query.
 
-Live bytes are the content of files that can be downloaded. Dead bytes are that of files that were deleted, have expired or have moved. Bookkeeping is 32 bytes for the volume, and 37 for each upload, deletion and change of expiry. `expires_by` is the later of the end of the volume's group and the latest expiry of its live files, where null is latest of all.
+A change that gets a 5xx or no reply may still have been made. Deletions, changes of expiry and compactions are safe to repeat, but a repeated upload may leave a second file. A change of expiry that's under way as the file expires may still succeed, so that file can get 404 and then 200.
 
-A compaction takes volumes by space recovered per byte moved, and passes over those that don't fit what's left of the budget. Moving a file costs its size and its 37 bytes, and the bytes of its changes are recovered. A survivor whose expiry has been changed since it was uploaded or last moved goes to the group that an upload with that expiry would get at the compaction's start. Others stay in their group. A budget of 0 removes just the volumes with nothing alive. Other requests go on meanwhile, and so does the compaction if its caller hangs up. `bytes_recovered` is the net gain. A volume with a damaged file stays until you delete that file, so the gain can then be negative. If the disk gives an error in reading a volume, it stays too: the compaction lists it as unreadable, and the log names any file that it was reading. A volume that stays costs only what was copied from it. The compaction then chooses afresh from the volumes that it hasn't tried, with the budget less the bytes that it has moved.
+## Getting space back
 
-A compaction only copies from a volume while there's room for the rest of its survivors, and then to delete every copy of every file, with up to 2 MiB more for the disk's blocks. It also needs the memory to make the copies and still serve the largest download. That's 11 to 45 MB, and has to fit with the index in three quarters of `STET_MEMORY`. Otherwise it passes the volume over, says so in the log, and gives its share of the budget to the others. It still answers 200 with its report, and still removes the volumes with nothing alive. Uploads leave enough for any one volume, so this happens once damaged or unreadable ones have had to stay, or if something else has used the disk, or the memory limit has been lowered or is under 100 MB. Delete the bad files, and compact again.
+### Reading the list of volumes
 
-With `skip_expiring_by`, that one compaction copies no file whose own expiry, with any changes, is at or before T. Such a file can still be downloaded until it expires, so its volume can't be removed yet, and is passed over even if it also has files that last longer. That volume costs nothing and goes on taking uploads, and the budget goes to the others. A volume with nothing alive is removed as usual.
+Each volume's size is the sum of three kinds of bytes:
+- Live bytes are the content of the files that can be downloaded.
+- Dead bytes are the content of the files that were deleted, have expired or have moved.
+- Bookkeeping is 32 bytes for the volume, and 37 for each upload, deletion and change of expiry.
 
-Uploads get 507 when the index is near the memory limit, or when they'd leave the disk with less than 37 bytes for each copy of each file, 8 MiB, and twice `VOLUME_BYTES` or twice the largest volume, whichever is more. That room is kept for deletions and compactions, so a change of expiry that would use it gets 507 too. A change that gets a 5xx or no reply may still have been made, and a change of expiry that's under way as the file expires may still succeed. Deletions, changes of expiry and compactions are safe to repeat, and a repeated upload may leave a second file.
+Files that expire at about the same time form a group, and each volume belongs to one. Its `expires_by` is the later of the end of its group and the latest expiry of its live files, where null is latest of all.
 
-After a failed write, and at each start, the volumes concerned are cut to their committed size and synced. While that fails, all changes are refused and the health check says 503, but downloads go on. The server keeps trying, and recovers by itself once the disk works. Until then, if a change of expiry failed just as it was being committed, a restart might find either expiry. So a file that's past the old one and not the new gets 500 `disk_failed`, and not 404. A start on a disk that can't sync doesn't hold back its 404s, though. It obeys what it reads, so a power cut before the disk is well may undo a change of expiry or a deletion that was never acknowledged, and bring back a file that got 404. A lack of room for uploads and changes of expiry, or a damaged file, leaves the check at 200. It doesn't probe the disk, so it only knows of a fault that a change or a start has met. If something else fills the disk, every change may get 507 while the check says 200. Recovery after a start takes as long as syncing every volume does, which was 1.3 to 4.4 s for 20,000 volumes.
+### What a compaction does
 
-A volume that's about to be written, and is shorter than the server left it, is left untouched, and counts as one that can't be put right. So changes get 500, the health check says 503, and the log names the volume, until the whole of it is back. The server doesn't notice that a volume has been cut short any sooner than that, and doesn't notice a replacement that's no shorter.
+A compaction takes volumes by space recovered per byte moved, and passes over those that don't fit what's left of the budget. Moving a file costs its size and its 37 bytes, and the bytes of its changes of expiry are recovered. A budget of 0 removes just the volumes with nothing alive. Other requests go on meanwhile, and so does the compaction if its caller hangs up.
 
-## On the disk
+A survivor stays in its group, unless its expiry has been changed since it was uploaded or last moved. It then goes to the group that an upload with that expiry would get at the compaction's start.
 
-The volumes are all that's saved, and each start rebuilds the index by scanning them. src/layout.stet has their format. An unfinished write is cut off then. A commit mark that has one wrong byte, or that a power cut left half old and half new, is mended and logged. Worse damage to a mark, a damaged label or record header, or a volume that's shorter than its mark says, stops the start with exit code 4, and the message names the volume. Restore that volume, or move it out of the folder to go on without its files. Moving it out revives nothing, since a deletion is written in every volume that has the file. But a volume that's restored or put back revives the files that were deleted meanwhile, and may bring back their earlier expiries, and if it was the highest, a new volume may have its name by then, so never write over one that isn't damaged. A second server on the same folder exits with 3.
+Sometimes a chosen volume has to stay, as when it has a damaged file. It then costs only what was copied from it. The compaction chooses afresh from the volumes that it hasn't tried, with the budget less the bytes that it has moved.
+
+### Skipping files that will soon expire
+
+With `skip_expiring_by`, that one compaction copies no file whose own expiry, with any changes, is at or before the time that you give. Such a file can still be downloaded until it expires, so its volume is passed over, even if it also has files that last longer. That volume costs nothing and goes on taking uploads, and the budget goes to the others. A volume with nothing alive is removed as usual.
+
+### When the gain is negative
+
+`bytes_recovered` is the net gain, after paying for the copies and for any new volumes. It can be negative in these cases:
+- A volume had to stay after some of its files were copied, because of a fault or a shortage.
+- A volume had to stay because, while it was being copied, one of its files was changed to expire by `skip_expiring_by`. The report doesn't give that reason.
+- `VOLUME_BYTES` has been lowered, so that one volume's survivors need many new ones.
+
+## When something goes wrong
+
+Start with the health check and the log, which is on standard error. The check says 503 while every change is refused because a volume can't be put right. It doesn't probe the disk, so it only knows of a fault that a change or a start has met. A lack of room or a damaged file leaves it at 200.
+
+### Uploads get 507
+
+The reply's `error` says what's short. In either case, delete files and compact, or give the server more room.
+- `index_full` means that the index, which is the server's list in memory of where each file is, is near the memory limit.
+- `disk_full` means that the upload would use the room that's kept for deletions and compactions. That's 37 bytes for each copy of each file, 8 MiB, and twice `VOLUME_BYTES` or twice the largest volume, whichever is more. A change of expiry that would use it gets 507 too.
+
+If something else fills the disk, every change may get 507 while the health check says 200. Free some space outside the data folder.
+
+### The log says that a compaction is passing over a volume
+
+A compaction only copies from a volume while it has both of these:
+- It needs the disk for the rest of that volume's survivors, and then to delete every copy of every file, with up to 2 MiB more for the disk's blocks.
+- It needs the memory to make the copies and still serve the largest download. That's 11 to 45 MB, and has to fit with the index in three quarters of `STET_MEMORY`.
+
+Otherwise it passes the volume over, and gives its share of the budget to the others. It still answers 200 with its report, and still removes the volumes with nothing alive.
+
+Uploads leave enough for any one volume, so the usual cause is that damaged or unreadable ones have had to stay. Delete the bad files, and compact again. It can also happen if something else has used the disk, or if the memory limit has been lowered or is under 100 MB. Then give the server more of whichever the log names.
+
+### A file is damaged
+
+Its download gets 500 `damaged`, and a compaction lists it in `damaged_files`. Its volume stays until the file is deleted, so delete it and compact again.
+
+### A sector can't be read
+
+If the sector is in a file's content, that file's download gets 503. A compaction lists the volume in `unreadable_volumes` and leaves it, and the log names any file that it was reading.
+
+Delete that file and compact **before you restart**, which saves the volume's other files. Until the volume has gone, the sector can stop a start with exit code 1, even if the file was deleted.
+
+### Changes get 500, and the health check says 503
+
+After a failed write, and at each start, the server cuts the volumes concerned to their committed size and syncs them. While that fails, all changes are refused, but downloads go on. Mend the disk, and the server recovers by itself. After a start that takes as long as syncing every volume, which was 1.3 to 4.4 s for 20,000 of them.
+
+If the log says that a volume has been cut short, put the whole of it back. The server leaves it untouched until then. It only notices the cut when it's about to write to that volume, and never notices a replacement that's no shorter.
+
+Two odd things can happen before the disk is well:
+- If a change of expiry failed just as it was being committed, a restart might find either expiry. So a file that's past the old one and not the new gets 500 `disk_failed`, and not 404.
+- A start on a disk that can't sync obeys what it reads, and doesn't hold back its 404s. So a power cut may undo a change of expiry or a deletion that was never acknowledged, and bring back a file that got 404.
+
+### Some uploads get 500, and the health check says 200
+
+A volume that can't grow blocks its group's uploads, since the server doesn't start another in its place. Deletions and changes of expiry in that volume fail too. Mend the disk under the volume that the log names.
+
+### A compaction gets 500 or 507
+
+A write or a removal failed. The reply reports none of what the compaction did, although that work is kept, so list the volumes to see where it got to. Compact again once the disk is well, and bear in mind that the new one has its whole budget to spend.
+
+### The server won't start
+
+Each start rebuilds the index by scanning the volumes, and cuts off any unfinished write. Each volume has a commit mark, which says how much of it was finished. A mark that has one wrong byte, or that a power cut left half old and half new, is mended and logged. Other trouble stops the start:
+
+| Exit code | Cause | What to do |
+|-|-|-|
+| 1 | The disk gave an error, as for an unreadable sector. The scan can't skip one, since it might hide a deletion | Mend the disk, or else treat that volume as damaged |
+| 3 | Another server has the folder open | Stop that one |
+| 4 | The volume that the message names has a damaged label, mark or record header, or is shorter than its mark says | Restore that volume, or move it out of the folder to go on without its files |
+
+Moving a volume out revives nothing, since a deletion is written in every volume that has the file. But a volume that's restored or put back revives the files that were deleted meanwhile, and may bring back their earlier expiries. If it was the highest, a new volume may have its name by then, so never write over one that isn't damaged.
+
+### Deletions are slow
+
+Deletions get slower with thousands of volumes. In one trial, 100,000 of them took 2.5 s with one volume, 4.2 s with 2,000 and 29 s with 20,000. A larger `VOLUME_BYTES` makes for fewer volumes.
+
+## Working on the code
+
+The volumes are all that's saved, and src/layout.stet has their format. A request goes from src/routes.stet to src/writer.stet, which is the one task that makes changes. That calls src/store.stet, whose parts are in src/store/, and src/compaction.stet. The index is in src/catalog.stet, and every sum about room on the disk or in memory is in src/room.stet. NOTES.md has the rules that a change has to keep.
+
+To check a change, run `stet prove --thorough`, and then `stet test --thorough --scripts`. The scripts in slow/ take minutes, so that leaves them out. Run each in an empty folder, with the built program's path in `PROGRAM` and a free port in `PORT`.
 
 ## What's proved, and what's tested
 
-Each proof is about one part of the server, such as the choice of volumes, or the index, which is its list in memory of where each file is. No proof covers a crash or a whole request. So for every rule below, these are only tested:
-- that a request's id, bytes, times and budget reach that part unchanged, and that the right caller gets its answer
-- that a start reads every volume, and finds the records that were written there
-- that the files on the disk have the contents and sizes that the index says
+Each proof is about one part of the server, such as the choice of volumes or the index. No proof covers a crash or a whole request. So every rule below also rests on these three, which are only tested:
+- A request's id, bytes, times and budget reach that part unchanged, and the right caller gets its answer.
+- A start reads every volume, and finds the records that were written there.
+- The files on the disk have the contents and sizes that the index says.
 
 A record is one upload, deletion or change of expiry in a volume. A file has copies in several volumes while it's being moved, or if a compaction left its old volume in place.
 
@@ -113,6 +226,11 @@ Carrying out a compaction:
 
 A compaction judges what's live at the time that it starts. If the clock then goes back, a file that's uploaded or changed meanwhile may be live and yet look expired to it. That it keeps such a file is only tested.
 
+Room for a compaction:
+- The disk that uploads keep is at least what a compaction asks for to copy any one volume, provided that no volume goes past its size by more than one file. That none does is only tested.
+- The memory that uploads keep is at least what a compaction estimates for copying one volume of up to 250,000 files, less 15 MiB for the content that it holds at one time. That the limit leaves enough for that content and for a download is only tested.
+- Both of those compare the sums in src/room.stet. That the server gives the sums the right counts is only tested.
+
 Accounts, groups and callers:
 - A volume's live, dead and bookkeeping bytes add up to its size, which is 32 bytes and its records. Each write adds just its records' bytes, at that end.
 - No live file outlasts its volume's `expires_by`, which is the end of its group or the later expiry of a live file.
@@ -122,8 +240,8 @@ Accounts, groups and callers:
 
 ### Checked at run time
 
-- On every download and every move: the file's id and checksums.
-- On every step of a compaction: that its copies fit what's left of that volume's planned cost. Given that check, it's proved that a compaction never copies more than its budget, or than it found room for. If it failed, the server would stop before it copied. That it never fails is only tested.
+- Every download and every move checks the file's id and checksums.
+- Every step of a compaction checks that its copies fit what's left of that volume's planned cost. Given that check, it's proved that a compaction never copies more than its budget, or than it found room for. If it failed, the server would stop before it copied. That it never fails is only tested.
 
 ### Only tested
 
@@ -135,12 +253,10 @@ Accounts, groups and callers:
 - A volume that's passed over for a file to skip goes on taking uploads, and no later compaction remembers the time.
 - A volume that's been cut short is named in the log, and the server recovers once it's back.
 - Damaged labels, marks and records are noticed, and a mark is mended where that's safe.
-- That deletions and compactions succeed on a disk that uploads have filled, however many volumes have to stay.
-- That uploads leave enough memory for deletions and compactions. The built program is filled to limits of 64 to 128 MB, and then has to delete, compact and restart. Larger limits were only tried by hand.
-- That deleted files give their memory back, with no compaction or restart.
-- That the memory which a compaction checks for is enough. At limits of 64 to 300 MB, the built program has every volume of a full index stay, and then has to serve the largest file, restart and delete.
-
-The scripts in slow/ take minutes, so `stet test --scripts` doesn't run them. Run each in an empty folder, with the built program's path in `PROGRAM` and a free port in `PORT`.
+- Deletions and compactions succeed on a disk that uploads have filled, however many volumes have to stay.
+- Uploads leave enough memory for deletions and compactions. The built program is filled to limits of 64 to 128 MB, and then has to delete, compact and restart. Larger limits were only tried by hand.
+- Deleted files give their memory back, with no compaction or restart.
+- The memory which a compaction checks for is enough. At limits of 64 to 300 MB, the built program has every volume of a full index stay, and then has to serve the largest file, restart and delete.
 
 ### Assumed
 
